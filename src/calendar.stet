@@ -1,0 +1,61 @@
+// Time in a hunt, and the hours in which a volunteer is available.
+
+// Minutes since the midnight that begins day 1.
+pub type Minute = Int
+
+pub const minutes_per_day = 24 * 60
+
+pub type Day = u32 where it >= 1
+
+// A time on the clock, from 00:00 to 24:00.
+pub data ClockTime { minutes: Int } where 0 <= minutes <= minutes_per_day
+
+ClockTime is Shown {
+  fn text(self) -> Text {
+    "{(@minutes / 60).zero_pad(2)}:{(@minutes % 60).zero_pad(2)}"
+  }
+}
+
+pub fn start_of_day(day: Int) -> Minute { (day - 1) * minutes_per_day }
+
+pub fn day_of(minute: Minute) -> Int { minute.floor_div(minutes_per_day) + 1 }
+
+pub fn describe(minute: Minute) -> Text {
+  clock = ClockTime { minutes: minute.floor_mod(minutes_per_day) }
+  "day {day_of(minute)} {clock}"
+}
+
+// Hours that begin on each of `days`, or on every day if that's none. If `to` isn't after `from`,
+// they end on the next day.
+pub data Shift { from: ClockTime, to: ClockTime, days: List<Day>? = none }
+
+// When the shift that begins on `day` ends, if there is one and it includes `minute`.
+fn Shift.end_around(self, day: Int, minute: Minute) -> Minute? {
+  if @days is some(days) and not days.any(listed => listed == day) { return none }
+  last_day = if @to.minutes > @from.minutes { day } else { day + 1 }
+  start = start_of_day(day) + @from.minutes
+  end = start_of_day(last_day) + @to.minutes
+  if start <= minute < end { end } else { none }
+}
+
+fn end_of_shift_around(shifts: [Shift], minute: Minute) -> Minute? {
+  today = day_of(minute)
+  for shift in shifts {
+    for day in [today, today - 1] {
+      if shift.end_around(day, minute) is some(end) { return end }
+    }
+  }
+
+  none
+}
+
+// The first minute from `now` on that's outside all the shifts, or `limit` if that comes sooner.
+// Shifts that touch or overlap make one stretch.
+pub fn available_until(shifts: [Shift], now: Minute, limit: Minute) -> Minute {
+  var reached = now
+  while reached < limit {
+    reached = end_of_shift_around(shifts, reached) else return reached
+  }
+
+  limit
+}

@@ -1,0 +1,48 @@
+type Hour = Int where 0 <= it <= 24
+type EarlyDay = u32 where 1 <= it <= 3
+type EarlyMinute = Int where 0 <= it <= 4 * 1440
+type FewShifts = List<(Hour, Hour, List<EarlyDay>?)> where it.size <= 3
+
+fn hours(from: Hour, to: Hour, take days: List<Day>? = none) -> Shift {
+  Shift { from: ClockTime { minutes: from * 60 }, to: ClockTime { minutes: to * 60 }, days }
+}
+
+test describe {
+  0    => "day 1 00:00"
+  1439 => "day 1 23:59"
+  1985 => "day 2 09:05"
+}
+
+test "a shift includes its first minute, and not its end" {
+  shifts = [hours(9, 12)]
+  expect available_until(shifts, 539, 9999) == 539
+  expect available_until(shifts, 540, 9999) == 720
+  expect available_until(shifts, 540, 600) == 600
+  expect available_until(shifts, 720, 9999) == 720
+}
+
+test "shifts join up, even across midnight" {
+  expect available_until([hours(12, 14), hours(9, 12)], 600, 9999) == 14 * 60
+  expect available_until([hours(22, 2, [1])], 23 * 60, 9999) == 26 * 60
+  expect available_until([hours(22, 2, [1])], 47 * 60, 9999) == 47 * 60
+  expect available_until([hours(0, 24)], 0, 9999) == 9999
+}
+
+test "availability matches a timetable that's filled in by the hour" (
+  drawn: FewShifts,
+  now: EarlyMinute,
+) {
+  var timetable = Set<Int>(), shifts = List<Shift>()
+  for (from, to, days) in drawn {
+    shifts.push(hours(from, to, days.map(listed => listed.map(day => Day(day)))))
+    length = if to > from { to - from } else { to + 24 - from }
+    for day in 0..8 {
+      if days is some(listed) and listed.all(other => other != day) { continue }
+      for hour in 0..length { timetable.add((day - 1) * 24 + from + hour) }
+    }
+  }
+
+  var expected: Int = now
+  while expected < now + 2000 and timetable.has(expected / 60) { expected += 1 }
+  expect available_until(shifts, now, now + 2000) == expected
+}
