@@ -1,0 +1,156 @@
+// The record of every test that has been sent out. Who is fresh, and how many tests a draft has
+// had, both follow from it.
+import ./hunt { DraftId, Hunt, PuzzleId, VolunteerId }
+
+// Ids rise in the order that tests are opened.
+pub type TestId = index of Ledger.tests
+
+pub type Status =
+  | under_way
+  | lapsed  // The device went silent. It may yet report.
+  | handed_back
+  | finished
+
+pub data Test { draft: DraftId, volunteer: VolunteerId, status: Status }
+
+pub type Ledger {
+  pub readonly hunt: Hunt,
+  pub readonly tests: List<Test>,
+  pub readonly spoiled: SideTable<PuzzleId, Set<VolunteerId>>,
+  pub readonly finished: SideTable<DraftId, Int>,
+  pub readonly under_way: SideTable<DraftId, Int>,
+}
+  claim @spoiled.items.size == @hunt.puzzles.size
+  claim @finished.items.size == @hunt.drafts.size and @under_way.items.size == @hunt.drafts.size
+
+  // A volunteer is spoiled for a puzzle exactly if they were sent a test that reveals it, whatever
+  // became of that test.
+  claim every puzzle in 0..@spoiled.items.size {
+    every volunteer: VolunteerId {
+      @spoiled.items[puzzle].has(volunteer) == any sent in @tests {
+        sent.volunteer == volunteer and reveals(@hunt, sent.draft, puzzle)
+      }
+    }
+  }
+
+  // Each test counts once, toward its own draft.
+  claim every draft in 0..@finished.items.size {
+    @finished.items[draft] == tally(@tests, draft, :finished)
+  }
+  claim every draft in 0..@under_way.items.size {
+    @under_way.items[draft] == tally(@tests, draft, :under_way)
+  }
+
+  // Nobody is sent a puzzle after a test that revealed it.
+  claim every later in 0..@tests.size {
+    every earlier in 0..later { not spoils_test(@hunt, @tests[earlier], @tests[later]) }
+  }
+
+// Whether the draft is of the puzzle with this number, or of one that gives that puzzle away.
+pub spec fn reveals(hunt: Hunt, draft: DraftId, puzzle: Int) -> Bool {
+  sent = hunt.drafts.get(Int(draft)) else return false
+  source = hunt.puzzles.get(Int(sent.puzzle)) else return false
+  Int(sent.puzzle) == puzzle or any other in source.gives_away { Int(other) == puzzle }
+}
+
+spec fn spoils_test(hunt: Hunt, earlier: Test, later: Test) -> Bool {
+  draft = hunt.drafts.get(Int(later.draft)) else return false
+  earlier.volunteer == later.volunteer and reveals(hunt, earlier.draft, Int(draft.puzzle))
+}
+
+spec fn tally(tests: [Test], draft: Int, status: Status) -> Int {
+  tests.count(sent => Int(sent.draft) == draft and sent.status == status)
+}
+
+pub fn Ledger.new(take hunt: Hunt) -> Ledger {
+  claim result.tests.is_empty()
+
+  Ledger {
+    tests: [],
+    spoiled: SideTable.filled(hunt.puzzles, Set<VolunteerId>()),
+    finished: SideTable.filled(hunt.drafts, 0),
+    under_way: SideTable.filled(hunt.drafts, 0),
+    hunt,
+  }
+}
+
+pub fn Ledger.is_fresh(self, volunteer: VolunteerId, puzzle: PuzzleId) -> Bool {
+  claim result == every sent in @tests {
+    not (sent.volunteer == volunteer and reveals(@hunt, sent.draft, Int(puzzle)))
+  }
+
+  not @spoiled[puzzle].has(volunteer)
+}
+
+pub fn Ledger.fresh_count(self, puzzle: PuzzleId) -> Int {
+  @hunt.volunteers.size - @spoiled[puzzle].size
+}
+
+spec fn names(puzzles: [PuzzleId], number: Int) -> Bool {
+  any puzzle in puzzles { Int(puzzle) == number }
+}
+
+fn spoil(
+  edit spoiled: SideTable<PuzzleId, Set<VolunteerId>>,
+  puzzles: [PuzzleId],
+  volunteer: VolunteerId,
+) {
+  claim spoiled.items.size == (old spoiled).items.size
+  claim every number in 0..spoiled.items.size {
+    every other: VolunteerId {
+      spoiled.items[number].has(other)
+        == ((old spoiled).items[number].has(other)
+          or (other == volunteer and names(puzzles, number)))
+    }
+  }
+
+  for at, puzzle in puzzles {
+    invariant spoiled.items.size == (old spoiled).items.size
+    invariant every number in 0..spoiled.items.size {
+      every other: VolunteerId {
+        spoiled.items[number].has(other)
+          == ((old spoiled).items[number].has(other)
+            or (other == volunteer and names(puzzles[..at], number)))
+      }
+    }
+
+    spoiled[puzzle].add(volunteer)
+  }
+}
+
+// Records a test that's about to be sent. It uses up the volunteer's freshness at once, since a
+// delivery that's never confirmed may still have arrived.
+pub fn Ledger.open(edit self, draft: DraftId, volunteer: VolunteerId) -> TestId {
+  proved require @is_fresh(volunteer, @hunt.drafts[draft].puzzle)
+  claim @tests == old @tests + [Test { draft, volunteer, status: :under_way }]
+  claim Int(result) == (old @tests).size and @hunt == old @hunt
+
+  revealed = @hunt.revealed_by(draft)
+  prove every puzzle in 0..@spoiled.items.size {
+    reveals(@hunt, draft, puzzle) == names(revealed, puzzle)
+  }
+
+  spoil(edit @spoiled, revealed, volunteer)
+  id = TestId(@tests.size)
+  @tests.push(Test { draft, volunteer, status: :under_way })
+  @under_way[draft] += 1
+  id
+}
+
+// Records news of a test. One that has ended stays as it ended, so repeated and stale news is
+// harmless. Returns whether the status changed.
+pub fn Ledger.update(edit self, id: TestId, status: Status) -> ignorable Bool {
+  spec was = old @tests[id]
+  claim result == not (was.status is :finished | :handed_back or was.status == status)
+  claim @tests
+    == if result { (old @tests).with_item_at(Int(id), Test { ..was, status }) } else { old @tests }
+  claim @hunt == old @hunt
+
+  before = @tests[id]
+  if before.status is :finished | :handed_back or before.status == status { return false }
+  @tests[id].status = status
+  if before.status is :under_way { @under_way[before.draft] -= 1 }
+  if status is :under_way { @under_way[before.draft] += 1 }
+  if status is :finished { @finished[before.draft] += 1 }
+  true
+}
