@@ -59,3 +59,16 @@ pub fn available_until(shifts: [Shift], now: Minute, limit: Minute) -> Minute {
 
   limit
 }
+
+// Whether the shifts have an unbroken stretch of this many minutes between `from` and `until`.
+pub fn has_room(shifts: [Shift], minutes: Int, from: Minute, until: Minute) -> Bool {
+  for day in day_of(from) - 1..=day_of(until) {
+    for shift in shifts {
+      start = max(from, start_of_day(day) + shift.from.minutes)
+      end = start + minutes
+      if end <= until and available_until(shifts, start, end) == end { return true }
+    }
+  }
+
+  false
+}

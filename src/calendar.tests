@@ -46,3 +46,11 @@ test "availability matches a timetable that's filled in by the hour" (
   while expected < now + 2000 and timetable.has(expected / 60) { expected += 1 }
   expect available_until(shifts, now, now + 2000) == expected
 }
+
+test "there's room only for a stretch that's unbroken and ends in time" {
+  shifts = [hours(9, 10), hours(11, 12), hours(23, 1, [2])]
+  expect has_room(shifts, 60, 541, 720) and not has_room(shifts, 60, 541, 719)
+  expect not has_room(shifts, 61, 0, 2 * 1440)
+  expect has_room(shifts, 120, 0, 3 * 1440) and not has_room(shifts, 121, 0, 9 * 1440)
+  expect has_room(shifts, 30, 2 * 1440 + 30, 2 * 1440 + 60)
+}

@@ -26,3 +26,6 @@ pub fn Hunt.revealed_by(self, draft: DraftId) -> List<PuzzleId> {
   puzzle = @drafts[draft].puzzle
   @puzzles[puzzle].gives_away + [puzzle]
 }
+
+// The midnight that ends the last day.
+pub fn Hunt.end(self) -> Minute { calendar.start_of_day(Int(@days) + 1) }

@@ -86,6 +86,63 @@ pub fn Ledger.fresh_count(self, puzzle: PuzzleId) -> Int {
   @hunt.volunteers.size - @spoiled[puzzle].size
 }
 
+pub fn Ledger.fresh_solvers(self, puzzle: PuzzleId) -> List<VolunteerId> {
+  var fresh = List<VolunteerId>()
+  for volunteer: VolunteerId, _ in @hunt.volunteers {
+    if @is_fresh(volunteer, puzzle) { fresh.push(volunteer) }
+  }
+
+  fresh
+}
+
+pub fn Ledger.is_last_solver(self, volunteer: VolunteerId, puzzle: PuzzleId) -> Bool {
+  claim result == @is_alone_fresh(volunteer, Int(puzzle))
+
+  if not @is_fresh(volunteer, puzzle) { return false }
+  for other: VolunteerId, _ in @hunt.volunteers {
+    if other != volunteer and @is_fresh(other, puzzle) { return false }
+  }
+
+  true
+}
+
+// Everyone on the panel is spoiled for the puzzle, except this volunteer.
+pub spec fn Ledger.is_alone_fresh(self, volunteer: VolunteerId, puzzle: Int) -> Bool {
+  spoiled = @spoiled.items.get(puzzle) else return false
+  not spoiled.has(volunteer) and every other: VolunteerId {
+    if Int(other) < @hunt.volunteers.size and other != volunteer { spoiled.has(other) }
+  }
+}
+
+// Whether a test of the draft is finished or under way.
+pub fn Ledger.is_tried(self, draft: DraftId) -> Bool { @finished[draft] + @under_way[draft] > 0 }
+
+// How many more tests have to finish, over all of a puzzle's drafts, even those that aren't ready.
+pub fn Ledger.tests_needed(self, puzzle: PuzzleId) -> Int {
+  claim (result > 0) == @needs_tests(Int(puzzle))
+
+  var needed = 0
+  for id: DraftId, draft in @hunt.drafts {
+    invariant needed >= 0
+    invariant (needed > 0) == any at in 0..Int(id) { @is_unfinished_draft_of(at, Int(puzzle)) }
+
+    // A late result can take a draft past the tests that it wanted.
+    if draft.puzzle == puzzle { needed += max(draft.tests_wanted - @finished[id], 0) }
+  }
+
+  needed
+}
+
+pub spec fn Ledger.needs_tests(self, puzzle: Int) -> Bool {
+  any draft in 0..@hunt.drafts.size { @is_unfinished_draft_of(draft, puzzle) }
+}
+
+spec fn Ledger.is_unfinished_draft_of(self, number: Int, puzzle: Int) -> Bool {
+  draft = @hunt.drafts.get(number) else return false
+  finished = @finished.items.get(number) else return false
+  Int(draft.puzzle) == puzzle and finished < draft.tests_wanted
+}
+
 spec fn names(puzzles: [PuzzleId], number: Int) -> Bool {
   any puzzle in puzzles { Int(puzzle) == number }
 }

@@ -1,0 +1,132 @@
+// Chooses whose ignorance to spend on a test.
+import ./calendar { Minute }
+import ./hunt { DraftId, PuzzleId, VolunteerId }
+import ./ledger { Ledger, reveals }
+
+// How far ahead to look for someone who could stand in for a volunteer who's being saved.
+const lookahead = 7 * calendar.minutes_per_day
+
+// How hard a volunteer is to replace, for the puzzles that a test would spoil, from least to most.
+type Scarcity = spare | reserved | last_for_tested_puzzle | last_for_unfinished_draft
+
+// Picks one of the eligible volunteers who are available now, or none if the test should wait.
+pub fn choose(
+  ledger: Ledger,
+  draft: DraftId,
+  available: [VolunteerId],
+  now: Minute,
+) -> VolunteerId? {
+  claim if result is some(chosen) { available.has(chosen) }
+  claim if result is some(chosen) and strands_a_draft(ledger, draft, chosen) {
+    every other in available { other == chosen }
+  }
+
+  claim if result is some(chosen) and empties_a_puzzle(ledger, draft, chosen) {
+    every other in available { empties_a_puzzle(ledger, draft, other) }
+  }
+
+  // A test never waits while someone who can be spared is available.
+  claim if result is none {
+    every other in available { scarcity(ledger, draft, other) != :spare }
+  }
+
+  least = scarcity(
+    ledger,
+    draft,
+    try available.min_by(volunteer => Int(scarcity(ledger, draft, volunteer))),
+  )
+  if least is :last_for_unfinished_draft and available.size > 1 { return none }
+
+  chosen = try available
+    .filter(volunteer => scarcity(ledger, draft, volunteer) == least)
+    .min_by(volunteer => (price(ledger, draft, volunteer), fresh_puzzle_count(ledger, volunteer)))
+
+  if is_reserved(ledger, draft, chosen) and can_wait(ledger, draft, now) { none } else { chosen }
+}
+
+// The test would use up the last fresh solver of some puzzle.
+pub spec fn empties_a_puzzle(ledger: Ledger, draft: DraftId, volunteer: VolunteerId) -> Bool {
+  any puzzle in 0..ledger.hunt.puzzles.size {
+    reveals(ledger.hunt, draft, puzzle) and ledger.is_alone_fresh(volunteer, puzzle)
+  }
+}
+
+// The test would use up the last fresh solver of a draft that still needs tests.
+pub spec fn strands_a_draft(ledger: Ledger, draft: DraftId, volunteer: VolunteerId) -> Bool {
+  any puzzle in 0..ledger.hunt.puzzles.size {
+    reveals(ledger.hunt, draft, puzzle)
+      and ledger.is_alone_fresh(volunteer, puzzle)
+      and ledger.needs_tests(puzzle)
+  }
+}
+
+fn scarcity(ledger: Ledger, draft: DraftId, volunteer: VolunteerId) -> Scarcity {
+  claim (result is :spare)
+    == not (empties_a_puzzle(ledger, draft, volunteer) or is_reserved(ledger, draft, volunteer))
+  claim (result is :last_for_unfinished_draft) == strands_a_draft(ledger, draft, volunteer)
+  claim (result is :last_for_unfinished_draft | :last_for_tested_puzzle)
+    == empties_a_puzzle(ledger, draft, volunteer)
+
+  revealed = ledger.hunt.revealed_by(draft)
+  var is_last = false
+  for at, puzzle in revealed {
+    invariant is_last == any seen in revealed[..at] { ledger.is_alone_fresh(volunteer, Int(seen)) }
+
+    if ledger.is_last_solver(volunteer, puzzle) {
+      if ledger.tests_needed(puzzle) > 0 { return :last_for_unfinished_draft }
+      is_last = true
+    }
+  }
+
+  if is_last {
+    :last_for_tested_puzzle
+  } else if is_reserved(ledger, draft, volunteer) {
+    :reserved
+  } else {
+    :spare
+  }
+}
+
+// The puzzles that the volunteer is fresh for now, and wouldn't be after this test.
+fn losses(ledger: Ledger, draft: DraftId, volunteer: VolunteerId) -> List<PuzzleId> {
+  ledger.hunt.revealed_by(draft).filter(puzzle => ledger.is_fresh(volunteer, puzzle))
+}
+
+// Whether the test would leave a puzzle without one fresh solver for each of its untried drafts.
+fn is_reserved(ledger: Ledger, draft: DraftId, volunteer: VolunteerId) -> Bool {
+  losses(ledger, draft, volunteer).any(puzzle => {
+    ledger.fresh_count(puzzle) <= untried_drafts(ledger, puzzle, besides: draft)
+  })
+}
+
+fn untried_drafts(ledger: Ledger, puzzle: PuzzleId, besides: DraftId) -> Int {
+  var count = 0
+  for id: DraftId, draft in ledger.hunt.drafts {
+    if draft.puzzle == puzzle and id != besides and not ledger.is_tried(id) { count += 1 }
+  }
+
+  count
+}
+
+// A draft can do without a reserved volunteer if it has been tried, or if someone who isn't
+// reserved has hours for it coming up.
+fn can_wait(ledger: Ledger, id: DraftId, now: Minute) -> Bool {
+  hunt = ledger.hunt
+  draft = hunt.drafts[id]
+  until = min(now + lookahead, hunt.end())
+  ledger.is_tried(id) or ledger.fresh_solvers(draft.puzzle).any(other => {
+    not is_reserved(ledger, id, other)
+      and calendar.has_room(hunt.volunteers[other].hours, draft.minutes, now, until)
+  })
+}
+
+// Each puzzle that the test would spoil costs its demand divided by its supply. Demand is one more
+// than the tests that it needs, since editors may yet revise a puzzle that seems done.
+fn price(ledger: Ledger, draft: DraftId, volunteer: VolunteerId) -> F64 {
+  losses(ledger, draft, volunteer)
+    .sum(puzzle => F64(ledger.tests_needed(puzzle) + 1) / F64(ledger.fresh_count(puzzle)))
+}
+
+fn fresh_puzzle_count(ledger: Ledger, volunteer: VolunteerId) -> Int {
+  ledger.spoiled.items.count(spoiled => not spoiled.has(volunteer))
+}
