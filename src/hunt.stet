@@ -1,4 +1,5 @@
 // What the editors enter: puzzles, their drafts, spoiler links and the volunteer panel.
+import graph
 import ./calendar { Day, Minute, Shift }
 
 pub type PuzzleId = index of Hunt.puzzles
@@ -29,3 +30,15 @@ pub fn Hunt.revealed_by(self, draft: DraftId) -> List<PuzzleId> {
 
 // The midnight that ends the last day.
 pub fn Hunt.end(self) -> Minute { calendar.start_of_day(Int(@days) + 1) }
+
+// Someone can test both a puzzle and one that gives it away, but only in that order. A puzzle
+// reaches fewer others by spoiler links than its spoilers do, unless they're in a cycle.
+pub fn Hunt.drafts_before_their_spoilers(self) -> List<DraftId> {
+  reach = List.filled_by(@puzzles.size, number => {
+    graph.reachable([PuzzleId(number)], puzzle => copy @puzzles[puzzle].gives_away).size
+  })
+
+  List
+    .filled_by(@drafts.size, number => DraftId(number))
+    .sorted_by(id => (reach[Int(@drafts[id].puzzle)], @drafts[id].ready_at))
+}

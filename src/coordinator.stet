@@ -1,0 +1,190 @@
+// The rules that the coordinator follows: offer tests, take them back from silent devices, and
+// record how they end.
+import ./calendar { Minute }
+import ./choice { strands_a_draft }
+import ./hunt { DraftId, Hunt, VolunteerId }
+import ./ledger { Ledger, TestId }
+import ./protocol { Offer, ToCoordinator, ToDevice, repeat_interval }
+
+// A test lapses after this many minutes with no word of it.
+const patience = 30
+
+// An offer to a silent device wastes its volunteer, so a check-in only counts for this many
+// minutes.
+const check_in_lifetime = 15
+
+// What the coordinator believes of a device.
+type Contact =
+  | out_of_touch
+  | free(heard_at: Minute)
+  | offered(Offer, first_sent: Minute)
+  | working(TestId, heard_at: Minute)
+
+fn Contact.test_id(self) -> TestId? {
+  match self {
+    :offered(offer, _) => offer.id
+    :working(id, _) => id
+    :out_of_touch | :free(_) => none
+  }
+}
+
+pub type Coordinator {
+  pub readonly ledger: Ledger,
+  contacts: SideTable<VolunteerId, Contact>,
+  draft_order: List<DraftId>,
+}
+  // An offer is in the ledger before it can be sent.
+  claim every volunteer, contact in @contacts.items {
+    if contact is :offered(offer, _) { is_on_record(@ledger, volunteer, offer) }
+  }
+
+pub spec fn is_on_record(ledger: Ledger, volunteer: Int, offer: Offer) -> Bool {
+  sent = ledger.tests.get(Int(offer.id)) else return false
+  Int(sent.volunteer) == volunteer and sent.draft == offer.draft
+}
+
+pub fn Coordinator.new(take hunt: Hunt) -> Coordinator {
+  Coordinator {
+    contacts: SideTable.filled(hunt.volunteers, Contact.out_of_touch),
+    draft_order: hunt.drafts_before_their_spoilers(),
+    ledger: Ledger(hunt),
+  }
+}
+
+// Handles a device's message, and returns the reply, if there is one.
+pub fn Coordinator.receive(
+  edit self,
+  from: VolunteerId,
+  message: ToCoordinator,
+  now: Minute,
+) -> ToDevice? {
+  claim @ledger.tests.size == old @ledger.tests.size
+
+  // A test becomes finished exactly when its own device first says so, and then stays finished.
+  claim every at, was in old @ledger.tests {
+    (@ledger.tests[at].status is :finished)
+      == (was.status is :finished
+        or (message is :ended(id, :finished)
+          and Int(id) == at
+          and was.volunteer == from
+          and was.status is not :handed_back))
+  }
+
+  match message {
+    :free => if @contacts[from].test_id() is none { @contacts[from] = :free(now) }
+    :working(id) => if @was_sent(id, from) { @renew(id, from, now) }
+    :ended(id, outcome) => if @was_sent(id, from) {
+      @ledger.update(id, match outcome {
+        :finished => :finished
+        :handed_back => :handed_back
+      })
+
+      if @contacts[from].test_id() == id { @contacts[from] = :out_of_touch }
+      return :receipt(id)
+    }
+  }
+
+  none
+}
+
+fn Coordinator.was_sent(self, id: TestId, volunteer: VolunteerId) -> Bool {
+  @ledger.tests.get(Int(id))?.volunteer == volunteer
+}
+
+// Keeps a test from lapsing, or takes up one that has, unless the volunteer has had another since.
+fn Coordinator.renew(edit self, id: TestId, volunteer: VolunteerId, now: Minute) {
+  if @contacts[volunteer].test_id() is some(current) and current != id { return }
+  @ledger.update(id, :under_way)
+  if @ledger.tests[id].status is :under_way { @contacts[volunteer] = :working(id, now) }
+}
+
+// Call this once a minute. It returns the offers to send, both new and repeated.
+pub fn Coordinator.tick(edit self, now: Minute) -> List<(VolunteerId, Offer)> {
+  claim every (volunteer, offer) in result { is_on_record(@ledger, Int(volunteer), offer) }
+
+  for volunteer in 0..@contacts.items.size { @notice_silence(VolunteerId(volunteer), now) }
+  @assign_tests(now)
+  @offers_to_send(now)
+}
+
+fn Coordinator.notice_silence(edit self, volunteer: VolunteerId, now: Minute) {
+  is_silent = match @contacts[volunteer] {
+    :out_of_touch => false
+    :free(since) => now - since >= check_in_lifetime
+    :offered(_, since) | :working(_, since) => now - since >= patience
+  }
+
+  if not is_silent { return }
+  if @contacts[volunteer].test_id() is some(id) { @ledger.update(id, :lapsed) }
+  @contacts[volunteer] = :out_of_touch
+}
+
+fn Coordinator.assign_tests(edit self, now: Minute) {
+  for draft in copy @draft_order {
+    while @wants_solver(draft, now) {
+      volunteer = @pick_solver(draft, now) else break
+      due = @deadline(draft, volunteer, now)
+      id = @ledger.open(draft, volunteer)
+      @contacts[volunteer] = :offered(Offer { id, draft, due }, now)
+    }
+  }
+}
+
+fn Coordinator.wants_solver(self, id: DraftId, now: Minute) -> Bool {
+  draft = @ledger.hunt.drafts[id]
+  draft.ready_at <= now and @ledger.finished[id] + @ledger.under_way[id] < draft.tests_wanted
+}
+
+fn Coordinator.pick_solver(self, draft: DraftId, now: Minute) -> VolunteerId? {
+  claim if result is some(chosen) { @can_take(draft, chosen, now) }
+
+  // A draft's last fresh solver is used only when no other eligible volunteer is available.
+  claim if result is some(chosen) and strands_a_draft(@ledger, draft, chosen) {
+    every other: VolunteerId {
+      if Int(other) < @contacts.items.size and @can_take(draft, other, now) { other == chosen }
+    }
+  }
+
+  var available = List<VolunteerId>()
+  for number in 0..@contacts.items.size {
+    invariant every listed in available { @can_take(draft, listed, now) }
+    invariant every other: VolunteerId {
+      if Int(other) < number and @can_take(draft, other, now) { available.has(other) }
+    }
+
+    volunteer = VolunteerId(number)
+    if @can_take(draft, volunteer, now) { available.push(volunteer) }
+  }
+
+  choice.choose(@ledger, draft, available, now)
+}
+
+// Whether the volunteer is eligible for the draft, and available for as long as it takes.
+fn Coordinator.can_take(self, id: DraftId, volunteer: VolunteerId, now: Minute) -> Bool {
+  draft = @ledger.hunt.drafts[id]
+  @contacts[volunteer] is :free(_)
+    and @ledger.is_fresh(volunteer, draft.puzzle)
+    and @deadline(id, volunteer, now) >= now + draft.minutes
+}
+
+// When a test that's offered now is due. That allows some time for delivery, but never runs past
+// the volunteer's hours or the end of the hunt.
+fn Coordinator.deadline(self, draft: DraftId, volunteer: VolunteerId, now: Minute) -> Minute {
+  hunt = @ledger.hunt
+  latest = min(now + patience + hunt.drafts[draft].minutes, hunt.end())
+  calendar.available_until(hunt.volunteers[volunteer].hours, now, latest)
+}
+
+// Repeating an offer costs nothing, since the first copy has used up the volunteer already.
+fn Coordinator.offers_to_send(self, now: Minute) -> List<(VolunteerId, Offer)> {
+  claim every (volunteer, offer) in result { is_on_record(@ledger, Int(volunteer), offer) }
+
+  var offers = List<(VolunteerId, Offer)>()
+  for number, contact in @contacts.items {
+    if contact is :offered(offer, first_sent) and (now - first_sent) % repeat_interval == 0 {
+      offers.push((VolunteerId(number), offer))
+    }
+  }
+
+  offers
+}

@@ -1,0 +1,88 @@
+import ./samples { ana, bo, daily, draft_of, maze, maze_v1, meta, small_hunt }
+
+// Ana and Bo, with just Maze to test.
+fn maze_hunt() -> Hunt { Hunt { ..small_hunt(2), drafts: [draft_of(maze)] } }
+
+fn Coordinator.hear(edit self, from: VolunteerId, message: ToCoordinator, now: Minute) {
+  _ = @receive(from, message, now)
+}
+
+const anas_offer = Offer { id: TestId(0), draft: maze_v1, due: 90 }
+
+fn after_offer_to_ana() -> Coordinator {
+  var coordinator = Coordinator(maze_hunt())
+  coordinator.hear(ana, :free, 0)
+  expect coordinator.tick(0) == [(ana, anas_offer)]
+  coordinator
+}
+
+test "nothing is offered to a device that hasn't checked in lately" {
+  var coordinator = Coordinator(maze_hunt())
+  expect coordinator.tick(0).is_empty()
+  coordinator.hear(ana, :free, 1)
+  expect coordinator.tick(16).is_empty()
+}
+
+test "a test waits until its draft is ready, and it fits in someone's hours" {
+  var hunt = maze_hunt()
+  hunt.drafts[maze_v1].ready_at = 600
+  hunt.volunteers[ana].hours = [daily(0, 659)]
+  hunt.volunteers[bo].hours = [daily(0, 660)]
+  var coordinator = Coordinator(hunt)
+  for volunteer in [ana, bo] { coordinator.hear(volunteer, :free, 599) }
+  expect coordinator.tick(599).is_empty()
+  expect coordinator.tick(600) == [(bo, Offer { id: TestId(0), draft: maze_v1, due: 660 })]
+}
+
+test "an unconfirmed offer is repeated, then goes to someone else, and its volunteer stays spoiled" {
+  var coordinator = after_offer_to_ana()
+  expect coordinator.tick(24).is_empty()
+  expect coordinator.tick(25) == [(ana, anas_offer)]
+  expect coordinator.tick(30).is_empty()
+  coordinator.hear(ana, :free, 31)
+  expect coordinator.tick(31).is_empty()
+  coordinator.hear(bo, :free, 32)
+  expect coordinator.tick(32) == [(bo, Offer { id: TestId(1), draft: maze_v1, due: 122 })]
+}
+
+test "an accepted test lapses after half an hour of silence, and resumes when its device does" {
+  var coordinator = after_offer_to_ana()
+  coordinator.hear(ana, :working(anas_offer.id), 20)
+  expect coordinator.tick(49).is_empty() and coordinator.ledger.under_way[maze_v1] == 1
+  expect coordinator.tick(50).is_empty() and coordinator.ledger.under_way[maze_v1] == 0
+  coordinator.hear(ana, :working(anas_offer.id), 55)
+  coordinator.hear(bo, :free, 55)
+  expect coordinator.tick(55).is_empty() and coordinator.ledger.is_fresh(bo, maze)
+}
+
+test "a test that's handed back goes to someone else, despite stale news of it" {
+  var coordinator = after_offer_to_ana()
+  coordinator.hear(ana, :ended(anas_offer.id, :handed_back), 10)
+  coordinator.hear(ana, :working(anas_offer.id), 10)
+  for volunteer in [ana, bo] { coordinator.hear(volunteer, :free, 10) }
+  expect coordinator.tick(10).map(sent => sent.0) == [bo]
+}
+
+test "a late result and its replacement count once each, and every copy gets a receipt" {
+  var coordinator = after_offer_to_ana()
+  coordinator.hear(bo, :free, 30)
+  _ = coordinator.tick(30)
+  for _ in 0..2 {
+    expect coordinator.receive(bo, :ended(TestId(1), :finished), 50) == :receipt(TestId(1))
+    expect coordinator.receive(ana, :ended(TestId(0), :finished), 50) == :receipt(TestId(0))
+  }
+
+  expect coordinator.ledger.finished[maze_v1] == 2
+}
+
+test "a result for someone else's test, or an unknown one, is ignored" {
+  var coordinator = after_offer_to_ana()
+  expect coordinator.receive(bo, :ended(TestId(each(0, 9)), :finished), 5) is none
+  expect coordinator.ledger.finished[maze_v1] == 0
+}
+
+test "a volunteer gets a puzzle before the one that gives it away" {
+  var coordinator = Coordinator(Hunt { ..small_hunt(1), drafts: [draft_of(meta), draft_of(maze)] })
+  coordinator.hear(ana, :free, 0)
+  expect coordinator.tick(0).map(sent => sent.1.draft) == [DraftId(1)]
+}
