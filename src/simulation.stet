@@ -1,0 +1,149 @@
+// Runs the coordinator and the devices a minute at a time, and plays the people who hold them.
+import random { Rng }
+import ./calendar { Minute }
+import ./coordinator { Coordinator }
+import ./device { Device }
+import ./hunt { Hunt, VolunteerId }
+import ./network { Faults, Network, Percent }
+import ./protocol { Offer, ToCoordinator, ToDevice }
+
+const shortest_silence = 10
+const longest_silence = 6 * 60
+
+// The defaults are a world in which nothing goes wrong.
+pub data Conditions {
+  faults: Faults = Faults {},
+  silence: Percent = 0,      // a device's chance each hour of going silent
+  abandonment: Percent = 0,  // a solver's chance of walking away from a test
+}
+
+// What really happens, which the coordinator may learn late or never.
+pub type Event =
+  | sent(Offer)
+  | received(Offer)
+  | started(Offer)
+  | solved(Offer)
+  | went_silent
+  | came_back
+
+pub type Packet = to_device(VolunteerId, ToDevice) | from_device(VolunteerId, ToCoordinator)
+
+// A volunteer and their device. A silent device sends and receives nothing, but its solver works
+// on.
+type Solver {
+  device: Device,
+  solves_at: Minute? = none,  // none if the current test is abandoned
+  silent_until: Minute? = none,
+}
+
+pub type Simulation {
+  pub readonly coordinator: Coordinator,
+  pub readonly network: Network<Packet>,
+  solvers: SideTable<VolunteerId, Solver>,
+  conditions: Conditions,
+  rng: Rng,
+  now: Minute = 0,
+  events: List<(VolunteerId, Event)> = [],  // this minute's
+}
+
+// Runs the whole hunt, and passes each event to `observe`. After the last day the faults stop, so
+// that results which are still on devices can come in.
+pub fn run(
+  hunt: Hunt,
+  conditions: Conditions,
+  seed: Int,
+  observe: fn(Minute, VolunteerId, Event),
+) -> Simulation {
+  var simulation = Simulation {
+    coordinator: Coordinator(hunt),
+    network: Network<Packet>.new(random.stream(seed, 0)),
+    solvers: SideTable.filled(hunt.volunteers, Solver { device: Device() }),
+    conditions,
+    rng: random.stream(seed, 1),
+  }
+
+  while simulation.now < hunt.end() { simulation.step(observe) }
+  simulation.conditions = Conditions {}
+  while not simulation.is_settled() { simulation.step(observe) }
+  simulation
+}
+
+fn Simulation.is_settled(self) -> Bool {
+  @coordinator.ledger.under_way.items.all(count => count == 0)
+    and @solvers.items.all(
+      solver => solver.device.current is none and solver.device.unconfirmed.is_empty()
+    )
+}
+
+fn Simulation.step(edit self, observe: fn(Minute, VolunteerId, Event)) {
+  while @network.next_arrival(@now) is some(packet) { @deliver(packet) }
+
+  for number in 0..@solvers.items.size {
+    @update_silence(VolunteerId(number))
+    @run_device(VolunteerId(number))
+  }
+
+  for (volunteer, offer) in @coordinator.tick(@now) {
+    @events.push((volunteer, :sent(offer)))
+    @send(:to_device(volunteer, :offer(offer)))
+  }
+
+  for (volunteer, event) in @events { observe(@now, volunteer, event) }
+  @events.clear()
+  @now += 1
+}
+
+fn Simulation.send(edit self, packet: Packet) { @network.send(packet, @now, @conditions.faults) }
+
+fn Simulation.deliver(edit self, packet: Packet) {
+  match packet {
+    :to_device(volunteer, message) => @deliver_to_device(volunteer, message)
+    :from_device(volunteer, message) => {
+      reply = @coordinator.receive(volunteer, message, @now) else return
+      @send(:to_device(volunteer, reply))
+    }
+  }
+}
+
+fn Simulation.deliver_to_device(edit self, volunteer: VolunteerId, message: ToDevice) {
+  edit solver = @solvers[volunteer]
+  if solver.silent_until is not none { return }
+
+  before = solver.device.current
+  solver.device.receive(message)
+  :offer(offer) = message else return
+  @events.push((volunteer, :received(offer)))
+  if solver.device.current == before { return }
+
+  @events.push((volunteer, :started(offer)))
+  minutes = Int(@coordinator.ledger.hunt.drafts[offer.draft].minutes)
+  is_abandoned = @rng.below(100) < @conditions.abandonment
+  solver.solves_at = if is_abandoned {
+    none
+  } else {
+    @now + @rng.between(minutes.ceil_div(2), minutes)
+  }
+}
+
+fn Simulation.update_silence(edit self, volunteer: VolunteerId) {
+  edit solver = @solvers[volunteer]
+  if solver.silent_until == @now {
+    solver.silent_until = none
+    @events.push((volunteer, :came_back))
+  } else if solver.silent_until is none and @rng.below(100 * 60) < @conditions.silence {
+    solver.silent_until = @now + @rng.between(shortest_silence, longest_silence)
+    @events.push((volunteer, :went_silent))
+  }
+}
+
+fn Simulation.run_device(edit self, volunteer: VolunteerId) {
+  edit solver = @solvers[volunteer]
+  if solver.solves_at == @now and solver.device.current is some(offer) {
+    @events.push((volunteer, :solved(offer)))
+    solver.device.end_test(:finished)
+  }
+
+  messages = solver.device.tick(@now)
+  if solver.silent_until is not none { return }
+  for message in messages { @send(:from_device(volunteer, message)) }
+}

@@ -1,0 +1,144 @@
+// Whole hunts, with every device acting at once. The checks go by what really happened, and use
+// none of the code's own rules.
+import ./hunt { Draft, DraftId, Positive, Puzzle, PuzzleId, Volunteer }
+import ./ledger { Ledger, Status }
+import ./samples { daily, draft_of, maze, small_hunt }
+
+data Entry { at: Minute, volunteer: VolunteerId, offer: Offer }
+
+data History { first_sent: List<Entry> = [], received: List<Entry> = [], solved: List<Entry> = [] }
+
+fn gives_answer(hunt: Hunt, entry: Entry, volunteer: VolunteerId, puzzle: PuzzleId) -> Bool {
+  seen = hunt.drafts[entry.offer.draft].puzzle
+  entry.volunteer == volunteer and (seen == puzzle or hunt.puzzles[seen].gives_away.has(puzzle))
+}
+
+// These tests only use hours that are the same every day.
+fn is_within_hours(volunteer: Volunteer, minute: Minute) -> Bool {
+  clock = minute % 1440
+  volunteer.hours.any(shift => {
+    (from, to) = (shift.from.minutes, shift.to.minutes)
+    if from < to { from <= clock < to } else { clock >= from or clock < to }
+  })
+}
+
+fn History.check_event(edit self, hunt: Hunt, at: Minute, volunteer: VolunteerId, event: Event) {
+  match event {
+    :sent(offer) => if @first_sent.all(
+      entry => entry.offer != offer or entry.volunteer != volunteer
+    ) {
+      draft = hunt.drafts[offer.draft]
+      expect not @first_sent.any(entry => gives_answer(hunt, entry, volunteer, draft.puzzle))
+      expect draft.ready_at <= at and at + draft.minutes <= offer.due <= Int(hunt.days) * 1440
+      for minute in at..offer.due { expect is_within_hours(hunt.volunteers[volunteer], minute) }
+      @first_sent.push(Entry { at, volunteer, offer })
+    }
+    :received(offer) => @received.push(Entry { at, volunteer, offer })
+    :solved(offer) => {
+      puzzle = hunt.drafts[offer.draft].puzzle
+      expect @received.all(
+        entry => entry.offer == offer or not gives_answer(hunt, entry, volunteer, puzzle)
+      )
+      expect @solved.all(entry => entry.offer != offer) and at <= offer.due
+      @solved.push(Entry { at, volunteer, offer })
+    }
+    :started(_) | :went_silent | :came_back => {}
+  }
+}
+
+// Runs a hunt, checks the rules as it goes and at its end, and returns the coordinator's ledger.
+fn audited_run(hunt: Hunt, conditions: Conditions, seed: Int) -> Ledger {
+  var history = History {}
+  ended = run(
+    hunt,
+    conditions,
+    seed,
+    (at, volunteer, event) => history.check_event(hunt, at, volunteer, event),
+  )
+  ledger = ended.coordinator.ledger
+  for draft: DraftId, _ in hunt.drafts {
+    expect ledger.finished[draft] == history.solved.count(entry => entry.offer.draft == draft)
+  }
+
+  everyone = List.filled_by(hunt.volunteers.size, number => VolunteerId(number))
+  for puzzle: PuzzleId, _ in hunt.puzzles {
+    fresh = everyone.filter(
+      volunteer => not history.first_sent.any(entry => gives_answer(hunt, entry, volunteer, puzzle))
+    )
+    expect ledger.fresh_solvers(puzzle) == fresh and ledger.fresh_count(puzzle) == fresh.size
+  }
+
+  ledger
+}
+
+// Spoiler links may repeat, form cycles or lead from a puzzle to itself.
+fn random_hunt(edit rng: Rng) -> Hunt {
+  var hunt = Hunt { days: 1, puzzles: [], drafts: [], volunteers: [] }
+  puzzle_count = rng.between(0, 6)
+  for number in 0..puzzle_count {
+    gives_away = List.filled_by(rng.below(3), _ => PuzzleId(rng.below(puzzle_count)))
+    hunt.puzzles.push(Puzzle { name: "P{number}", gives_away })
+    for revision in 1..=rng.between(1, 3) {
+      draft = draft_of(PuzzleId(number), revision, rng.below(1000), Positive(rng.between(1, 3)))
+      hunt.drafts.push(Draft { ..draft, minutes: Positive(rng.between(1, 120)) })
+    }
+  }
+
+  for number in 0..rng.between(0, 8) {
+    hours = List.filled_by(rng.below(4), _ => daily(rng.below(24) * 60, rng.below(25) * 60))
+    hunt.volunteers.push(Volunteer { name: "V{number}", hours })
+  }
+
+  hunt
+}
+
+test "the rules hold in any hunt, under any conditions" (seed: u32) {
+  set_time_limit(120s)
+  var rng = random.new(seed)
+  hunt = random_hunt(edit rng)
+  faults = Faults {
+    loss: rng.below(80),
+    duplication: rng.below(101),
+    max_delay: Positive(1 << rng.below(9)),
+  }
+
+  _ = audited_run(
+    hunt,
+    Conditions { faults, silence: rng.below(50), abandonment: rng.below(60) },
+    seed,
+  )
+}
+
+test "the rules hold at the extremes" {
+  faults = Faults { loss: each(0, 100), duplication: each(0, 100), max_delay: each(1, 5000) }
+  _ = audited_run(
+    small_hunt(3),
+    Conditions { faults, silence: each(0, 100), abandonment: each(0, 100) },
+    1,
+  )
+}
+
+test "when nothing goes wrong, nobody's freshness is wasted" (seed: u32) {
+  ledger = audited_run(small_hunt(4), Conditions {}, seed)
+  expect ledger.finished.items == [1, 1, 1] and ledger.tests.size == 3
+}
+
+test "work is reassigned until it's done or nobody fresh is left" (seed: u32) {
+  faults = Faults { loss: 40, duplication: 20, max_delay: 20 }
+  hunt = small_hunt(4)
+  ledger = audited_run(hunt, Conditions { faults, silence: 20, abandonment: 50 }, seed)
+  for id: DraftId, draft in hunt.drafts {
+    expect ledger.finished[id] >= 1 or ledger.fresh_count(draft.puzzle) == 0
+  }
+}
+
+test "a test that everyone abandons goes round the whole panel once" {
+  hunt = Hunt { ..small_hunt(4), drafts: [draft_of(maze)] }
+  ledger = audited_run(hunt, Conditions { abandonment: 100 }, 1)
+  expect ledger.tests.map(sent => sent.status) == List.filled(4, Status.handed_back)
+}
+
+test "a first draft that wants the whole panel still leaves someone for its revision" {
+  drafts: List<Draft> = [draft_of(maze, tests_wanted: 4), draft_of(maze, 2, ready_at: 2000)]
+  expect audited_run(Hunt { ..small_hunt(4), drafts }, Conditions {}, 1).finished.items == [3, 1]
+}
