@@ -1,4 +1,5 @@
 // Time in a hunt, and the hours in which a volunteer is available.
+import json { Json }
 
 // Minutes since the midnight that begins day 1.
 pub type Minute = Int
@@ -16,6 +17,19 @@ ClockTime is Shown {
   }
 }
 
+pub ClockTime is FromText {
+  misfit = "must be a time from 00:00 to 24:00"
+
+  fn read(text: Str) -> ClockTime? {
+    (hour_digits, some(minute_digits)) = text.cut(':') else return none
+    if hour_digits.size > 2 or minute_digits.size != 2 { return none }
+    hour = try hour_digits.parse_digits(10)
+    minute = try minute_digits.parse_digits(10)
+    is_valid = (hour < 24 and minute < 60) or (hour == 24 and minute == 0)
+    if is_valid { ClockTime { minutes: Int(hour * 60 + minute) } } else { none }
+  }
+}
+
 pub fn start_of_day(day: Int) -> Minute { (day - 1) * minutes_per_day }
 
 pub fn day_of(minute: Minute) -> Int { minute.floor_div(minutes_per_day) + 1 }
@@ -28,6 +42,8 @@ pub fn describe(minute: Minute) -> Text {
 // Hours that begin on each of `days`, or on every day if that's none. If `to` isn't after `from`,
 // they end on the next day.
 pub data Shift { from: ClockTime, to: ClockTime, days: List<Day>? = none }
+
+pub Shift is Json
 
 // When the shift that begins on `day` ends, if there is one and it includes `minute`.
 fn Shift.end_around(self, day: Int, minute: Minute) -> Minute? {

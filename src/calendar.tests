@@ -54,3 +54,12 @@ test "there's room only for a stretch that's unbroken and ends in time" {
   expect has_room(shifts, 120, 0, 3 * 1440) and not has_room(shifts, 121, 0, 9 * 1440)
   expect has_room(shifts, 30, 2 * 1440 + 30, 2 * 1440 + 60)
 }
+
+test "every time on the clock reads back, and nothing else is a time" {
+  for minutes in 0..=1440 {
+    expect ClockTime.read("{ClockTime { minutes }}")?.minutes == minutes
+  }
+
+  expect ClockTime.read("9:05")?.minutes == 545
+  expect ClockTime.read(each("", "9", ":30", "9:5", "24:01", "12:60", "-1:00", "09:00:00")) is none
+}

@@ -1,0 +1,103 @@
+// Reads the JSON file in which editors enter a hunt.
+import json { Json }
+import unicode
+import ./calendar { ClockTime, Day, Shift }
+import ./hunt { Draft, Hunt, Positive, Puzzle, PuzzleId, Volunteer }
+
+type Name = Text where is_name(it), "can't be blank or hold control characters"
+
+fn is_name(text: Str) -> Bool {
+  not unicode.trim(text).is_empty() and not text.chars.any(char => char.is_unsafe_to_print())
+}
+
+data HuntEntry is Json { days: Day, puzzles: List<PuzzleEntry>, volunteers: List<VolunteerEntry> }
+data PuzzleEntry { name: Name, gives_away: List<Name> = [], drafts: List<DraftEntry> }
+data VolunteerEntry { name: Name, hours: List<Shift> }
+
+data DraftEntry {
+  day: Day = 1,
+  at: ClockTime = ClockTime { minutes: 0 },
+  minutes: Positive,
+  tests: Positive = 1,
+}
+
+pub type Mistake =
+  | repeated_name(Text)
+  | unknown_puzzle(spoiler: Text, target: Text)
+  | draft_out_of_order(puzzle: Text, revision: Int)
+
+Mistake is Shown {
+  fn text(self) -> Text {
+    match self {
+      :repeated_name(name) => "\"{name}\" is listed twice"
+      :unknown_puzzle(spoiler, target) =>
+        "\"{spoiler}\" gives away \"{target}\", which isn't a puzzle"
+      :draft_out_of_order(puzzle, revision) =>
+        "draft {revision} of \"{puzzle}\" is ready before the one that it revises"
+    }
+  }
+}
+
+pub fn parse(bytes: [u8]) -> Hunt {
+  entry = json.decode_strict<HuntEntry>(bytes)
+  puzzle_numbers = number_names(entry.puzzles.map(puzzle => puzzle.name))
+  _ = number_names(entry.volunteers.map(volunteer => volunteer.name))
+
+  var drafts = List<Draft>()
+  for number, puzzle in entry.puzzles { drafts.append(puzzle.to_drafts(PuzzleId(number))) }
+
+  Hunt {
+    days: entry.days,
+    puzzles: entry.puzzles.map(puzzle => puzzle.to_puzzle(puzzle_numbers)),
+    drafts,
+    volunteers: entry.volunteers.map(volunteer => Volunteer {
+      name: volunteer.name,
+      hours: volunteer.hours,
+    }),
+  }
+}
+
+// Maps each name's key to its position. One person listed twice would count as fresh twice, so
+// names that differ only in case or outer spaces are the same.
+fn number_names(names: [Name]) -> Map<Text, Int> {
+  var numbers = Map<Text, Int>()
+  for number, name in names {
+    key = unicode.name_key(name)
+    if numbers.has(key) { fail Mistake.repeated_name(name) }
+    numbers[key] = number
+  }
+
+  numbers
+}
+
+fn PuzzleEntry.to_puzzle(self, numbers: Map<Text, Int>) -> Puzzle {
+  var gives_away = List<PuzzleId>()
+  for target in @gives_away {
+    key = unicode.name_key(target)
+    number = numbers.get(key) else fail Mistake.unknown_puzzle(@name, target)
+    if key != unicode.name_key(@name) { gives_away.push_unique(PuzzleId(number)) }
+  }
+
+  Puzzle { name: @name, gives_away }
+}
+
+fn PuzzleEntry.to_drafts(self, puzzle: PuzzleId) -> List<Draft> {
+  var drafts = List<Draft>()
+  for entry in @drafts {
+    revision = drafts.size + 1
+    ready_at = calendar.start_of_day(entry.day) + entry.at.minutes
+    if drafts.last() is some(previous) and ready_at < previous.ready_at {
+      fail Mistake.draft_out_of_order(@name, revision)
+    }
+
+    drafts.push(Draft {
+      puzzle,
+      revision,
+      ready_at,
+      minutes: entry.minutes,
+      tests_wanted: entry.tests,
+    })
+  }
+
+  drafts
+}

@@ -1,0 +1,57 @@
+import ./samples { daily, draft_of }
+
+const sample = `
+  {
+    "days": 3,
+    "puzzles": [
+      {"name": "Meta", "gives_away": ["Maze"], "drafts": [{"minutes": 60}]},
+      {"name": "Maze", "drafts": [
+        {"day": 2, "at": "09:30", "minutes": 60, "tests": 2}, {"day": 3, "minutes": 60}
+      ]}
+    ],
+    "volunteers": [
+      {"name": "Ana", "hours": [{"from": "18:00", "to": "22:00", "days": [2]}]},
+      {"name": "Bo", "hours": []}
+    ]
+  }
+  `
+
+fn complaint(original: Str, replacement: Str) -> Text {
+  _ = parse(sample.replace(original, replacement)) catch e { return "{e}" }
+  "accepted"
+}
+
+test "a hunt is read with its defaults" {
+  expect parse(sample) == Hunt {
+    days: 3,
+    puzzles: [
+      Puzzle { name: "Meta", gives_away: [PuzzleId(1)] },
+      Puzzle { name: "Maze", gives_away: [] },
+    ],
+    drafts: [
+      draft_of(PuzzleId(0)),
+      draft_of(PuzzleId(1), 1, 2010, 2),
+      draft_of(PuzzleId(1), 2, 2880),
+    ],
+    volunteers: [
+      Volunteer { name: "Ana", hours: [Shift { ..daily(1080, 1320), days: [2] }] },
+      Volunteer { name: "Bo", hours: [] },
+    ],
+  }
+}
+
+test "a link that's repeated, or leads back to its own puzzle, adds nothing" {
+  expect parse(sample.replace(`["Maze"]`, `["Maze", "maze", "Meta"]`)) == parse(sample)
+}
+
+test complaint {
+  `"Bo"`, `"ANA "`           => `"ANA " is listed twice`
+  `"Meta"`, `"maze"`         => `"Maze" is listed twice`
+  `["Maze"]`, `["Maize"]`    => `"Meta" gives away "Maize", which isn't a puzzle`
+  `"day": 3`, `"day": 1`     => `draft 2 of "Maze" is ready before the one that it revises`
+  `gives_away`, `spoils`     => `"puzzles[0]": line 4: the name at column 22 isn't allowed here`
+  `"tests": 2`, `"tests": 0` => `"puzzles[1].drafts[0].tests": must be at least 1`
+  `22:00`, `25:00`           => `"volunteers[0].hours[0].to": must be a time from 00:00 to 24:00`
+  `"Bo"`, `" "`              => `"volunteers[1].name": can't be blank or hold control characters`
+  `"Bo"`, `"B\no"`           => `"volunteers[1].name": can't be blank or hold control characters`
+}
