@@ -42,3 +42,8 @@ pub fn Hunt.drafts_before_their_spoilers(self) -> List<DraftId> {
     .filled_by(@drafts.size, number => DraftId(number))
     .sorted_by(id => (reach[Int(@drafts[id].puzzle)], @drafts[id].ready_at))
 }
+
+pub fn Hunt.draft_name(self, id: DraftId) -> Text {
+  draft = @drafts[id]
+  "{@puzzles[draft.puzzle].name} v{draft.revision}"
+}

@@ -1,0 +1,68 @@
+// What the coordinator tells the editors when the hunt's testing is over.
+import unicode { Align }
+import ./hunt { DraftId, PuzzleId, VolunteerId }
+import ./ledger { Ledger, Status }
+
+pub fn report(ledger: Ledger) -> Text {
+  [completed_tests(ledger), running_out(ledger), totals(ledger)].join("\n")
+}
+
+fn completed_tests(ledger: Ledger) -> Text {
+  var rows: List<List<Text>> = [["Draft", "Finished", "Wanted", "Tested by"]]
+  for id: DraftId, draft in ledger.hunt.drafts {
+    testers = ledger.tests
+      .filter(sent => sent.draft == id and sent.status is :finished)
+      .map(sent => sent.volunteer)
+    rows.push([
+      ledger.hunt.draft_name(id),
+      "{ledger.finished[id]}",
+      "{draft.tests_wanted}",
+      names(ledger, testers),
+    ])
+  }
+
+  section("Completed tests", rows)
+}
+
+fn running_out(ledger: Ledger) -> Text {
+  var rows: List<List<Text>> = [["Puzzle", "Fresh", "Tests needed", "Still fresh"]]
+  for id: PuzzleId, puzzle in ledger.hunt.puzzles {
+    if not is_running_out(ledger, id) { continue }
+    fresh = ledger.fresh_solvers(id)
+    rows.push([puzzle.name, "{fresh.size}", "{ledger.tests_needed(id)}", names(ledger, fresh)])
+  }
+
+  section("Running out of fresh solvers", rows)
+}
+
+// Whether nobody would be left after the tests that the puzzle still needs, and one more revision
+// that wants as many as its latest draft.
+fn is_running_out(ledger: Ledger, puzzle: PuzzleId) -> Bool {
+  latest = ledger.hunt.drafts.last_where(draft => draft.puzzle == puzzle)
+  next_revision = if latest is some(draft) { Int(draft.tests_wanted) } else { 1 }
+  ledger.fresh_count(puzzle) <= ledger.tests_needed(puzzle) + next_revision
+}
+
+fn totals(ledger: Ledger) -> Text {
+  sent = ledger.tests.size.with_noun("test", "tests")
+  finished = count(ledger, :finished)
+  handed_back = count(ledger, :handed_back)
+  unanswered = ledger.tests.size - finished - handed_back
+  "{sent} sent out: {finished} finished, {handed_back} handed back, {unanswered} unanswered\n"
+}
+
+fn count(ledger: Ledger, status: Status) -> Int {
+  ledger.tests.count(sent => sent.status == status)
+}
+
+fn names(ledger: Ledger, volunteers: [VolunteerId]) -> Text {
+  if volunteers.is_empty() { return "nobody" }
+  volunteers.map(id => ledger.hunt.volunteers[id].name).join(", ")
+}
+
+// The first row has the headings.
+fn section(title: Str, rows: [List<Text>]) -> Text {
+  if rows.size == 1 { return "{title}: none\n" }
+  table = unicode.format_table(rows, [Align.left, :right, :right])
+  "{title}\n" + table.lines().map(line => "  {line}\n").join("")
+}
