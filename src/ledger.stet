@@ -16,6 +16,7 @@ pub data Test { draft: DraftId, volunteer: VolunteerId, status: Status }
 pub type Ledger {
   pub readonly hunt: Hunt,
   pub readonly tests: List<Test>,
+  pub readonly changes: List<(TestId, Status)> = [],  // each change of status, in order
   pub readonly spoiled: SideTable<PuzzleId, Set<VolunteerId>>,
   pub readonly finished: SideTable<DraftId, Int>,
   pub readonly under_way: SideTable<DraftId, Int>,
@@ -206,6 +207,7 @@ pub fn Ledger.update(edit self, id: TestId, status: Status) -> ignorable Bool {
   before = @tests[id]
   if before.status is :finished | :handed_back or before.status == status { return false }
   @tests[id].status = status
+  @changes.push((id, status))
   if before.status is :under_way { @under_way[before.draft] -= 1 }
   if status is :under_way { @under_way[before.draft] += 1 }
   if status is :finished { @finished[before.draft] += 1 }

@@ -7,10 +7,12 @@ import ./hunt_file
 import ./network { Faults, Percent }
 import ./report { report }
 import ./simulation { Conditions }
+import ./timeline
 
 // Simulates a volunteer panel testing a puzzle hunt's drafts over an unreliable network.
 data Options {
   hunt: cli.FileOrDash,     // the hunt, as JSON
+  timeline: Bool,           // print each event before the report
   seed: Int = 1,            // the same seed gives the same run
   loss: Percent = 20,       // percent of messages that are lost
   duplicate: Percent = 10,  // percent of the rest that arrive twice
@@ -38,7 +40,10 @@ fn main() -> u8 {
   bytes = io.reader_or_stdin(options.hunt.path()).read_all() catch e { return complain(2, "{e}") }
   hunt = hunt_file.parse(bytes) catch e { return complain(1, "{e}") }
 
-  ended = simulation.run(hunt, options.conditions(), options.seed, (_, _, _) => {})
+  ended = simulation.run(hunt, options.conditions(), options.seed, (now, volunteer, event) => {
+    if options.timeline { Console.print(timeline.line(hunt, now, volunteer, event)) }
+  })
+
   network = ended.network
   messages = network.sent.with_noun("message", "messages")
   traffic = "{messages} sent: {network.lost.with_commas()} lost, {network.duplicated.with_commas()} duplicated"

@@ -60,3 +60,14 @@ test "a mistake in the hunt exits with 1, and one in the command with 2" with sc
     }
   })
 }
+
+test "the timeline shows an abandoned test being handed back" with scenarios {
+  with_tool(() => {
+    expect run_command("solo.json {calm} --abandon 100 --timeline").stdout.lines()[..4] == [
+      "day 1 09:00  coordinator sends Maze v1 to Ana",
+      "day 1 09:01  Ana receives Maze v1",
+      "day 1 09:01  Ana accepts Maze v1, due day 1 09:31",
+      "day 1 09:32  coordinator marks Ana's test of Maze v1 as handed back",
+    ]
+  })
+}

@@ -3,7 +3,8 @@ import random { Rng }
 import ./calendar { Minute }
 import ./coordinator { Coordinator }
 import ./device { Device }
-import ./hunt { Hunt, VolunteerId }
+import ./hunt { DraftId, Hunt, VolunteerId }
+import ./ledger { Status }
 import ./network { Faults, Network, Percent }
 import ./protocol { Offer, ToCoordinator, ToDevice }
 
@@ -17,7 +18,7 @@ pub data Conditions {
   abandonment: Percent = 0,  // a solver's chance of walking away from a test
 }
 
-// What really happens, which the coordinator may learn late or never.
+// What happens to a volunteer. The coordinator may learn of it late, or never.
 pub type Event =
   | sent(Offer)
   | received(Offer)
@@ -25,6 +26,7 @@ pub type Event =
   | solved(Offer)
   | went_silent
   | came_back
+  | recorded(DraftId, Status)  // The coordinator changed a test's status.
 
 pub type Packet = to_device(VolunteerId, ToDevice) | from_device(VolunteerId, ToCoordinator)
 
@@ -76,6 +78,7 @@ fn Simulation.is_settled(self) -> Bool {
 }
 
 fn Simulation.step(edit self, observe: fn(Minute, VolunteerId, Event)) {
+  changes_before = @coordinator.ledger.changes.size
   while @network.next_arrival(@now) is some(packet) { @deliver(packet) }
 
   for number in 0..@solvers.items.size {
@@ -83,7 +86,13 @@ fn Simulation.step(edit self, observe: fn(Minute, VolunteerId, Event)) {
     @run_device(VolunteerId(number))
   }
 
-  for (volunteer, offer) in @coordinator.tick(@now) {
+  offers = @coordinator.tick(@now)
+  for (id, status) in @coordinator.ledger.changes[changes_before..] {
+    changed = @coordinator.ledger.tests[id]
+    @events.push((changed.volunteer, :recorded(changed.draft, status)))
+  }
+
+  for (volunteer, offer) in offers {
     @events.push((volunteer, :sent(offer)))
     @send(:to_device(volunteer, :offer(offer)))
   }

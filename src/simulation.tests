@@ -42,7 +42,7 @@ fn History.check_event(edit self, hunt: Hunt, at: Minute, volunteer: VolunteerId
       expect @solved.all(entry => entry.offer != offer) and at <= offer.due
       @solved.push(Entry { at, volunteer, offer })
     }
-    :started(_) | :went_silent | :came_back => {}
+    :started(_) | :went_silent | :came_back | :recorded(_, _) => {}
   }
 }
 
