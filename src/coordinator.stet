@@ -102,7 +102,10 @@ fn Coordinator.renew(edit self, id: TestId, volunteer: VolunteerId, now: Minute)
 pub fn Coordinator.tick(edit self, now: Minute) -> List<(VolunteerId, Offer)> {
   claim every (volunteer, offer) in result { is_on_record(@ledger, Int(volunteer), offer) }
 
-  for volunteer in 0..@contacts.items.size { @notice_silence(VolunteerId(volunteer), now) }
+  // Only a device's report can change what counts as finished.
+  claim @ledger.finished.items == old @ledger.finished.items
+
+  for number in 0..@contacts.items.size { @notice_silence(VolunteerId(number), now) }
   @assign_tests(now)
   @offers_to_send(now)
 }

@@ -60,11 +60,8 @@ fn audited_run(hunt: Hunt, conditions: Conditions, seed: Int) -> Ledger {
     expect ledger.finished[draft] == history.solved.count(entry => entry.offer.draft == draft)
   }
 
-  everyone = List.filled_by(hunt.volunteers.size, number => VolunteerId(number))
   for puzzle: PuzzleId, _ in hunt.puzzles {
-    fresh = everyone.filter(
-      volunteer => not history.first_sent.any(entry => gives_answer(hunt, entry, volunteer, puzzle))
-    )
+    fresh = fresh_after(hunt, history.first_sent, puzzle)
     expect ledger.fresh_solvers(puzzle) == fresh and ledger.fresh_count(puzzle) == fresh.size
   }
 
@@ -107,6 +104,46 @@ test "the rules hold in any hunt, under any conditions" (seed: u32) {
     Conditions { faults, silence: rng.below(50), abandonment: rng.below(60) },
     seed,
   )
+}
+
+fn fresh_after(hunt: Hunt, sent: [Entry], puzzle: PuzzleId) -> List<VolunteerId> {
+  List
+    .filled_by(hunt.volunteers.size, number => VolunteerId(number))
+    .filter(volunteer => not sent.any(entry => gives_answer(hunt, entry, volunteer, puzzle)))
+}
+
+fn is_last_after(hunt: Hunt, sent: [Entry], volunteer: VolunteerId, puzzle: PuzzleId) -> Bool {
+  (hunt.puzzles[puzzle].gives_away + [puzzle]).any(
+    lost => fresh_after(hunt, sent, lost) == [volunteer]
+  )
+}
+
+// The network is perfect here, so that the coordinator knows who is really available.
+test "a last fresh solver is never used while someone who isn't one could take the test" (
+  seed: u32,
+) {
+  var rng = random.new(seed), sent = List<Entry>(), ended_at = Map<(VolunteerId, DraftId), Minute>()
+  hunt = random_hunt(edit rng)
+  _ = run(hunt, Conditions { abandonment: 30 }, seed, (at, volunteer, event) => {
+    if event is :sent(offer) { sent.push(Entry { at, volunteer, offer }) }
+    if event is :recorded(draft, _) { ended_at[(volunteer, draft)] = at }
+  })
+
+  sent.sort_by(entry => Int(entry.offer.id))
+  for position, entry in sent {
+    earlier = sent[..position]
+    draft = hunt.drafts[entry.offer.draft]
+    if not is_last_after(hunt, earlier, entry.volunteer, draft.puzzle) { continue }
+
+    minutes = List.filled_by(draft.minutes, offset => entry.at + offset)
+    for other in fresh_after(hunt, earlier, draft.puzzle) {
+      has_time = minutes.all(minute => is_within_hours(hunt.volunteers[other], minute))
+      is_busy = earlier.any(
+        held => held.volunteer == other and ended_at[(other, held.offer.draft)] > entry.at
+      )
+      expect is_busy or not has_time or is_last_after(hunt, earlier, other, draft.puzzle)
+    }
+  }
 }
 
 test "the rules hold at the extremes" {
