@@ -17,3 +17,20 @@
 4. A test that counts was finished by someone who hadn't been given the answer.
 5. A test that's abandoned, or whose device goes silent, goes to someone else.
 6. Nobody is asked to test outside their hours, or works on two tests at once.
+
+## Other rules
+- Eligible means fresh for the puzzle. Available means that the device has checked in as free in
+  the last 15 minutes, and that the draft's minutes fit in the volunteer's hours and in the hunt.
+- A test is due 30 minutes after it would end if it began at once, or when the volunteer's hours or
+  the hunt end, if that's sooner. A device hands back what isn't finished by then.
+- A device that gets a newer offer hands back its current test, and never starts an older one.
+- A result that comes after its test was reassigned still counts, so a draft can get more tests than
+  it wanted.
+- A revision doesn't retire the drafts before it. Each is offered until it has had its tests.
+- A draft may be dated after the last day. It's never offered, but a solver is saved for it.
+- A volunteer with no hours left still counts as fresh.
+- Names that differ only in case or outer spaces are the same name.
+- A simulated solver takes from half to all of a draft's minutes. A silence lasts from 10 minutes to
+  6 hours, and the solver works on through it. Nodes don't lie or lose their memory, and their
+  clocks agree.
+- After the last day the faults stop, and the report waits for results that are still on devices.
