@@ -30,11 +30,8 @@ pub fn choose(
     every other in available { scarcity(ledger, draft, other) != :spare }
   }
 
-  least = scarcity(
-    ledger,
-    draft,
-    try available.min_by(volunteer => Int(scarcity(ledger, draft, volunteer))),
-  )
+  least_scarce = try available.min_by(volunteer => Int(scarcity(ledger, draft, volunteer)))
+  least = scarcity(ledger, draft, least_scarce)
   if least is :last_for_unfinished_draft and available.size > 1 { return none }
 
   chosen = try available
@@ -45,7 +42,7 @@ pub fn choose(
 }
 
 // The test would use up the last fresh solver of some puzzle.
-pub spec fn empties_a_puzzle(ledger: Ledger, draft: DraftId, volunteer: VolunteerId) -> Bool {
+spec fn empties_a_puzzle(ledger: Ledger, draft: DraftId, volunteer: VolunteerId) -> Bool {
   any puzzle in 0..ledger.hunt.puzzles.size {
     reveals(ledger.hunt, draft, puzzle) and ledger.is_alone_fresh(volunteer, puzzle)
   }

@@ -91,7 +91,7 @@ fn Coordinator.was_sent(self, id: TestId, volunteer: VolunteerId) -> Bool {
   @ledger.tests.get(Int(id))?.volunteer == volunteer
 }
 
-// Keeps a test from lapsing, or takes up one that has, unless the volunteer has had another since.
+// Keeps a test from lapsing, or takes up one that has, unless the volunteer is busy with another.
 fn Coordinator.renew(edit self, id: TestId, volunteer: VolunteerId, now: Minute) {
   if @contacts[volunteer].test_id() is some(current) and current != id { return }
   @ledger.update(id, :under_way)

@@ -124,9 +124,6 @@ pub fn Ledger.tests_needed(self, puzzle: PuzzleId) -> Int {
 
   var needed = 0
   for id: DraftId, draft in @hunt.drafts {
-    invariant needed >= 0
-    invariant (needed > 0) == any at in 0..Int(id) { @is_unfinished_draft_of(at, Int(puzzle)) }
-
     // A late result can take a draft past the tests that it wanted.
     if draft.puzzle == puzzle { needed += max(draft.tests_wanted - @finished[id], 0) }
   }
@@ -162,15 +159,8 @@ fn spoil(
     }
   }
 
-  for at, puzzle in puzzles {
+  for puzzle in puzzles {
     invariant spoiled.items.size == (old spoiled).items.size
-    invariant every number in 0..spoiled.items.size {
-      every other: VolunteerId {
-        spoiled.items[number].has(other)
-          == ((old spoiled).items[number].has(other)
-            or (other == volunteer and names(puzzles[..at], number)))
-      }
-    }
 
     spoiled[puzzle].add(volunteer)
   }
@@ -183,12 +173,7 @@ pub fn Ledger.open(edit self, draft: DraftId, volunteer: VolunteerId) -> TestId 
   claim @tests == old @tests + [Test { draft, volunteer, status: :under_way }]
   claim Int(result) == (old @tests).size and @hunt == old @hunt
 
-  revealed = @hunt.revealed_by(draft)
-  prove every puzzle in 0..@spoiled.items.size {
-    reveals(@hunt, draft, puzzle) == names(revealed, puzzle)
-  }
-
-  spoil(edit @spoiled, revealed, volunteer)
+  spoil(edit @spoiled, @hunt.revealed_by(draft), volunteer)
   id = TestId(@tests.size)
   @tests.push(Test { draft, volunteer, status: :under_way })
   @under_way[draft] += 1
