@@ -119,11 +119,8 @@ fn is_last_after(hunt: Hunt, sent: [Entry], volunteer: VolunteerId, puzzle: Puzz
 }
 
 // The network is perfect here, so that the coordinator knows who is really available.
-test "a last fresh solver is never used while someone who isn't one could take the test" (
-  seed: u32,
-) {
-  var rng = random.new(seed), sent = List<Entry>(), ended_at = Map<(VolunteerId, DraftId), Minute>()
-  hunt = random_hunt(edit rng)
+fn audit_last_solvers(hunt: Hunt, seed: Int) {
+  var sent = List<Entry>(), ended_at = Map<(VolunteerId, DraftId), Minute>()
   _ = run(hunt, Conditions { abandonment: 30 }, seed, (at, volunteer, event) => {
     if event is :sent(offer) { sent.push(Entry { at, volunteer, offer }) }
     if event is :recorded(draft, _) { ended_at[(volunteer, draft)] = at }
@@ -143,6 +140,19 @@ test "a last fresh solver is never used while someone who isn't one could take t
       )
       expect is_busy or not has_time or is_last_after(hunt, earlier, other, draft.puzzle)
     }
+  }
+}
+
+// Few hunts offer this choice, so each run tries several, with a small panel that's always there.
+test "a last fresh solver is never used while someone who isn't one could take the test" (
+  seed: u32,
+) {
+  set_time_limit(120s)
+  var rng = random.new(seed)
+  audit_last_solvers(random_hunt(edit rng), seed)
+  for _ in 0..10 {
+    volunteers = small_hunt(rng.between(2, 4)).volunteers
+    audit_last_solvers(Hunt { ..random_hunt(edit rng), volunteers }, seed)
   }
 }
 
