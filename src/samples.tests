@@ -1,5 +1,6 @@
-// Small hunts for the other modules' tests.
-import ./calendar { ClockTime, Minute, Shift }
+// Small hunts for the other modules' tests, both fixed and generated.
+import random { Rng }
+import ./calendar { ClockTime, Day, Minute, Shift }
 import ./hunt { Draft, DraftId, Hunt, Positive, Puzzle, PuzzleId, Volunteer, VolunteerId }
 
 pub const ana = VolunteerId(0)
@@ -42,4 +43,50 @@ pub fn small_hunt(panel_size: Size) -> Hunt {
     drafts: [draft_of(maze), draft_of(rebus), draft_of(meta)],
     volunteers: names[..panel_size].map(name => Volunteer { name, hours: [daily(0, 1440)] }),
   }
+}
+
+// Spoiler links may repeat, form cycles or lead from a puzzle to itself. Some drafts and shifts are
+// dated after the last day.
+pub fn random_hunt(edit rng: Rng, max_days: Int) -> Hunt {
+  days = rng.between(1, max_days)
+  var hunt = Hunt { days: Day(days), puzzles: [], drafts: [], volunteers: [] }
+  puzzle_count = rng.between(0, 6)
+  for number in 0..puzzle_count {
+    gives_away = List.filled_by(rng.below(3), _ => PuzzleId(rng.below(puzzle_count)))
+    hunt.puzzles.push(Puzzle { name: "P{number}", gives_away })
+    for revision in 1..=rng.between(1, 3) {
+      ready_at = rng.below(days * 1440 + 200)
+      draft = draft_of(PuzzleId(number), revision, ready_at, Positive(rng.between(1, 3)))
+      hunt.drafts.push(Draft { ..draft, minutes: Positive(rng.between(1, 120)) })
+    }
+  }
+
+  for number in 0..rng.between(0, 8) {
+    hours = List.filled_by(rng.below(4), _ => random_shift(edit rng, days))
+    hunt.volunteers.push(Volunteer { name: "V{number}", hours })
+  }
+
+  hunt
+}
+
+// Its days, if it lists any, may be out of order or repeated.
+fn random_shift(edit rng: Rng, last_day: Int) -> Shift {
+  shift = daily(rng.below(25) * 60, rng.below(25) * 60)
+  if rng.below(2) == 0 { return shift }
+  Shift { ..shift, days: List.filled_by(rng.below(4), _ => Day(rng.between(1, last_day + 1))) }
+}
+
+// Reads someone's hours off the clock, without the calendar module.
+pub fn is_within_hours(volunteer: Volunteer, minute: Minute) -> Bool {
+  (today, clock) = (minute / 1440 + 1, minute % 1440)
+  volunteer.hours.any(shift => {
+    (from, to) = (shift.from.minutes, shift.to.minutes)
+    if from < to { return begins_on(shift, today) and from <= clock < to }
+    (begins_on(shift, today) and clock >= from) or (begins_on(shift, today - 1) and clock < to)
+  })
+}
+
+fn begins_on(shift: Shift, day: Int) -> Bool {
+  days = shift.days else return true
+  days.any(listed => listed == day)
 }

@@ -1,8 +1,8 @@
 // Whole hunts, with every device acting at once. The checks go by what really happened, and use
 // none of the code's own rules.
-import ./hunt { Draft, DraftId, Positive, Puzzle, PuzzleId, Volunteer }
+import ./hunt { Draft, DraftId, Positive, PuzzleId }
 import ./ledger { Ledger, Status }
-import ./samples { daily, draft_of, maze, small_hunt }
+import ./samples { draft_of, is_within_hours, maze, random_hunt, small_hunt }
 
 data Entry { at: Minute, volunteer: VolunteerId, offer: Offer }
 
@@ -11,15 +11,6 @@ data History { first_sent: List<Entry> = [], received: List<Entry> = [], solved:
 fn gives_answer(hunt: Hunt, entry: Entry, volunteer: VolunteerId, puzzle: PuzzleId) -> Bool {
   seen = hunt.drafts[entry.offer.draft].puzzle
   entry.volunteer == volunteer and (seen == puzzle or hunt.puzzles[seen].gives_away.has(puzzle))
-}
-
-// These tests only use hours that are the same every day.
-fn is_within_hours(volunteer: Volunteer, minute: Minute) -> Bool {
-  clock = minute % 1440
-  volunteer.hours.any(shift => {
-    (from, to) = (shift.from.minutes, shift.to.minutes)
-    if from < to { from <= clock < to } else { clock >= from or clock < to }
-  })
 }
 
 fn History.check_event(edit self, hunt: Hunt, at: Minute, volunteer: VolunteerId, event: Event) {
@@ -68,31 +59,10 @@ fn audited_run(hunt: Hunt, conditions: Conditions, seed: Int) -> Ledger {
   ledger
 }
 
-// Spoiler links may repeat, form cycles or lead from a puzzle to itself.
-fn random_hunt(edit rng: Rng) -> Hunt {
-  var hunt = Hunt { days: 1, puzzles: [], drafts: [], volunteers: [] }
-  puzzle_count = rng.between(0, 6)
-  for number in 0..puzzle_count {
-    gives_away = List.filled_by(rng.below(3), _ => PuzzleId(rng.below(puzzle_count)))
-    hunt.puzzles.push(Puzzle { name: "P{number}", gives_away })
-    for revision in 1..=rng.between(1, 3) {
-      draft = draft_of(PuzzleId(number), revision, rng.below(1000), Positive(rng.between(1, 3)))
-      hunt.drafts.push(Draft { ..draft, minutes: Positive(rng.between(1, 120)) })
-    }
-  }
-
-  for number in 0..rng.between(0, 8) {
-    hours = List.filled_by(rng.below(4), _ => daily(rng.below(24) * 60, rng.below(25) * 60))
-    hunt.volunteers.push(Volunteer { name: "V{number}", hours })
-  }
-
-  hunt
-}
-
 test "the rules hold in any hunt, under any conditions" (seed: u32) {
   set_time_limit(120s)
   var rng = random.new(seed)
-  hunt = random_hunt(edit rng)
+  hunt = random_hunt(edit rng, max_days: 3)
   faults = Faults {
     loss: rng.below(80),
     duplication: rng.below(101),
@@ -149,10 +119,10 @@ test "a last fresh solver is never used while someone who isn't one could take t
 ) {
   set_time_limit(120s)
   var rng = random.new(seed)
-  audit_last_solvers(random_hunt(edit rng), seed)
+  audit_last_solvers(random_hunt(edit rng, max_days: 3), seed)
   for _ in 0..10 {
     volunteers = small_hunt(rng.between(2, 4)).volunteers
-    audit_last_solvers(Hunt { ..random_hunt(edit rng), volunteers }, seed)
+    audit_last_solvers(Hunt { ..random_hunt(edit rng, max_days: 1), volunteers }, seed)
   }
 }
 
