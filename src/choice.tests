@@ -1,5 +1,11 @@
+import random { Rng }
+import ./calendar { Shift }
+import ./hunt { Positive }
+import ./ledger { Status }
+import ./model { Model }
 import ./samples {
-  ana, bo, cy, daily, di, draft_of, maze, maze_v1, meta, meta_v1, rebus, rebus_v1, small_hunt,
+  ana, bo, cy, daily, di, draft_of, maze, maze_v1, meta, meta_v1, random_hunt, rebus, rebus_v1,
+  small_hunt,
 }
 
 fn Ledger.waste(edit self, draft: DraftId, volunteer: VolunteerId) {
@@ -72,4 +78,70 @@ test "a draft's further tests leave one fresh solver for each later revision" {
   expect choose(ledger, maze_v1, [bo, cy, di], 0) == bo
   ledger.finish(maze_v1, bo)
   expect choose(ledger, maze_v1, [cy, di], 0) is none
+}
+
+test "a spoiler's further tests leave one fresh solver for each draft that it gives away" {
+  var hunt = small_hunt(4)
+  hunt.drafts[meta_v1].tests_wanted = 4
+  hunt.drafts.push(draft_of(maze, 2, ready_at: 1000))
+  var ledger = Ledger(hunt)
+  ledger.finish(meta_v1, ana)
+  expect choose(ledger, meta_v1, [bo, cy, di], 0) == bo
+  ledger.finish(meta_v1, bo)
+  expect choose(ledger, meta_v1, [cy, di], 0) is none
+}
+
+test "a first test waits for a stand-in who could finish it within a week, and no longer" {
+  var hunt = small_hunt(3)
+  hunt.days = 10
+  hunt.drafts.push(draft_of(maze, 2, ready_at: 1000))
+  hunt.volunteers[cy].hours = [Shift { ..daily(600, 660), days: [8] }]
+  var ledger = Ledger(hunt)
+  ledger.waste(maze_v1, cy)
+  expect choose(ledger, meta_v1, [ana, bo], 660) is none
+  expect choose(ledger, meta_v1, [ana, bo], 659) == ana
+}
+
+// Meta gives away Maze and Rebus. Ana would lose only Maze by it, and Bo only Rebus.
+fn maze_or_rebus(maze_tests: Positive, rebus_tests: Positive) -> Ledger {
+  var hunt = small_hunt(4)
+  hunt.puzzles[meta].gives_away = [maze, rebus]
+  hunt.drafts[maze_v1].tests_wanted = maze_tests
+  hunt.drafts[rebus_v1].tests_wanted = rebus_tests
+  var ledger = Ledger(hunt)
+  ledger.waste(rebus_v1, ana)
+  ledger.waste(maze_v1, bo)
+  ledger
+}
+
+test "a spoiler spends the freshness that fewer tests need" {
+  expect choose(maze_or_rebus(2, 1), meta_v1, [ana, bo], 0) == bo
+  expect choose(maze_or_rebus(1, 2), meta_v1, [bo, ana], 0) == ana
+}
+
+test "a spoiler spends the freshness that more people have" {
+  var ledger = maze_or_rebus(1, 1)
+  ledger.waste(maze_v1, cy)
+  expect choose(ledger, meta_v1, [ana, bo], 0) == bo
+}
+
+// Few hunts offer a close choice, so each run goes through several, a test at a time.
+test "the choice agrees with a plain model, as a panel is used up" (seed: u32) {
+  set_time_limit(120s)
+  var rng = random.new(seed)
+  for _ in 0..10 {
+    var ledger = Ledger(random_hunt(edit rng, max_days: 12))
+    for _ in 0..ledger.hunt.drafts.size * 3 { compare_and_send(edit ledger, edit rng) }
+  }
+}
+
+fn compare_and_send(edit ledger: Ledger, edit rng: Rng) {
+  model = Model { hunt: ledger.hunt, tests: ledger.tests }
+  draft = DraftId(rng.below(model.hunt.drafts.size))
+  now = rng.below(model.hunt.end())
+  available = model.fresh(model.hunt.drafts[draft].puzzle).filter(_ => rng.below(3) > 0)
+  expect choose(ledger, draft, available, now) == model.choose(draft, available, now)
+
+  volunteer = rng.choice(available) else return
+  ledger.update(ledger.open(draft, volunteer), Status.all[rng.below(Status.all.size)])
 }

@@ -1,0 +1,103 @@
+// A slow, plain version of the rules for choosing a solver, as README.md and NOTES.md give them.
+// It works everything out from the list of tests, and calls none of the code that it checks.
+import ./calendar { Minute }
+import ./hunt { DraftId, Hunt, PuzzleId, VolunteerId }
+import ./ledger { Test }
+import ./samples { is_within_hours }
+
+pub data Model { hunt: Hunt, tests: List<Test> = [] }
+
+fn Model.reveals(self, draft: DraftId, puzzle: PuzzleId) -> Bool {
+  seen = @hunt.drafts[draft].puzzle
+  seen == puzzle or @hunt.puzzles[seen].gives_away.has(puzzle)
+}
+
+pub fn Model.is_fresh(self, volunteer: VolunteerId, puzzle: PuzzleId) -> Bool {
+  not @tests.any(sent => sent.volunteer == volunteer and @reveals(sent.draft, puzzle))
+}
+
+pub fn Model.fresh(self, puzzle: PuzzleId) -> List<VolunteerId> {
+  List
+    .filled_by(@hunt.volunteers.size, number => VolunteerId(number))
+    .filter(volunteer => @is_fresh(volunteer, puzzle))
+}
+
+fn Model.fresh_puzzles(self, volunteer: VolunteerId) -> List<PuzzleId> {
+  List
+    .filled_by(@hunt.puzzles.size, number => PuzzleId(number))
+    .filter(puzzle => @is_fresh(volunteer, puzzle))
+}
+
+fn Model.drafts_of(self, puzzle: PuzzleId) -> List<DraftId> {
+  List
+    .filled_by(@hunt.drafts.size, number => DraftId(number))
+    .filter(draft => @hunt.drafts[draft].puzzle == puzzle)
+}
+
+pub fn Model.finished_or_under_way(self, draft: DraftId) -> Int {
+  @tests.count(sent => sent.draft == draft and sent.status is :finished | :under_way)
+}
+
+fn Model.tests_needed(self, puzzle: PuzzleId) -> Int {
+  @drafts_of(puzzle).sum(draft => {
+    finished = @tests.count(sent => sent.draft == draft and sent.status is :finished)
+    max(@hunt.drafts[draft].tests_wanted - finished, 0)
+  })
+}
+
+fn Model.losses(self, draft: DraftId, volunteer: VolunteerId) -> List<PuzzleId> {
+  @fresh_puzzles(volunteer).filter(puzzle => @reveals(draft, puzzle))
+}
+
+pub fn Model.is_last(self, draft: DraftId, volunteer: VolunteerId) -> Bool {
+  @losses(draft, volunteer).any(puzzle => @fresh(puzzle).size == 1)
+}
+
+pub fn Model.is_last_needed(self, draft: DraftId, volunteer: VolunteerId) -> Bool {
+  @losses(draft, volunteer).any(puzzle => @fresh(puzzle).size == 1 and @tests_needed(puzzle) > 0)
+}
+
+fn Model.is_reserved(self, draft: DraftId, volunteer: VolunteerId) -> Bool {
+  @losses(draft, volunteer).any(puzzle => {
+    untried =
+      @drafts_of(puzzle).count(other => other != draft and @finished_or_under_way(other) == 0)
+    @fresh(puzzle).size - 1 < untried
+  })
+}
+
+// In 840ths, which is exact for a panel of up to eight.
+fn Model.price(self, draft: DraftId, volunteer: VolunteerId) -> Int {
+  @losses(draft, volunteer).sum(puzzle => 840 * (@tests_needed(puzzle) + 1) / @fresh(puzzle).size)
+}
+
+fn Model.has_hours_this_week(self, draft: DraftId, volunteer: VolunteerId, now: Minute) -> Bool {
+  var stretch = 0
+  for minute in now..min(now + 7 * 1440, Int(@hunt.days) * 1440) {
+    stretch = if is_within_hours(@hunt.volunteers[volunteer], minute) { stretch + 1 } else { 0 }
+    if stretch == @hunt.drafts[draft].minutes { return true }
+  }
+
+  false
+}
+
+pub fn Model.choose(self, draft: DraftId, available: [VolunteerId], now: Minute) -> VolunteerId? {
+  best = try available.min_by(
+    volunteer => (
+      @is_last_needed(draft, volunteer),
+      @is_last(draft, volunteer),
+      @is_reserved(draft, volunteer) and not @is_last(draft, volunteer),
+      @price(draft, volunteer),
+      @fresh_puzzles(volunteer).size,
+    )
+  )
+
+  if @is_last_needed(draft, best) and available.size > 1 { return none }
+  if not @is_reserved(draft, best) { return best }
+  if @finished_or_under_way(draft) > 0 { return none }
+
+  has_stand_in = @fresh(@hunt.drafts[draft].puzzle).any(other => {
+    not @is_reserved(draft, other) and @has_hours_this_week(draft, other, now)
+  })
+
+  if has_stand_in { none } else { best }
+}
