@@ -120,8 +120,11 @@ fn can_wait(ledger: Ledger, id: DraftId, now: Minute) -> Bool {
 // Each puzzle that the test would spoil costs its demand divided by its supply. Demand is one more
 // than the tests that it needs, since editors may yet revise a puzzle that seems done.
 fn price(ledger: Ledger, draft: DraftId, volunteer: VolunteerId) -> F64 {
-  losses(ledger, draft, volunteer)
+  total = losses(ledger, draft, volunteer)
     .sum(puzzle => F64(ledger.tests_needed(puzzle) + 1) / F64(ledger.fresh_count(puzzle)))
+
+  // Whole billionths, so that rounding in the sum doesn't decide a tie.
+  (total * 1e9).round()
 }
 
 fn fresh_puzzle_count(ledger: Ledger, volunteer: VolunteerId) -> Int {

@@ -1,6 +1,6 @@
 import random { Rng }
 import ./calendar { Shift }
-import ./hunt { Positive }
+import ./hunt { Hunt, Positive, Puzzle }
 import ./ledger { Status }
 import ./model { Model }
 import ./samples {
@@ -125,14 +125,48 @@ test "a spoiler spends the freshness that more people have" {
   expect choose(ledger, meta_v1, [ana, bo], 0) == bo
 }
 
+const knots = PuzzleId(3)
+const knots_v1 = DraftId(3)
+
+// Meta gives away Maze, Rebus and Knots.
+fn hunt_with_knots(panel_size: Size) -> Hunt {
+  var hunt = small_hunt(panel_size)
+  hunt.puzzles.push(Puzzle { name: "Knots", gives_away: [] })
+  hunt.puzzles[meta].gives_away = [maze, rebus, knots]
+  hunt.drafts.push(draft_of(knots))
+  hunt
+}
+
+// Ana would lose 2/3 + 3/3, and Bo 5/3.
+test "prices that are equal tie, however their sums are rounded" {
+  var hunt = hunt_with_knots(4)
+  hunt.drafts[rebus_v1].tests_wanted = 2
+  hunt.drafts[knots_v1].tests_wanted = 4
+  var ledger = Ledger(hunt)
+  ledger.waste(knots_v1, ana)
+  ledger.waste(maze_v1, bo)
+  ledger.waste(rebus_v1, bo)
+  expect choose(ledger, meta_v1, [ana, bo], 0) == bo
+}
+
 // Few hunts offer a close choice, so each run goes through several, a test at a time.
 test "the choice agrees with a plain model, as a panel is used up" (seed: u32) {
   set_time_limit(120s)
   var rng = random.new(seed)
   for _ in 0..10 {
-    var ledger = Ledger(random_hunt(edit rng, max_days: 12))
+    var ledger = Ledger(as_read_from_file(random_hunt(edit rng, max_days: 12)))
     for _ in 0..ledger.hunt.drafts.size * 3 { compare_and_send(edit ledger, edit rng) }
   }
+}
+
+// Reading a hunt drops the links that repeat or lead back to their own puzzle, and prices rely on
+// it.
+fn as_read_from_file(take hunt: Hunt) -> Hunt {
+  for id: PuzzleId, edit puzzle in hunt.puzzles {
+    puzzle.gives_away = Set.of(puzzle.gives_away).filter(target => target != id).keys()
+  }
+
+  hunt
 }
 
 fn compare_and_send(edit ledger: Ledger, edit rng: Rng) {

@@ -52,7 +52,7 @@ pub fn random_hunt(edit rng: Rng, max_days: Int) -> Hunt {
   var hunt = Hunt { days: Day(days), puzzles: [], drafts: [], volunteers: [] }
   puzzle_count = rng.between(0, 6)
   for number in 0..puzzle_count {
-    gives_away = List.filled_by(rng.below(3), _ => PuzzleId(rng.below(puzzle_count)))
+    gives_away = List.filled_by(rng.below(5), _ => PuzzleId(rng.below(puzzle_count)))
     hunt.puzzles.push(Puzzle { name: "P{number}", gives_away })
     for revision in 1..=rng.between(1, 3) {
       ready_at = rng.below(days * 1440 + 200)
