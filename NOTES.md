@@ -8,6 +8,10 @@
   Read to the letter, the spec lets none of them be used. The test does wait while those drafts
   still need tests. A puzzle that has had all its tests would make it wait forever, so such a
   puzzle's last fresh solver is used in that tie.
+- **What if a draft's first test can only go to a last fresh solver, or to someone who's reserved
+  for an untried draft?** If both are available, the spec protects the last fresh solver, even of a
+  puzzle that has had all its tests. So the reserved one is used, unless someone who's neither has
+  hours in the coming week. Protecting both would leave the draft untested for good.
 
 ## Rules that must always hold
 1. Anyone who may have received a puzzle, or one that gives it away, never counts as fresh for it

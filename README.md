@@ -62,7 +62,7 @@ To save unspoiled people, it offers puzzles before those that give them away, an
 - A puzzle's last fresh solver is the last choice for any test that would spoil it.
 - One fresh solver is reserved for each untried draft, even one that isn't ready yet. Another draft
   can only have them for its first test, and only if no unreserved solver has hours for it in the
-  coming week.
+  coming week. It stops waiting for last fresh solvers once one is there and has been passed over.
 - Otherwise it picks whoever loses the least freshness that's in demand, and then whoever has seen
   most already.
 

@@ -7,7 +7,12 @@ import ./ledger { Ledger, reveals }
 const lookahead = 7 * calendar.minutes_per_day
 
 // How hard a volunteer is to replace, for the puzzles that a test would spoil, from least to most.
-type Scarcity = spare | reserved | last_for_tested_puzzle | last_for_unfinished_draft
+type Scarcity =
+  | spare
+  | reserved
+  | last_for_tested_puzzle
+  | last_and_reserved
+  | last_for_unfinished_draft
 
 // Picks one of the eligible volunteers who are available now, or none if the test should wait.
 pub fn choose(
@@ -38,7 +43,8 @@ pub fn choose(
     .filter(volunteer => scarcity(ledger, draft, volunteer) == least)
     .min_by(volunteer => (price(ledger, draft, volunteer), fresh_puzzle_count(ledger, volunteer)))
 
-  if is_reserved(ledger, draft, chosen) and can_wait(ledger, draft, now) { none } else { chosen }
+  is_saved = is_reserved(ledger, draft, chosen) and can_wait(ledger, draft, available, now)
+  if is_saved { none } else { chosen }
 }
 
 // The test would use up the last fresh solver of some puzzle.
@@ -61,7 +67,7 @@ fn scarcity(ledger: Ledger, draft: DraftId, volunteer: VolunteerId) -> Scarcity 
   claim (result is :spare)
     == not (empties_a_puzzle(ledger, draft, volunteer) or is_reserved(ledger, draft, volunteer))
   claim (result is :last_for_unfinished_draft) == strands_a_draft(ledger, draft, volunteer)
-  claim (result is :last_for_unfinished_draft | :last_for_tested_puzzle)
+  claim (result is :last_for_unfinished_draft | :last_and_reserved | :last_for_tested_puzzle)
     == empties_a_puzzle(ledger, draft, volunteer)
 
   revealed = ledger.hunt.revealed_by(draft)
@@ -75,12 +81,11 @@ fn scarcity(ledger: Ledger, draft: DraftId, volunteer: VolunteerId) -> Scarcity 
     }
   }
 
-  if is_last {
-    :last_for_tested_puzzle
-  } else if is_reserved(ledger, draft, volunteer) {
-    :reserved
-  } else {
-    :spare
+  match (is_last, is_reserved(ledger, draft, volunteer)) {
+    (false, false) => :spare
+    (false, true) => :reserved
+    (true, false) => :last_for_tested_puzzle
+    (true, true) => :last_and_reserved
   }
 }
 
@@ -107,12 +112,18 @@ fn untried_drafts(ledger: Ledger, puzzle: PuzzleId, besides: DraftId) -> Int {
 
 // A draft can do without a reserved volunteer if it has been tried, or if someone who isn't
 // reserved has hours for it coming up.
-fn can_wait(ledger: Ledger, id: DraftId, now: Minute) -> Bool {
+fn can_wait(ledger: Ledger, id: DraftId, available: [VolunteerId], now: Minute) -> Bool {
+  if ledger.is_tried(id) { return true }
+
+  // Someone unreserved who's here already was passed over for being a last fresh solver. Any other
+  // last fresh solver would be too, so waiting for one might never end.
+  needs_spare = available.any(other => not is_reserved(ledger, id, other))
   hunt = ledger.hunt
   draft = hunt.drafts[id]
   until = min(now + lookahead, hunt.end())
-  ledger.is_tried(id) or ledger.fresh_solvers(draft.puzzle).any(other => {
+  ledger.fresh_solvers(draft.puzzle).any(other => {
     not is_reserved(ledger, id, other)
+      and (not needs_spare or scarcity(ledger, id, other) is :spare)
       and calendar.has_room(hunt.volunteers[other].hours, draft.minutes, now, until)
   })
 }

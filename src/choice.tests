@@ -149,6 +149,39 @@ test "prices that are equal tie, however their sums are rounded" {
   expect choose(ledger, meta_v1, [ana, bo], 0) == bo
 }
 
+// Bo is the last fresh solver of Maze, which has had its test. Ana and Cy are reserved for the two
+// drafts of Knots.
+fn with_everyone_saved(take hunt: Hunt) -> Ledger {
+  hunt.drafts.push(draft_of(knots, 2))
+  var ledger = Ledger(hunt)
+  ledger.finish(maze_v1, ana)
+  ledger.finish(maze_v1, cy)
+  ledger.waste(knots_v1, bo)
+  ledger
+}
+
+test "a first test doesn't wait for a stand-in who's here, and can't be used" {
+  ledger = with_everyone_saved(hunt_with_knots(3))
+  expect choose(ledger, meta_v1, [ana, cy], 0) is none
+  expect choose(ledger, meta_v1, [bo], 0) == bo
+  expect choose(ledger, meta_v1, [ana, bo, cy], 0) == ana
+}
+
+// Ana is the last for Rebus, and Bo, whose price is higher, for Maze and three more puzzles.
+test "of two last fresh solvers, the one who isn't reserved as well is used" {
+  var hunt = hunt_with_knots(3)
+  for name in ["Cipher", "Riddle", "Anagram"] {
+    extra = PuzzleId(hunt.puzzles.size)
+    hunt.puzzles.push(Puzzle { name, gives_away: [] })
+    for spoiler in [maze, meta] { hunt.puzzles[spoiler].gives_away.push(extra) }
+  }
+
+  var ledger = with_everyone_saved(hunt)
+  ledger.finish(rebus_v1, bo)
+  ledger.finish(rebus_v1, cy)
+  expect choose(ledger, meta_v1, [ana, bo], 0) == bo
+}
+
 // Few hunts offer a close choice, so each run goes through several, a test at a time.
 test "the choice agrees with a plain model, as a panel is used up" (seed: u32) {
   set_time_limit(120s)

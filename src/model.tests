@@ -85,7 +85,7 @@ pub fn Model.choose(self, draft: DraftId, available: [VolunteerId], now: Minute)
     volunteer => (
       @is_last_needed(draft, volunteer),
       @is_last(draft, volunteer),
-      @is_reserved(draft, volunteer) and not @is_last(draft, volunteer),
+      @is_reserved(draft, volunteer),
       @price(draft, volunteer),
       @fresh_puzzles(volunteer).size,
     )
@@ -95,9 +95,11 @@ pub fn Model.choose(self, draft: DraftId, available: [VolunteerId], now: Minute)
   if not @is_reserved(draft, best) { return best }
   if @finished_or_under_way(draft) > 0 { return none }
 
-  has_stand_in = @fresh(@hunt.drafts[draft].puzzle).any(other => {
-    not @is_reserved(draft, other) and @has_hours_this_week(draft, other, now)
-  })
+  is_one_passed_over = available.any(other => not @is_reserved(draft, other))
+  has_stand_in = @fresh(@hunt.drafts[draft].puzzle)
+    .filter(other => not @is_reserved(draft, other))
+    .filter(other => not (is_one_passed_over and @is_last(draft, other)))
+    .any(other => @has_hours_this_week(draft, other, now))
 
   if has_stand_in { none } else { best }
 }

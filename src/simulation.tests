@@ -2,7 +2,8 @@
 // none of the code's own rules.
 import ./hunt { Draft, DraftId, Positive, PuzzleId }
 import ./ledger { Ledger, Status }
-import ./samples { draft_of, is_within_hours, maze, random_hunt, small_hunt }
+import ./model { Model }
+import ./samples { draft_of, is_within_hours, maze, meta, random_hunt, rebus, small_hunt }
 
 data Entry { at: Minute, volunteer: VolunteerId, offer: Offer }
 
@@ -147,6 +148,48 @@ test "work is reassigned until it's done or nobody fresh is left" (seed: u32) {
   for id: DraftId, draft in hunt.drafts {
     expect ledger.finished[id] >= 1 or ledger.fresh_count(draft.puzzle) == 0
   }
+}
+
+// The drafts are ready by the second morning or never, so there's time for every test.
+test "saving people never leaves a draft untested while someone could try it" (seed: u32) {
+  set_time_limit(120s)
+  var rng = random.new(seed)
+  rough = Conditions { faults: Faults { loss: 20, max_delay: 10 }, silence: 5, abandonment: 30 }
+  for round in 0..10 {
+    volunteers = small_hunt(rng.between(2, 4)).volunteers
+    var hunt = Hunt { ..random_hunt(edit rng, max_days: 1), days: 3, volunteers }
+    for edit draft in hunt.drafts {
+      if rng.below(3) == 0 { draft.ready_at = 3 * 1440 }
+    }
+
+    // Most rounds have a perfect network, since a device that drops out can end a deadlock.
+    conditions = if round < 2 { rough } else { Conditions { abandonment: 30 } }
+    ended = run(hunt, conditions, seed, (_, _, _) => {})
+    model = Model { hunt, tests: ended.coordinator.ledger.tests }
+    for id: DraftId, draft in hunt.drafts {
+      if draft.ready_at >= hunt.end() or model.finished_or_under_way(id) > 0 { continue }
+
+      // The spec lets nobody be used if several are left, and each is a draft's last fresh solver.
+      fresh = model.fresh(draft.puzzle)
+      expect fresh.size != 1 and fresh.all(volunteer => model.is_last_needed(id, volunteer))
+    }
+  }
+}
+
+// After day 1, Cy is Maze's last fresh solver, and Ana and Bo are reserved for Rebus's revisions.
+test "a spoiler is tested even if everyone is being saved for something" {
+  var hunt = small_hunt(3)
+  hunt.puzzles[meta].gives_away = [maze, rebus]
+  hunt.drafts = [
+    draft_of(maze, tests_wanted: 2),
+    draft_of(rebus),
+    draft_of(meta, ready_at: 1440),
+    draft_of(rebus, 2, ready_at: 9000),
+    draft_of(rebus, 3, ready_at: 9000),
+  ]
+
+  ledger = audited_run(hunt, Conditions {}, 1)
+  expect ledger.finished.items == [2, 1, 1, 0, 0] and ledger.fresh_count(maze) == 1
 }
 
 test "a test that everyone abandons goes round the whole panel once" {
