@@ -26,7 +26,8 @@
 - Eligible means fresh for the puzzle. Available means that the device has checked in as free in
   the last 15 minutes, and that the draft's minutes fit in the volunteer's hours and in the hunt.
 - A test is due 30 minutes after it would end if it began at once, or when the volunteer's hours or
-  the hunt end, if that's sooner. A device hands back what isn't finished by then.
+  the hunt end, if that's sooner. A device hands back what isn't finished by then, and an
+  offer that arrives later at once. The coordinator doesn't repeat an offer that's due.
 - A device that gets a newer offer hands back its current test, and never starts an older one.
 - A result that comes after its test was reassigned still counts, so a draft can get more tests than
   it wanted.

@@ -178,13 +178,15 @@ fn Coordinator.deadline(self, draft: DraftId, volunteer: VolunteerId, now: Minut
   calendar.available_until(hunt.volunteers[volunteer].hours, now, latest)
 }
 
-// Repeating an offer costs nothing, since the first copy has used up the volunteer already.
+// Repeating an offer costs nothing, since the first copy has used up the volunteer already. It
+// stops when the test is due, since their hours may end then.
 fn Coordinator.offers_to_send(self, now: Minute) -> List<(VolunteerId, Offer)> {
   claim every (volunteer, offer) in result { is_on_record(@ledger, Int(volunteer), offer) }
 
   var offers = List<(VolunteerId, Offer)>()
   for number, contact in @contacts.items {
-    if contact is :offered(offer, first_sent) and (now - first_sent) % repeat_interval == 0 {
+    :offered(offer, first_sent) = contact else continue
+    if now < offer.due and (now - first_sent) % repeat_interval == 0 {
       offers.push((VolunteerId(number), offer))
     }
   }

@@ -45,6 +45,15 @@ test "an unconfirmed offer is repeated, then goes to someone else, and its volun
   expect coordinator.tick(32) == [(bo, Offer { id: TestId(1), draft: maze_v1, due: 122 })]
 }
 
+test "an unconfirmed offer isn't repeated once its volunteer's hours are over" {
+  var hunt = maze_hunt()
+  hunt.drafts[maze_v1].minutes = 8
+  hunt.volunteers[ana].hours = [daily(0, 10)]
+  var coordinator = Coordinator(hunt)
+  coordinator.hear(ana, :free, 0)
+  expect [0, 5, 10, 15].map(now => coordinator.tick(now).size) == [1, 1, 0, 0]
+}
+
 test "an accepted test lapses after half an hour of silence, and resumes when its device does" {
   var coordinator = after_offer_to_ana()
   coordinator.hear(ana, :working(anas_offer.id), 20)

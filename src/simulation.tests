@@ -15,6 +15,9 @@ fn gives_answer(hunt: Hunt, entry: Entry, volunteer: VolunteerId, puzzle: Puzzle
 }
 
 fn History.check_event(edit self, hunt: Hunt, at: Minute, volunteer: VolunteerId, event: Event) {
+  // Repeating an offer asks for the test again.
+  if event is :sent(_) { expect is_within_hours(hunt.volunteers[volunteer], at) }
+
   match event {
     :sent(offer) => if @first_sent.all(
       entry => entry.offer != offer or entry.volunteer != volunteer
