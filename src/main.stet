@@ -41,7 +41,9 @@ fn main() -> u8 {
   hunt = hunt_file.parse(bytes) catch e { return complain(1, "{e}") }
 
   ended = simulation.run(hunt, options.conditions(), options.seed, (now, volunteer, event) => {
-    if options.timeline { Console.print(timeline.line(hunt, now, volunteer, event)) }
+    if options.timeline and timeline.line(hunt, now, volunteer, event) is some(line) {
+      Console.print(line)
+    }
   })
 
   network = ended.network

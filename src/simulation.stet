@@ -26,6 +26,7 @@ pub type Event =
   | solved(Offer)
   | went_silent
   | came_back
+  | heard(ToCoordinator)       // The device's message reached the coordinator.
   | recorded(DraftId, Status)  // The coordinator changed a test's status.
 
 pub type Packet = to_device(VolunteerId, ToDevice) | from_device(VolunteerId, ToCoordinator)
@@ -108,6 +109,7 @@ fn Simulation.deliver(edit self, packet: Packet) {
   match packet {
     :to_device(volunteer, message) => @deliver_to_device(volunteer, message)
     :from_device(volunteer, message) => {
+      @events.push((volunteer, :heard(message)))
       reply = @coordinator.receive(volunteer, message, @now) else return
       @send(:to_device(volunteer, reply))
     }

@@ -1,5 +1,6 @@
 // Whole hunts, with every device acting at once. The checks go by what really happened, and use
 // none of the code's own rules.
+import ./audit { audit_assignments }
 import ./hunt { Draft, DraftId, Positive, PuzzleId }
 import ./ledger { Ledger, Status }
 import ./model { Model }
@@ -37,20 +38,20 @@ fn History.check_event(edit self, hunt: Hunt, at: Minute, volunteer: VolunteerId
       expect @solved.all(entry => entry.offer != offer) and at <= offer.due
       @solved.push(Entry { at, volunteer, offer })
     }
-    :started(_) | :went_silent | :came_back | :recorded(_, _) => {}
+    :started(_) | :went_silent | :came_back | :heard(_) | :recorded(_, _) => {}
   }
 }
 
 // Runs a hunt, checks the rules as it goes and at its end, and returns the coordinator's ledger.
 fn audited_run(hunt: Hunt, conditions: Conditions, seed: Int) -> Ledger {
-  var history = History {}
-  ended = run(
-    hunt,
-    conditions,
-    seed,
-    (at, volunteer, event) => history.check_event(hunt, at, volunteer, event),
-  )
+  var history = History {}, events = List<(Minute, VolunteerId, Event)>()
+  ended = run(hunt, conditions, seed, (at, volunteer, event) => {
+    history.check_event(hunt, at, volunteer, event)
+    events.push((at, volunteer, event))
+  })
+
   ledger = ended.coordinator.ledger
+  expect ledger.tests == audit_assignments(hunt, events)
   for draft: DraftId, _ in hunt.drafts {
     expect ledger.finished[draft] == history.solved.count(entry => entry.offer.draft == draft)
   }
@@ -63,21 +64,32 @@ fn audited_run(hunt: Hunt, conditions: Conditions, seed: Int) -> Ledger {
   ledger
 }
 
-test "the rules hold in any hunt, under any conditions" (seed: u32) {
-  set_time_limit(120s)
-  var rng = random.new(seed)
-  hunt = random_hunt(edit rng, max_days: 3)
+fn random_conditions(edit rng: Rng) -> Conditions {
   faults = Faults {
     loss: rng.below(80),
     duplication: rng.below(101),
     max_delay: Positive(1 << rng.below(9)),
   }
 
-  _ = audited_run(
-    hunt,
-    Conditions { faults, silence: rng.below(50), abandonment: rng.below(60) },
-    seed,
-  )
+  Conditions { faults, silence: rng.below(50), abandonment: rng.below(60) }
+}
+
+test "the rules hold in any hunt, under any conditions" (seed: u32) {
+  set_time_limit(120s)
+  var rng = random.new(seed)
+  hunt = random_hunt(edit rng, max_days: 3)
+  _ = audited_run(hunt, random_conditions(edit rng), seed)
+}
+
+// Such a panel is soon down to its last fresh solvers, and often has a choice between them.
+test "the rules hold for a small panel that's always there, under any conditions" (seed: u32) {
+  set_time_limit(120s)
+  var rng = random.new(seed)
+  for _ in 0..5 {
+    volunteers = small_hunt(rng.between(2, 4)).volunteers
+    hunt = Hunt { ..random_hunt(edit rng, max_days: 1), volunteers }
+    _ = audited_run(hunt, random_conditions(edit rng), seed)
+  }
 }
 
 fn fresh_after(hunt: Hunt, sent: [Entry], puzzle: PuzzleId) -> List<VolunteerId> {

@@ -4,7 +4,8 @@ import ./hunt { Hunt, VolunteerId }
 import ./ledger { Status }
 import ./simulation { Event }
 
-pub fn line(hunt: Hunt, now: Minute, volunteer: VolunteerId, event: Event) -> Text {
+// Returns none for a device's messages, which would drown out the rest.
+pub fn line(hunt: Hunt, now: Minute, volunteer: VolunteerId, event: Event) -> Text? {
   name = hunt.volunteers[volunteer].name
   words = match event {
     :sent(offer) => "coordinator sends {hunt.draft_name(offer.draft)} to {name}"
@@ -14,6 +15,7 @@ pub fn line(hunt: Hunt, now: Minute, volunteer: VolunteerId, event: Event) -> Te
     :solved(offer) => "{name} finishes {hunt.draft_name(offer.draft)}"
     :went_silent => "{name} goes silent"
     :came_back => "{name} is back in touch"
+    :heard(_) => return none
     :recorded(draft, status) =>
       "coordinator marks {name}'s test of {hunt.draft_name(draft)} as {status_words(status)}"
   }
