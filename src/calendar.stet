@@ -45,8 +45,38 @@ pub data Shift { from: ClockTime, to: ClockTime, days: List<Day>? = none }
 
 pub Shift is Json
 
+spec fn Shift.includes(self, day: Int, minute: Int) -> Bool {
+  since_midnight = minute - (day - 1) * 1440
+  end = if @from.minutes < @to.minutes { @to.minutes } else { @to.minutes + 1440 }
+  @from.minutes <= since_midnight < end
+    and if @days is some(days) {
+      any listed in days { listed == day }
+    } else {
+      true
+    }
+}
+
+pub spec fn is_on_duty(shifts: [Shift], minute: Int) -> Bool {
+  any shift in shifts {
+    any day: Int { shift.includes(day, minute) }
+  }
+}
+
+pub spec fn is_on_duty_throughout(shifts: [Shift], from: Int, until: Int) -> Bool {
+  every minute in from..until { is_on_duty(shifts, minute) }
+}
+
+pub spec fn has_stretch(shifts: [Shift], minutes: Int, from: Int, until: Int) -> Bool {
+  any start in from..=until - minutes { is_on_duty_throughout(shifts, start, start + minutes) }
+}
+
 // When the shift that begins on `day` ends, if there is one and it includes `minute`.
 fn Shift.end_around(self, day: Int, minute: Minute) -> Minute? {
+  claim (result is not none) == @includes(day, minute)
+  claim if result is some(end) {
+    end > minute and every later in minute..end { @includes(day, later) }
+  }
+
   if @days is some(days) and not days.any(listed => listed == day) { return none }
   last_day = if @to.minutes > @from.minutes { day } else { day + 1 }
   start = start_of_day(day) + @from.minutes
@@ -55,8 +85,21 @@ fn Shift.end_around(self, day: Int, minute: Minute) -> Minute? {
 }
 
 fn end_of_shift_around(shifts: [Shift], minute: Minute) -> Minute? {
+  claim (result is not none) == is_on_duty(shifts, minute)
+  claim if result is some(end) { end > minute and is_on_duty_throughout(shifts, minute, end) }
+
   today = day_of(minute)
-  for shift in shifts {
+  prove every shift in shifts {
+    every day: Int {
+      if shift.includes(day, minute) { day == today or day == today - 1 }
+    }
+  }
+
+  for at, shift in shifts {
+    invariant every seen in shifts[..at] {
+      not seen.includes(today, minute) and not seen.includes(today - 1, minute)
+    }
+
     for day in [today, today - 1] {
       if shift.end_around(day, minute) is some(end) { return end }
     }
@@ -68,21 +111,61 @@ fn end_of_shift_around(shifts: [Shift], minute: Minute) -> Minute? {
 // The first minute from `now` on that's outside all the shifts, or `limit` if that comes sooner.
 // Shifts that touch or overlap make one stretch.
 pub fn available_until(shifts: [Shift], now: Minute, limit: Minute) -> Minute {
+  claim min(now, limit) <= result <= limit and is_on_duty_throughout(shifts, now, result)
+  claim result == limit or not is_on_duty(shifts, result)
+
   var reached = now
   while reached < limit {
+    invariant reached >= now and is_on_duty_throughout(shifts, now, reached)
+
     reached = end_of_shift_around(shifts, reached) else return reached
   }
 
   limit
 }
 
+// A stretch can be moved back to the start of the shift that it begins in, so only those are tried.
+spec fn fits_from(
+  shifts: [Shift],
+  shift: Shift,
+  day: Int,
+  minutes: Int,
+  from: Int,
+  until: Int,
+) -> Bool {
+  start = max(from, (day - 1) * 1440 + shift.from.minutes)
+  start + minutes <= until and is_on_duty_throughout(shifts, start, start + minutes)
+}
+
 // Whether the shifts have an unbroken stretch of this many minutes between `from` and `until`.
 pub fn has_room(shifts: [Shift], minutes: Int, from: Minute, until: Minute) -> Bool {
-  for day in day_of(from) - 1..=day_of(until) {
-    for shift in shifts {
+  proved require minutes > 0
+  claim result == has_stretch(shifts, minutes, from, until)
+
+  for day in day_of(from) - 1..day_of(until) + 1 {
+    invariant every earlier in day_of(from) - 1..day {
+      every shift in shifts { not fits_from(shifts, shift, earlier, minutes, from, until) }
+    }
+
+    for at, shift in shifts {
+      invariant every seen in shifts[..at] {
+        not fits_from(shifts, seen, day, minutes, from, until)
+      }
+
       start = max(from, start_of_day(day) + shift.from.minutes)
       end = start + minutes
       if end <= until and available_until(shifts, start, end) == end { return true }
+    }
+  }
+
+  prove every start in from..=until - minutes {
+    every shift in shifts {
+      every day: Int {
+        if shift.includes(day, start) and is_on_duty_throughout(shifts, start, start + minutes) {
+          day_of(from) - 1 <= day <= day_of(until)
+            and fits_from(shifts, shift, day, minutes, from, until)
+        }
+      }
     }
   }
 
