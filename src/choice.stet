@@ -30,9 +30,31 @@ pub fn choose(
     every other in available { empties_a_puzzle(ledger, draft, other) }
   }
 
-  // A test never waits while someone who can be spared is available.
-  claim if result is none {
-    every other in available { scarcity(ledger, draft, other) != :spare }
+  // If someone who can be spared is available, the test goes to such a person, and doesn't wait.
+  claim if any other in available { is_spare(ledger, draft, other) } {
+    result is some(chosen) and is_spare(ledger, draft, chosen)
+  }
+
+  // Someone who's reserved is only used for a draft's first test, and only if nobody who could be
+  // spared has hours for it within a week. An unreserved last fresh solver is waited for too,
+  // unless one is available already.
+  claim if result is some(chosen) and takes_a_reserve(ledger, draft, chosen) {
+    ledger.tests_in_hand(Int(draft)) == 0 and every other: VolunteerId {
+      if could_stand_in(ledger, draft, other, now) {
+        empties_a_puzzle(ledger, draft, other)
+          and any present in available { not takes_a_reserve(ledger, draft, present) }
+      }
+    }
+  }
+
+  // A further test waits only if a saved solver is in the way, and a first test only for a stand-in
+  // who isn't here yet, or because several are here and each is a draft's last fresh solver.
+  claim if result is none and not available.is_empty() {
+    (available.size > 1 and every other in available { strands_a_draft(ledger, draft, other) })
+      or (any other in available { takes_a_reserve(ledger, draft, other) }
+        and (ledger.tests_in_hand(Int(draft)) > 0 or any other: VolunteerId {
+          could_stand_in(ledger, draft, other, now) and not available.has(other)
+        }))
   }
 
   least_scarce = try available.min_by(volunteer => Int(scarcity(ledger, draft, volunteer)))
@@ -48,7 +70,7 @@ pub fn choose(
 }
 
 // The test would use up the last fresh solver of some puzzle.
-spec fn empties_a_puzzle(ledger: Ledger, draft: DraftId, volunteer: VolunteerId) -> Bool {
+pub spec fn empties_a_puzzle(ledger: Ledger, draft: DraftId, volunteer: VolunteerId) -> Bool {
   any puzzle in 0..ledger.hunt.puzzles.size {
     reveals(ledger.hunt, draft, puzzle) and ledger.is_alone_fresh(volunteer, puzzle)
   }
@@ -63,9 +85,50 @@ pub spec fn strands_a_draft(ledger: Ledger, draft: DraftId, volunteer: Volunteer
   }
 }
 
+// The test would use up someone who's fresh for a puzzle, and leave it with fewer fresh solvers
+// than it has other drafts that are untried.
+pub spec fn takes_a_reserve(ledger: Ledger, draft: DraftId, volunteer: VolunteerId) -> Bool {
+  any puzzle in 0..ledger.hunt.puzzles.size {
+    reveals(ledger.hunt, draft, puzzle)
+      and ledger.is_unspoiled(volunteer, puzzle)
+      and ledger.supply(puzzle) - 1 < reserve(ledger, puzzle, draft)
+  }
+}
+
+spec fn reserve(ledger: Ledger, puzzle: Int, besides: DraftId) -> Int {
+  range_list(0, ledger.hunt.drafts.size).count(other => is_waiting(ledger, other, puzzle, besides))
+}
+
+spec fn is_waiting(ledger: Ledger, number: Int, puzzle: Int, besides: DraftId) -> Bool {
+  draft = ledger.hunt.drafts.get(number) else return false
+  Int(draft.puzzle) == puzzle and number != Int(besides) and ledger.tests_in_hand(number) == 0
+}
+
+pub spec fn is_spare(ledger: Ledger, draft: DraftId, volunteer: VolunteerId) -> Bool {
+  not empties_a_puzzle(ledger, draft, volunteer) and not takes_a_reserve(ledger, draft, volunteer)
+}
+
+// The volunteer is eligible, isn't reserved, and has hours for the test in the next seven days.
+pub spec fn could_stand_in(
+  ledger: Ledger,
+  id: DraftId,
+  volunteer: VolunteerId,
+  now: Minute,
+) -> Bool {
+  draft = ledger.hunt.drafts.get(Int(id)) else return false
+  person = ledger.hunt.volunteers.get(Int(volunteer)) else return false
+  until = min(now + 7 * 1440, Int(ledger.hunt.days) * 1440)
+  ledger.is_unspoiled(volunteer, Int(draft.puzzle))
+    and not takes_a_reserve(ledger, id, volunteer)
+    and calendar.has_stretch(person.hours, draft.minutes, now, until)
+}
+
 fn scarcity(ledger: Ledger, draft: DraftId, volunteer: VolunteerId) -> Scarcity {
-  claim (result is :spare)
-    == not (empties_a_puzzle(ledger, draft, volunteer) or is_reserved(ledger, draft, volunteer))
+  claim (result is :spare) == is_spare(ledger, draft, volunteer)
+  claim if result is not :last_for_unfinished_draft {
+    (result is :reserved | :last_and_reserved) == takes_a_reserve(ledger, draft, volunteer)
+  }
+
   claim (result is :last_for_unfinished_draft) == strands_a_draft(ledger, draft, volunteer)
   claim (result is :last_for_unfinished_draft | :last_and_reserved | :last_for_tested_puzzle)
     == empties_a_puzzle(ledger, draft, volunteer)
@@ -91,17 +154,31 @@ fn scarcity(ledger: Ledger, draft: DraftId, volunteer: VolunteerId) -> Scarcity 
 
 // The puzzles that the volunteer is fresh for now, and wouldn't be after this test.
 fn losses(ledger: Ledger, draft: DraftId, volunteer: VolunteerId) -> List<PuzzleId> {
+  claim every puzzle in result {
+    reveals(ledger.hunt, draft, Int(puzzle)) and ledger.is_unspoiled(volunteer, Int(puzzle))
+  }
+
+  claim every number in 0..ledger.hunt.puzzles.size {
+    if reveals(ledger.hunt, draft, number) and ledger.is_unspoiled(volunteer, number) {
+      any puzzle in result { Int(puzzle) == number }
+    }
+  }
+
   ledger.hunt.revealed_by(draft).filter(puzzle => ledger.is_fresh(volunteer, puzzle))
 }
 
 // Whether the test would leave a puzzle without one fresh solver for each of its untried drafts.
 fn is_reserved(ledger: Ledger, draft: DraftId, volunteer: VolunteerId) -> Bool {
+  claim result == takes_a_reserve(ledger, draft, volunteer)
+
   losses(ledger, draft, volunteer).any(puzzle => {
     ledger.fresh_count(puzzle) <= untried_drafts(ledger, puzzle, besides: draft)
   })
 }
 
 fn untried_drafts(ledger: Ledger, puzzle: PuzzleId, besides: DraftId) -> Int {
+  claim result == reserve(ledger, Int(puzzle), besides)
+
   var count = 0
   for id: DraftId, draft in ledger.hunt.drafts {
     if draft.puzzle == puzzle and id != besides and not ledger.is_tried(id) { count += 1 }
@@ -113,6 +190,13 @@ fn untried_drafts(ledger: Ledger, puzzle: PuzzleId, besides: DraftId) -> Int {
 // A draft can do without a reserved volunteer if it has been tried, or if someone who isn't
 // reserved has hours for it coming up.
 fn can_wait(ledger: Ledger, id: DraftId, available: [VolunteerId], now: Minute) -> Bool {
+  claim result
+    == (ledger.tests_in_hand(Int(id)) > 0 or any other: VolunteerId {
+      could_stand_in(ledger, id, other, now)
+        and (is_spare(ledger, id, other)
+          or every present in available { takes_a_reserve(ledger, id, present) })
+    })
+
   if ledger.is_tried(id) { return true }
 
   // Someone unreserved who's here already was passed over for being a last fresh solver. Any other

@@ -34,6 +34,11 @@ pub type Ledger {
     }
   }
 
+  // Everyone on the panel is either fresh or spoiled, and nobody else is counted.
+  claim every spoiled in @spoiled.items {
+    spoiled.size + count_outside(spoiled, @hunt.volunteers.size) == @hunt.volunteers.size
+  }
+
   // Each test counts once, toward its own draft.
   claim every draft in 0..@finished.items.size {
     @finished.items[draft] == tally(@tests, draft, :finished)
@@ -63,6 +68,16 @@ spec fn tally(tests: [Test], draft: Int, status: Status) -> Int {
   tests.count(sent => Int(sent.draft) == draft and sent.status == status)
 }
 
+spec fn count_outside(spoiled: Set<VolunteerId>, panel_size: Size) -> Int {
+  range_list(0, panel_size).count(number => is_outside(spoiled, number))
+}
+
+spec fn is_outside(spoiled: Set<VolunteerId>, number: Int) -> Bool {
+  every id: VolunteerId {
+    if Int(id) == number { not spoiled.has(id) }
+  }
+}
+
 pub fn Ledger.new(take hunt: Hunt) -> Ledger {
   claim result.tests.is_empty()
 
@@ -83,11 +98,29 @@ pub fn Ledger.is_fresh(self, volunteer: VolunteerId, puzzle: PuzzleId) -> Bool {
   not @spoiled[puzzle].has(volunteer)
 }
 
+pub spec fn Ledger.is_unspoiled(self, volunteer: VolunteerId, puzzle: Int) -> Bool {
+  spoiled = @spoiled.items.get(puzzle) else return false
+  not spoiled.has(volunteer)
+}
+
 pub fn Ledger.fresh_count(self, puzzle: PuzzleId) -> Int {
+  claim result == @supply(Int(puzzle))
+
   @hunt.volunteers.size - @spoiled[puzzle].size
 }
 
+// How many people on the panel are fresh for the puzzle.
+pub spec fn Ledger.supply(self, puzzle: Int) -> Int {
+  spoiled = @spoiled.items.get(puzzle) else return 0
+  count_outside(spoiled, @hunt.volunteers.size)
+}
+
 pub fn Ledger.fresh_solvers(self, puzzle: PuzzleId) -> List<VolunteerId> {
+  claim every volunteer: VolunteerId {
+    result.has(volunteer)
+      == (Int(volunteer) < @hunt.volunteers.size and @is_unspoiled(volunteer, Int(puzzle)))
+  }
+
   var fresh = List<VolunteerId>()
   for volunteer: VolunteerId, _ in @hunt.volunteers {
     if @is_fresh(volunteer, puzzle) { fresh.push(volunteer) }
@@ -116,7 +149,15 @@ pub spec fn Ledger.is_alone_fresh(self, volunteer: VolunteerId, puzzle: Int) -> 
 }
 
 // Whether a test of the draft is finished or under way.
-pub fn Ledger.is_tried(self, draft: DraftId) -> Bool { @finished[draft] + @under_way[draft] > 0 }
+pub fn Ledger.is_tried(self, draft: DraftId) -> Bool {
+  claim result == (@tests_in_hand(Int(draft)) > 0)
+
+  @finished[draft] + @under_way[draft] > 0
+}
+
+pub spec fn Ledger.tests_in_hand(self, draft: Int) -> Int {
+  tally(@tests, draft, :finished) + tally(@tests, draft, :under_way)
+}
 
 // How many more tests have to finish, over all of a puzzle's drafts, even those that aren't ready.
 pub fn Ledger.tests_needed(self, puzzle: PuzzleId) -> Int {
@@ -152,6 +193,11 @@ fn spoil(
 ) {
   claim spoiled.items.size == (old spoiled).items.size
   claim every number in 0..spoiled.items.size {
+    spoiled.items[number].size + Int((old spoiled).items[number].has(volunteer))
+      == (old spoiled).items[number].size + Int(spoiled.items[number].has(volunteer))
+  }
+
+  claim every number in 0..spoiled.items.size {
     every other: VolunteerId {
       spoiled.items[number].has(other)
         == ((old spoiled).items[number].has(other)
@@ -161,19 +207,50 @@ fn spoil(
 
   for puzzle in puzzles {
     invariant spoiled.items.size == (old spoiled).items.size
+    invariant every number in 0..spoiled.items.size {
+      spoiled.items[number].size + Int((old spoiled).items[number].has(volunteer))
+        == (old spoiled).items[number].size + Int(spoiled.items[number].has(volunteer))
+    }
 
     spoiled[puzzle].add(volunteer)
   }
 }
 
+proof fn spoiling_counts_once(
+  before: Set<VolunteerId>,
+  after: Set<VolunteerId>,
+  volunteer: VolunteerId,
+  panel_size: Size,
+) {
+  require Int(volunteer) < panel_size
+  require every other: VolunteerId { other == volunteer or after.has(other) == before.has(other) }
+  claim count_outside(after, panel_size) + Int(after.has(volunteer))
+    == count_outside(before, panel_size) + Int(before.has(volunteer))
+
+  count_differs_at(
+    range_list(0, panel_size),
+    Int(volunteer),
+    number => is_outside(before, number),
+    number => is_outside(after, number),
+  )
+}
+
 // Records a test that's about to be sent. It uses up the volunteer's freshness at once, since a
 // delivery that's never confirmed may still have arrived.
 pub fn Ledger.open(edit self, draft: DraftId, volunteer: VolunteerId) -> TestId {
+  proved require Int(volunteer) < @hunt.volunteers.size
   proved require @is_fresh(volunteer, @hunt.drafts[draft].puzzle)
   claim @tests == old @tests + [Test { draft, volunteer, status: :under_way }]
   claim Int(result) == (old @tests).size and @hunt == old @hunt
 
+  spec before = @spoiled.items
   spoil(edit @spoiled, @hunt.revealed_by(draft), volunteer)
+  prove every number, now in @spoiled.items {
+    now.size + count_outside(now, @hunt.volunteers.size) == @hunt.volunteers.size
+  } by {
+    spoiling_counts_once(before[number], now, volunteer, @hunt.volunteers.size)
+  }
+
   id = TestId(@tests.size)
   @tests.push(Test { draft, volunteer, status: :under_way })
   @under_way[draft] += 1
