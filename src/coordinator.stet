@@ -33,14 +33,55 @@ pub type Coordinator {
   contacts: SideTable<VolunteerId, Contact>,
   draft_order: List<DraftId>,
 }
-  // An offer is in the ledger before it can be sent.
+  claim @contacts.items.size == @ledger.hunt.volunteers.size
+
+  // An offer is in the ledger before it can be sent, and its test fits in the volunteer's hours.
   claim every volunteer, contact in @contacts.items {
-    if contact is :offered(offer, _) { is_on_record(@ledger, volunteer, offer) }
+    if contact is :offered(offer, first_sent) {
+      is_on_record(@ledger, volunteer, offer)
+        and has_time(@ledger.hunt, volunteer, first_sent, offer.due)
+    }
   }
+
+  // The tests that are under way are the ones that the contacts name, so nobody has two.
+  claim every volunteer, contact in @contacts.items {
+    if contact.test_id() is some(id) {
+      @ledger.tests.get(Int(id)) is some(sent)
+        and Int(sent.volunteer) == volunteer
+        and sent.status is :under_way
+    }
+  }
+  claim every at, sent in @ledger.tests {
+    @contacts.items.get(Int(sent.volunteer)) is some(contact)
+      and if sent.status is :under_way {
+        contact.test_id() is some(id) and Int(id) == at
+      } else {
+        true
+      }
+  }
+
+// Every minute from `from` to `until` is in the volunteer's hours, and in the hunt.
+pub spec fn has_time(hunt: Hunt, volunteer: Int, from: Int, until: Int) -> Bool {
+  person = hunt.volunteers.get(volunteer) else return false
+  until <= Int(hunt.days) * 1440 and calendar.is_on_duty_throughout(person.hours, from, until)
+}
 
 pub spec fn is_on_record(ledger: Ledger, volunteer: Int, offer: Offer) -> Bool {
   sent = ledger.tests.get(Int(offer.id)) else return false
   Int(sent.volunteer) == volunteer and sent.draft == offer.draft
+}
+
+// The coordinator never has two tests under way for one volunteer.
+pub proof fn one_test_at_a_time(coordinator: Coordinator) {
+  claim every first, one in coordinator.ledger.tests {
+    every second, other in coordinator.ledger.tests {
+      if one.status is :under_way
+          and other.status is :under_way
+          and one.volunteer == other.volunteer {
+        first == second
+      }
+    }
+  }
 }
 
 pub fn Coordinator.new(take hunt: Hunt) -> Coordinator {
@@ -93,6 +134,8 @@ fn Coordinator.was_sent(self, id: TestId, volunteer: VolunteerId) -> Bool {
 
 // Keeps a test from lapsing, or takes up one that has, unless the volunteer is busy with another.
 fn Coordinator.renew(edit self, id: TestId, volunteer: VolunteerId, now: Minute) {
+  proved require @was_sent(id, volunteer)
+
   if @contacts[volunteer].test_id() is some(current) and current != id { return }
   @ledger.update(id, :under_way)
   if @ledger.tests[id].status is :under_way { @contacts[volunteer] = :working(id, now) }
@@ -101,6 +144,11 @@ fn Coordinator.renew(edit self, id: TestId, volunteer: VolunteerId, now: Minute)
 // Call this once a minute. It returns the offers to send, both new and repeated.
 pub fn Coordinator.tick(edit self, now: Minute) -> List<(VolunteerId, Offer)> {
   claim every (volunteer, offer) in result { is_on_record(@ledger, Int(volunteer), offer) }
+
+  // Nobody is asked for a minute outside their hours, even by an offer that's repeated.
+  claim every (volunteer, offer) in result {
+    now < offer.due and has_time(@ledger.hunt, Int(volunteer), now, offer.due)
+  }
 
   // Only a device's report can change what counts as finished.
   claim @ledger.finished.items == old @ledger.finished.items
@@ -173,6 +221,8 @@ fn Coordinator.can_take(self, id: DraftId, volunteer: VolunteerId, now: Minute) 
 // When a test that's offered now is due. That allows some time for delivery, but never runs past
 // the volunteer's hours or the end of the hunt.
 fn Coordinator.deadline(self, draft: DraftId, volunteer: VolunteerId, now: Minute) -> Minute {
+  claim has_time(@ledger.hunt, Int(volunteer), now, result)
+
   hunt = @ledger.hunt
   latest = min(now + patience + hunt.drafts[draft].minutes, hunt.end())
   calendar.available_until(hunt.volunteers[volunteer].hours, now, latest)
@@ -182,11 +232,14 @@ fn Coordinator.deadline(self, draft: DraftId, volunteer: VolunteerId, now: Minut
 // stops when the test is due, since their hours may end then.
 fn Coordinator.offers_to_send(self, now: Minute) -> List<(VolunteerId, Offer)> {
   claim every (volunteer, offer) in result { is_on_record(@ledger, Int(volunteer), offer) }
+  claim every (volunteer, offer) in result {
+    now < offer.due and has_time(@ledger.hunt, Int(volunteer), now, offer.due)
+  }
 
   var offers = List<(VolunteerId, Offer)>()
   for number, contact in @contacts.items {
     :offered(offer, first_sent) = contact else continue
-    if now < offer.due and (now - first_sent) % repeat_interval == 0 {
+    if first_sent <= now < offer.due and (now - first_sent) % repeat_interval == 0 {
       offers.push((VolunteerId(number), offer))
     }
   }

@@ -60,6 +60,15 @@ pub fn Device.tick(edit self, now: Minute) -> List<ToCoordinator> {
   claim @newest == old @newest and (@current is none or @current == old @current)
   claim every id, outcome in old @unconfirmed { @unconfirmed.get(id) == outcome }
 
+  // A test is kept until it's due and no longer, and is then handed back at once.
+  claim if old @current is some(offer) {
+    if now < offer.due {
+      @current == offer
+    } else {
+      @current is none and result.has(:ended(offer.id, :handed_back))
+    }
+  }
+
   if @current is some(offer) and now >= offer.due { @end_test(:handed_back) }
   if @last_sent is some(sent) and now - sent < repeat_interval { return [] }
 

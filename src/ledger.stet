@@ -79,7 +79,7 @@ spec fn is_outside(spoiled: Set<VolunteerId>, number: Int) -> Bool {
 }
 
 pub fn Ledger.new(take hunt: Hunt) -> Ledger {
-  claim result.tests.is_empty()
+  claim result.tests.is_empty() and result.hunt == hunt
 
   Ledger {
     tests: [],
