@@ -1,7 +1,7 @@
 // The rules that the coordinator follows: offer tests, take them back from silent devices, and
 // record how they end.
 import ./calendar { Minute }
-import ./choice { strands_a_draft }
+import ./choice { could_stand_in, empties_a_puzzle, is_spare, strands_a_draft, takes_a_reserve }
 import ./hunt { DraftId, Hunt, VolunteerId }
 import ./ledger { Ledger, TestId }
 import ./protocol { Offer, ToCoordinator, ToDevice, repeat_interval }
@@ -69,6 +69,71 @@ pub spec fn has_time(hunt: Hunt, volunteer: Int, from: Int, until: Int) -> Bool 
 pub spec fn is_on_record(ledger: Ledger, volunteer: Int, offer: Offer) -> Bool {
   sent = ledger.tests.get(Int(offer.id)) else return false
   Int(sent.volunteer) == volunteer and sent.draft == offer.draft
+}
+
+// Whether the volunteer is eligible for the draft, and available. They have to have checked in as
+// free in the last 15 minutes, have no test under way, and have time for this one.
+spec fn is_candidate(
+  ledger: Ledger,
+  contacts: [Contact],
+  id: DraftId,
+  volunteer: VolunteerId,
+  now: Minute,
+) -> Bool {
+  draft = ledger.hunt.drafts.get(Int(id)) else return false
+  contacts.get(Int(volunteer)) is some(:free(heard_at))
+    and now - heard_at < 15
+    and not is_busy(ledger, volunteer)
+    and ledger.is_unspoiled(volunteer, Int(draft.puzzle))
+    and has_time(ledger.hunt, Int(volunteer), now, now + draft.minutes)
+}
+
+spec fn is_busy(ledger: Ledger, volunteer: VolunteerId) -> Bool {
+  any sent in ledger.tests { sent.volunteer == volunteer and sent.status is :under_way }
+}
+
+// A draft's last fresh solver is used only when no other eligible volunteer is available. If the
+// puzzle has had all its tests, there may be others, but each of them is a last fresh solver too.
+spec fn spares_last_solvers(
+  ledger: Ledger,
+  contacts: [Contact],
+  draft: DraftId,
+  chosen: VolunteerId,
+  now: Minute,
+) -> Bool {
+  every other: VolunteerId {
+    if other != chosen and is_candidate(ledger, contacts, draft, other, now) {
+      not strands_a_draft(ledger, draft, chosen)
+        and (not empties_a_puzzle(ledger, draft, chosen) or empties_a_puzzle(ledger, draft, other))
+    }
+  }
+}
+
+// Someone who's reserved is only used for a draft's first test, and only if nobody who could be
+// spared has hours for it within a week.
+spec fn spares_reserves(ledger: Ledger, draft: DraftId, chosen: VolunteerId, now: Minute) -> Bool {
+  not takes_a_reserve(ledger, draft, chosen)
+    or (ledger.tests_in_hand(Int(draft)) == 0 and every other: VolunteerId {
+      if could_stand_in(ledger, draft, other, now) { empties_a_puzzle(ledger, draft, other) }
+    })
+}
+
+spec fn is_fair_pick(
+  ledger: Ledger,
+  contacts: [Contact],
+  draft: DraftId,
+  chosen: VolunteerId,
+  now: Minute,
+) -> Bool {
+  is_candidate(ledger, contacts, draft, chosen, now)
+    and spares_last_solvers(ledger, contacts, draft, chosen, now)
+    and spares_reserves(ledger, draft, chosen, now)
+}
+
+spec fn has_no_stale_check_in(contacts: [Contact], now: Minute) -> Bool {
+  every contact in contacts {
+    if contact is :free(heard_at) { now - heard_at < 15 } else { true }
+  }
 }
 
 // The coordinator never has two tests under way for one volunteer.
@@ -150,12 +215,39 @@ pub fn Coordinator.tick(edit self, now: Minute) -> List<(VolunteerId, Offer)> {
     now < offer.due and has_time(@ledger.hunt, Int(volunteer), now, offer.due)
   }
 
+  // Each new test is judged by the ledger just before it, and the check-ins that the minute began
+  // with.
+  claim before Ledger.open(ledger, draft, chosen) {
+    is_fair_pick(ledger, old @contacts.items, draft, chosen, now)
+  }
+
   // Only a device's report can change what counts as finished.
   claim @ledger.finished.items == old @ledger.finished.items
 
-  for number in 0..@contacts.items.size { @notice_silence(VolunteerId(number), now) }
+  for number in 0..@contacts.items.size {
+    invariant @contacts.items.size == (old @contacts.items).size
+    invariant every other in 0..@contacts.items.size {
+      @contacts.items[other]
+        == if other < number and is_overdue((old @contacts.items)[other], now) {
+          :out_of_touch
+        } else {
+          (old @contacts.items)[other]
+        }
+    }
+
+    @notice_silence(VolunteerId(number), now)
+  }
+
   @assign_tests(now)
   @offers_to_send(now)
+}
+
+spec fn is_overdue(contact: Contact, now: Minute) -> Bool {
+  match contact {
+    :out_of_touch => false
+    :free(since) => now - since >= 15
+    :offered(_, since) | :working(_, since) => now - since >= 30
+  }
 }
 
 fn Coordinator.notice_silence(edit self, volunteer: VolunteerId, now: Minute) {
@@ -171,13 +263,28 @@ fn Coordinator.notice_silence(edit self, volunteer: VolunteerId, now: Minute) {
 }
 
 fn Coordinator.assign_tests(edit self, now: Minute) {
+  proved require has_no_stale_check_in(@contacts.items, now)
+  claim before Ledger.open(ledger, draft, chosen) {
+    is_fair_pick(ledger, old @contacts.items, draft, chosen, now)
+  }
+
   for draft in copy @draft_order {
+    invariant @has_only_made_offers(old @contacts.items)
+
     while @wants_solver(draft, now) {
+      invariant @has_only_made_offers(old @contacts.items)
+
       volunteer = @pick_solver(draft, now) else break
       due = @deadline(draft, volunteer, now)
       id = @ledger.open(draft, volunteer)
       @contacts[volunteer] = :offered(Offer { id, draft, due }, now)
     }
+  }
+}
+
+spec fn Coordinator.has_only_made_offers(self, before: [Contact]) -> Bool {
+  @contacts.items.size == before.size and every at, contact in @contacts.items {
+    contact == before[at] or (before[at] is :free(_) and contact is :offered(_, _))
   }
 }
 
@@ -187,20 +294,14 @@ fn Coordinator.wants_solver(self, id: DraftId, now: Minute) -> Bool {
 }
 
 fn Coordinator.pick_solver(self, draft: DraftId, now: Minute) -> VolunteerId? {
-  claim if result is some(chosen) { @can_take(draft, chosen, now) }
-
-  // A draft's last fresh solver is used only when no other eligible volunteer is available.
-  claim if result is some(chosen) and strands_a_draft(@ledger, draft, chosen) {
-    every other: VolunteerId {
-      if Int(other) < @contacts.items.size and @can_take(draft, other, now) { other == chosen }
-    }
-  }
+  proved require has_no_stale_check_in(@contacts.items, now)
+  claim if result is some(chosen) { is_fair_pick(@ledger, @contacts.items, draft, chosen, now) }
 
   var available = List<VolunteerId>()
   for number in 0..@contacts.items.size {
-    invariant every listed in available { @can_take(draft, listed, now) }
     invariant every other: VolunteerId {
-      if Int(other) < number and @can_take(draft, other, now) { available.has(other) }
+      available.has(other)
+        == (Int(other) < number and is_candidate(@ledger, @contacts.items, draft, other, now))
     }
 
     volunteer = VolunteerId(number)
@@ -212,6 +313,9 @@ fn Coordinator.pick_solver(self, draft: DraftId, now: Minute) -> VolunteerId? {
 
 // Whether the volunteer is eligible for the draft, and available for as long as it takes.
 fn Coordinator.can_take(self, id: DraftId, volunteer: VolunteerId, now: Minute) -> Bool {
+  proved require has_no_stale_check_in(@contacts.items, now)
+  claim result == is_candidate(@ledger, @contacts.items, id, volunteer, now)
+
   draft = @ledger.hunt.drafts[id]
   @contacts[volunteer] is :free(_)
     and @ledger.is_fresh(volunteer, draft.puzzle)
