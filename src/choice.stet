@@ -1,7 +1,7 @@
 // Chooses whose ignorance to spend on a test.
 import ./calendar { Minute }
 import ./hunt { DraftId, PuzzleId, VolunteerId }
-import ./ledger { Ledger, reveals }
+import ./ledger { Ledger, Test, reveals }
 
 // How far ahead to look for someone who could stand in for a volunteer who's being saved.
 const lookahead = 7 * calendar.minutes_per_day
@@ -224,4 +224,45 @@ fn price(ledger: Ledger, draft: DraftId, volunteer: VolunteerId) -> F64 {
 
 fn fresh_puzzle_count(ledger: Ledger, volunteer: VolunteerId) -> Int {
   ledger.spoiled.items.count(spoiled => not spoiled.has(volunteer))
+}
+
+// Giving someone a test never turns anyone else from saved to spare.
+pub proof fn a_test_frees_nobody(
+  before: Ledger,
+  after: Ledger,
+  given: DraftId,
+  taker: VolunteerId,
+  draft: DraftId,
+) {
+  require after.hunt == before.hunt
+    and after.tests == before.tests + [Test { draft: given, volunteer: taker, status: :under_way }]
+  require Int(taker) < before.hunt.volunteers.size
+  require before.hunt.drafts.get(Int(given)) is some(sent)
+    and before.is_unspoiled(taker, Int(sent.puzzle))
+  claim every other: VolunteerId {
+    if other != taker and is_spare(after, draft, other) { is_spare(before, draft, other) }
+  }
+
+  prove every puzzle in 0..before.hunt.puzzles.size {
+    after.supply(puzzle) - reserve(after, puzzle, draft)
+      <= before.supply(puzzle) - reserve(before, puzzle, draft)
+  } by {
+    prove after.supply(puzzle)
+          + Int(before.is_unspoiled(taker, puzzle) and reveals(before.hunt, given, puzzle))
+        == before.supply(puzzle) by {
+      ledger.spoiling_counts_once(
+        before.spoiled.items[puzzle],
+        after.spoiled.items[puzzle],
+        taker,
+        before.hunt.volunteers.size,
+      )
+    }
+
+    count_differs_at(
+      range_list(0, before.hunt.drafts.size),
+      Int(given),
+      other => is_waiting(before, other, puzzle, draft),
+      other => is_waiting(after, other, puzzle, draft),
+    )
+  }
 }

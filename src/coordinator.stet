@@ -3,7 +3,7 @@
 import ./calendar { Minute }
 import ./choice { could_stand_in, empties_a_puzzle, is_spare, strands_a_draft, takes_a_reserve }
 import ./hunt { DraftId, Hunt, VolunteerId }
-import ./ledger { Ledger, TestId }
+import ./ledger { Ledger, Test, TestId }
 import ./protocol { Offer, ToCoordinator, ToDevice, repeat_interval }
 
 // A test lapses after this many minutes with no word of it.
@@ -34,6 +34,9 @@ pub type Coordinator {
   draft_order: List<DraftId>,
 }
   claim @contacts.items.size == @ledger.hunt.volunteers.size
+  claim every draft: DraftId {
+    if Int(draft) < @ledger.hunt.drafts.size { @draft_order.has(draft) }
+  }
 
   // An offer is in the ledger before it can be sent, and its test fits in the volunteer's hours.
   claim every volunteer, contact in @contacts.items {
@@ -176,6 +179,25 @@ pub fn Coordinator.receive(
           and was.status is not :handed_back))
   }
 
+  // A result is acknowledged only once its test has ended, so one that's handed back is open again.
+  claim if message is :ended(id, _) and @was_sent(id, from) {
+    result == :receipt(id) and @ledger.tests[id].status is :finished | :handed_back
+  } else {
+    result is none
+  }
+
+  // A device is believed to be free when it says so and has no test. Only word of a test keeps that
+  // test alive, and no message speaks for another device.
+  claim if message is :free and not is_busy(old @ledger, from) { @contacts[from] == :free(now) }
+  claim every at, contact in @contacts.items {
+    contact == (old @contacts.items)[at]
+      or (at == Int(from) and match message {
+        :free => contact == :free(now)
+        :working(id) => contact == :working(id, now)
+        :ended(id, _) => contact is :out_of_touch and (old @contacts.items)[at].test_id() == id
+      })
+  }
+
   match message {
     :free => if @contacts[from].test_id() is none { @contacts[from] = :free(now) }
     :working(id) => if @was_sent(id, from) { @renew(id, from, now) }
@@ -221,6 +243,15 @@ pub fn Coordinator.tick(edit self, now: Minute) -> List<(VolunteerId, Offer)> {
     is_fair_pick(ledger, old @contacts.items, draft, chosen, now)
   }
 
+  // A test lapses exactly when there has been no word of it for 30 minutes.
+  claim every at, was in old @ledger.tests {
+    @ledger.tests.get(at) == after_silence(was, old @contacts.items, now)
+  }
+
+  // So that work which lapsed or was handed back goes to someone else, no draft is left short of
+  // tests while someone who can be spared could take one.
+  claim every draft: DraftId { @is_served(draft, now) }
+
   // Only a device's report can change what counts as finished.
   claim @ledger.finished.items == old @ledger.finished.items
 
@@ -232,6 +263,16 @@ pub fn Coordinator.tick(edit self, now: Minute) -> List<(VolunteerId, Offer)> {
           :out_of_touch
         } else {
           (old @contacts.items)[other]
+        }
+    }
+
+    invariant @ledger.tests.size == (old @ledger.tests).size
+    invariant every at, was in old @ledger.tests {
+      @ledger.tests[at]
+        == if Int(was.volunteer) < number {
+          after_silence(was, old @contacts.items, now)
+        } else {
+          was
         }
     }
 
@@ -248,6 +289,26 @@ spec fn is_overdue(contact: Contact, now: Minute) -> Bool {
     :free(since) => now - since >= 15
     :offered(_, since) | :working(_, since) => now - since >= 30
   }
+}
+
+spec fn after_silence(sent: Test, contacts: [Contact], now: Minute) -> Test {
+  contact = contacts.get(Int(sent.volunteer)) else return sent
+  if sent.status is :under_way and is_overdue(contact, now) {
+    Test { ..sent, status: :lapsed }
+  } else {
+    sent
+  }
+}
+
+// The draft isn't ready, has enough tests finished or under way, or could only go to people who are
+// being saved.
+spec fn Coordinator.is_served(self, id: DraftId, now: Minute) -> Bool {
+  draft = @ledger.hunt.drafts.get(Int(id)) else return true
+  now < draft.ready_at
+    or @ledger.tests_in_hand(Int(id)) >= draft.tests_wanted
+    or every other: VolunteerId {
+      if is_candidate(@ledger, @contacts.items, id, other, now) { not is_spare(@ledger, id, other) }
+    }
 }
 
 fn Coordinator.notice_silence(edit self, volunteer: VolunteerId, now: Minute) {
@@ -268,17 +329,43 @@ fn Coordinator.assign_tests(edit self, now: Minute) {
     is_fair_pick(ledger, old @contacts.items, draft, chosen, now)
   }
 
-  for draft in copy @draft_order {
+  claim every draft: DraftId { @is_served(draft, now) }
+  claim (old @ledger.tests).is_prefix_of(@ledger.tests)
+
+  for at, draft in copy @draft_order {
     invariant @has_only_made_offers(old @contacts.items)
+    invariant (old @ledger.tests).is_prefix_of(@ledger.tests)
+    invariant every earlier in @draft_order[..at] { @is_served(earlier, now) }
 
     while @wants_solver(draft, now) {
       invariant @has_only_made_offers(old @contacts.items)
+      invariant (old @ledger.tests).is_prefix_of(@ledger.tests)
+      invariant every earlier in @draft_order[..at] { @is_served(earlier, now) }
 
       volunteer = @pick_solver(draft, now) else break
-      due = @deadline(draft, volunteer, now)
-      id = @ledger.open(draft, volunteer)
-      @contacts[volunteer] = :offered(Offer { id, draft, due }, now)
+      @offer(draft, volunteer, now)
     }
+  }
+}
+
+fn Coordinator.offer(edit self, draft: DraftId, volunteer: VolunteerId, now: Minute) {
+  proved require is_candidate(@ledger, @contacts.items, draft, volunteer, now)
+  claim every other: DraftId {
+    if (old self).is_served(other, now) { @is_served(other, now) }
+  }
+
+  spec before = @ledger
+  due = @deadline(draft, volunteer, now)
+  id = @ledger.open(draft, volunteer)
+  @contacts[volunteer] = :offered(Offer { id, draft, due }, now)
+  prove every other: DraftId {
+    every person: VolunteerId {
+      if person != volunteer and is_spare(@ledger, other, person) {
+        is_spare(before, other, person)
+      }
+    }
+  } by {
+    choice.a_test_frees_nobody(before, @ledger, draft, volunteer, other)
   }
 }
 
@@ -296,6 +383,7 @@ fn Coordinator.wants_solver(self, id: DraftId, now: Minute) -> Bool {
 fn Coordinator.pick_solver(self, draft: DraftId, now: Minute) -> VolunteerId? {
   proved require has_no_stale_check_in(@contacts.items, now)
   claim if result is some(chosen) { is_fair_pick(@ledger, @contacts.items, draft, chosen, now) }
+  claim if result is none { @is_served(draft, now) }
 
   var available = List<VolunteerId>()
   for number in 0..@contacts.items.size {

@@ -34,6 +34,10 @@ pub fn Hunt.end(self) -> Minute { calendar.start_of_day(Int(@days) + 1) }
 // Someone can test both a puzzle and one that gives it away, but only in that order. A puzzle
 // reaches fewer others by spoiler links than its spoilers do, unless they're in a cycle.
 pub fn Hunt.drafts_before_their_spoilers(self) -> List<DraftId> {
+  claim every draft: DraftId {
+    if Int(draft) < @drafts.size { result.has(draft) }
+  }
+
   reach = List.filled_by(@puzzles.size, number => {
     graph.reachable([PuzzleId(number)], puzzle => copy @puzzles[puzzle].gives_away).size
   })

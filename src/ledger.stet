@@ -216,7 +216,7 @@ fn spoil(
   }
 }
 
-proof fn spoiling_counts_once(
+pub proof fn spoiling_counts_once(
   before: Set<VolunteerId>,
   after: Set<VolunteerId>,
   volunteer: VolunteerId,
