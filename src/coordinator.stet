@@ -167,7 +167,10 @@ pub fn Coordinator.receive(
   message: ToCoordinator,
   now: Minute,
 ) -> ToDevice? {
-  claim @ledger.tests.size == old @ledger.tests.size
+  claim @ledger.tests.size == old @ledger.tests.size and @ledger.hunt == old @ledger.hunt
+  claim every at, was in old @ledger.tests {
+    @ledger.tests[at] == Test { ..was, status: @ledger.tests[at].status }
+  }
 
   // A test becomes finished exactly when its own device first says so, and then stays finished.
   claim every at, was in old @ledger.tests {
@@ -253,7 +256,8 @@ pub fn Coordinator.tick(edit self, now: Minute) -> List<(VolunteerId, Offer)> {
   claim every draft: DraftId { @is_served(draft, now) }
 
   // Only a device's report can change what counts as finished.
-  claim @ledger.finished.items == old @ledger.finished.items
+  claim @ledger.finished.items == old @ledger.finished.items and @ledger.hunt == old @ledger.hunt
+  claim every at, sent in @ledger.tests { at < old @ledger.tests.size or sent.status is :under_way }
 
   for number in 0..@contacts.items.size {
     invariant @contacts.items.size == (old @contacts.items).size

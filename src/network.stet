@@ -20,12 +20,19 @@ pub type Network<T> {
 
 pub fn Network.new<T>(take rng: Rng) -> Network<T> { Network { in_flight: Heap(), rng } }
 
+pub spec fn Network.carries(self, message: T) -> Bool {
+  any entry in @in_flight.items() { identical(entry.message, message) }
+}
+
 fn arrives_first<T>(a: InFlight<T>, b: InFlight<T>) -> Bool {
   (a.arrives_at, a.serial) < (b.arrives_at, b.serial)
 }
 
 pub fn Network.send<T: Copy>(edit self, message: T, now: Minute, faults: Faults) {
   from message
+  claim every other: T {
+    if @carries(other) { (old self).carries(other) or identical(other, message) }
+  }
 
   @sent += 1
   if @rng.below(100) < faults.loss {
@@ -43,6 +50,12 @@ pub fn Network.send<T: Copy>(edit self, message: T, now: Minute, faults: Faults)
 
 // Takes the next message that has arrived by now.
 pub fn Network.next_arrival(edit self, now: Minute) -> T? {
+  // The network makes nothing up.
+  claim if result is some(message) { (old self).carries(message) }
+  claim every other: T {
+    if @carries(other) { (old self).carries(other) }
+  }
+
   if (try @in_flight.peek()).arrives_at > now { return none }
   arrived = try @in_flight.pop(arrives_first)
   take arrived.message

@@ -1,10 +1,10 @@
 // Runs the coordinator and the devices a minute at a time, and plays the people who hold them.
 import random { Rng }
 import ./calendar { Minute }
-import ./coordinator { Coordinator }
+import ./coordinator { Coordinator, has_time, is_on_record }
 import ./device { Device }
 import ./hunt { DraftId, Hunt, VolunteerId }
-import ./ledger { Status }
+import ./ledger { Ledger, Status, TestId, reveals }
 import ./network { Faults, Network, Percent }
 import ./protocol { Offer, ToCoordinator, ToDevice }
 
@@ -47,6 +47,60 @@ pub type Simulation {
   rng: Rng,
   now: Minute = 0,
   events: List<(VolunteerId, Event)> = [],  // this minute's
+}
+  claim @solvers.items.size == @coordinator.ledger.hunt.volunteers.size
+  claim every packet: Packet {
+    if @network.carries(packet) { is_genuine(packet, @coordinator.ledger, @solvers.items) }
+  }
+
+  // Whatever has reached a device is in the ledger.
+  claim every volunteer, solver in @solvers.items {
+    every offer in solver.device.received { is_on_record(@coordinator.ledger, volunteer, offer) }
+  }
+
+  // A test only counts if its volunteer finished it.
+  claim every id: TestId {
+    if @coordinator.ledger.tests.get(Int(id)) is some(sent) and sent.status is :finished {
+      @solvers.items.get(Int(sent.volunteer)) is some(solver)
+        and solver.device.has_ended(id, :finished)
+    }
+  }
+
+spec fn is_genuine(packet: Packet, ledger: Ledger, solvers: [Solver]) -> Bool {
+  match packet {
+    :to_device(volunteer, :offer(offer)) => is_on_record(ledger, Int(volunteer), offer)
+    :from_device(volunteer, :ended(id, outcome)) =>
+      solvers.get(Int(volunteer)) is some(solver) and solver.device.has_ended(id, outcome)
+    :to_device(_, :receipt(_)) | :from_device(_, :free | :working(_)) => true
+  }
+}
+
+// Nobody counts as fresh for a puzzle once it, or one that gives it away, has reached their device.
+pub proof fn nobody_spoiled_counts_as_fresh(
+  simulation: Simulation,
+  volunteer: VolunteerId,
+  puzzle: Int,
+) {
+  spec ledger = simulation.coordinator.ledger
+  claim if simulation.solvers.items.get(Int(volunteer)) is some(solver)
+      and ledger.is_unspoiled(volunteer, puzzle) {
+    every offer in solver.device.received { not reveals(ledger.hunt, offer.draft, puzzle) }
+  }
+}
+
+// A test that counts was finished by someone who hadn't been given the answer by any other offer.
+pub proof fn only_fresh_eyes_count(simulation: Simulation, id: TestId) {
+  spec ledger = simulation.coordinator.ledger
+  claim if ledger.tests.get(Int(id)) is some(sent)
+      and sent.status is :finished
+      and ledger.hunt.drafts.get(Int(sent.draft)) is some(draft) {
+    simulation.solvers.items.get(Int(sent.volunteer)) is some(solver)
+      and any ending in solver.device.endings {
+        ending.id == id and ending.outcome is :finished and every offer in ending.seen {
+          offer.id == id or not reveals(ledger.hunt, offer.draft, Int(draft.puzzle))
+        }
+      }
+  }
 }
 
 // Runs the whole hunt, and passes each event to `observe`. After the last day the faults stop, so
@@ -103,9 +157,15 @@ fn Simulation.step(edit self, observe: fn(Minute, VolunteerId, Event)) {
   @now += 1
 }
 
-fn Simulation.send(edit self, packet: Packet) { @network.send(packet, @now, @conditions.faults) }
+fn Simulation.send(edit self, packet: Packet) {
+  proved require is_genuine(packet, @coordinator.ledger, @solvers.items)
+
+  @network.send(packet, @now, @conditions.faults)
+}
 
 fn Simulation.deliver(edit self, packet: Packet) {
+  proved require is_genuine(packet, @coordinator.ledger, @solvers.items)
+
   match packet {
     :to_device(volunteer, message) => @deliver_to_device(volunteer, message)
     :from_device(volunteer, message) => {
@@ -117,6 +177,8 @@ fn Simulation.deliver(edit self, packet: Packet) {
 }
 
 fn Simulation.deliver_to_device(edit self, volunteer: VolunteerId, message: ToDevice) {
+  proved require is_genuine(:to_device(volunteer, message), @coordinator.ledger, @solvers.items)
+
   edit solver = @solvers[volunteer]
   if solver.silent_until is not none { return }
 
