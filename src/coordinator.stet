@@ -182,6 +182,16 @@ pub fn Coordinator.receive(
           and was.status is not :handed_back))
   }
 
+  // Likewise for one that's handed back.
+  claim every at, was in old @ledger.tests {
+    (@ledger.tests[at].status is :handed_back)
+      == (was.status is :handed_back
+        or (message is :ended(id, :handed_back)
+          and Int(id) == at
+          and was.volunteer == from
+          and was.status is not :finished))
+  }
+
   // A result is acknowledged only once its test has ended, so one that's handed back is open again.
   claim if message is :ended(id, _) and @was_sent(id, from) {
     result == :receipt(id) and @ledger.tests[id].status is :finished | :handed_back
@@ -334,16 +344,16 @@ fn Coordinator.assign_tests(edit self, now: Minute) {
   }
 
   claim every draft: DraftId { @is_served(draft, now) }
-  claim (old @ledger.tests).is_prefix_of(@ledger.tests)
+  claim @has_only_added_tests(old @ledger.tests)
 
   for at, draft in copy @draft_order {
     invariant @has_only_made_offers(old @contacts.items)
-    invariant (old @ledger.tests).is_prefix_of(@ledger.tests)
+    invariant @has_only_added_tests(old @ledger.tests)
     invariant every earlier in @draft_order[..at] { @is_served(earlier, now) }
 
     while @wants_solver(draft, now) {
       invariant @has_only_made_offers(old @contacts.items)
-      invariant (old @ledger.tests).is_prefix_of(@ledger.tests)
+      invariant @has_only_added_tests(old @ledger.tests)
       invariant every earlier in @draft_order[..at] { @is_served(earlier, now) }
 
       volunteer = @pick_solver(draft, now) else break
@@ -371,6 +381,11 @@ fn Coordinator.offer(edit self, draft: DraftId, volunteer: VolunteerId, now: Min
   } by {
     choice.a_test_frees_nobody(before, @ledger, draft, volunteer, other)
   }
+}
+
+spec fn Coordinator.has_only_added_tests(self, before: [Test]) -> Bool {
+  before.is_prefix_of(@ledger.tests)
+    and every at in before.size..@ledger.tests.size { @ledger.tests[at].status is :under_way }
 }
 
 spec fn Coordinator.has_only_made_offers(self, before: [Contact]) -> Bool {

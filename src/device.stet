@@ -34,6 +34,9 @@ pub type Device {
   claim @endings.all_distinct(ending => ending.id)
 
   claim if @current is some(offer) { @received.has(offer) }
+  claim every ending in @endings {
+    any offer in @received { offer.id == ending.id }
+  }
   claim every id, outcome in @unconfirmed { @has_ended(id, outcome) }
 
 pub spec fn Device.has_ended(self, id: TestId, outcome: Outcome) -> Bool {
@@ -56,6 +59,9 @@ pub fn Device.receive(edit self, message: ToDevice) {
 
   claim @received == if message is :offer(offer) { old @received + [offer] } else { old @received }
   claim (old @endings).is_prefix_of(@endings)
+  claim every ending in @endings[(old @endings).size..] {
+    ending.outcome is :handed_back and @unconfirmed.has(ending.id)
+  }
 
   match message {
     :offer(offer) => {
@@ -111,6 +117,9 @@ pub fn Device.tick(edit self, now: Minute) -> List<ToCoordinator> {
   }
 
   claim (old @endings).is_prefix_of(@endings) and @received == old @received
+  claim every ending in @endings[(old @endings).size..] {
+    ending.outcome is :handed_back and @unconfirmed.has(ending.id)
+  }
 
   if @current is some(offer) and now >= offer.due { @end_test(:handed_back) }
   if @last_sent is some(sent) and now - sent < repeat_interval { return [] }

@@ -6,7 +6,7 @@ import ./device { Device }
 import ./hunt { DraftId, Hunt, VolunteerId }
 import ./ledger { Ledger, Status, TestId, reveals }
 import ./network { Faults, Network, Percent }
-import ./protocol { Offer, ToCoordinator, ToDevice }
+import ./protocol { Offer, Outcome, ToCoordinator, ToDevice }
 
 const shortest_silence = 10
 const longest_silence = 6 * 60
@@ -58,20 +58,39 @@ pub type Simulation {
     every offer in solver.device.received { is_on_record(@coordinator.ledger, volunteer, offer) }
   }
 
-  // A test only counts if its volunteer finished it.
+  // The ledger only has a test as ended if it did end that way, so only a finished one counts.
   claim every id: TestId {
-    if @coordinator.ledger.tests.get(Int(id)) is some(sent) and sent.status is :finished {
+    if @coordinator.ledger.tests.get(Int(id)) is some(sent)
+        and outcome_on_record(@coordinator.ledger, id) is some(outcome) {
       @solvers.items.get(Int(sent.volunteer)) is some(solver)
-        and solver.device.has_ended(id, :finished)
+        and solver.device.has_ended(id, outcome)
     }
   }
+
+  // No result is lost. Its device keeps it until it's in the ledger.
+  claim every solver in @solvers.items {
+    every ending in solver.device.endings {
+      solver.device.unconfirmed.has(ending.id)
+        or outcome_on_record(@coordinator.ledger, ending.id) is not none
+    }
+  }
+
+spec fn outcome_on_record(ledger: Ledger, id: TestId) -> Outcome? {
+  sent = ledger.tests.get(Int(id)) else return none
+  match sent.status {
+    :finished => :finished
+    :handed_back => :handed_back
+    :under_way | :lapsed => none
+  }
+}
 
 spec fn is_genuine(packet: Packet, ledger: Ledger, solvers: [Solver]) -> Bool {
   match packet {
     :to_device(volunteer, :offer(offer)) => is_on_record(ledger, Int(volunteer), offer)
     :from_device(volunteer, :ended(id, outcome)) =>
       solvers.get(Int(volunteer)) is some(solver) and solver.device.has_ended(id, outcome)
-    :to_device(_, :receipt(_)) | :from_device(_, :free | :working(_)) => true
+    :to_device(_, :receipt(id)) => outcome_on_record(ledger, id) is not none
+    :from_device(_, :free | :working(_)) => true
   }
 }
 
@@ -111,6 +130,13 @@ pub fn run(
   seed: Int,
   observe: fn(Minute, VolunteerId, Event),
 ) -> Simulation {
+  // Every test that anyone finished is in the ledger as finished, whatever was lost on the way.
+  claim every solver in result.solvers.items {
+    every ending in solver.device.endings {
+      outcome_on_record(result.coordinator.ledger, ending.id) == ending.outcome
+    }
+  }
+
   var simulation = Simulation {
     coordinator: Coordinator(hunt),
     network: Network<Packet>.new(random.stream(seed, 0)),
@@ -141,7 +167,12 @@ fn Simulation.step(edit self, observe: fn(Minute, VolunteerId, Event)) {
     @run_device(VolunteerId(number))
   }
 
+  spec before = @coordinator.ledger
   offers = @coordinator.tick(@now)
+  prove every id: TestId {
+    outcome_on_record(@coordinator.ledger, id) == outcome_on_record(before, id)
+  }
+
   for (id, status) in @coordinator.ledger.changes[changes_before..] {
     changed = @coordinator.ledger.tests[id]
     @events.push((changed.volunteer, :recorded(changed.draft, status)))
@@ -159,6 +190,7 @@ fn Simulation.step(edit self, observe: fn(Minute, VolunteerId, Event)) {
 
 fn Simulation.send(edit self, packet: Packet) {
   proved require is_genuine(packet, @coordinator.ledger, @solvers.items)
+  claim identical(self, Simulation { ..old self, network: @network })
 
   @network.send(packet, @now, @conditions.faults)
 }
