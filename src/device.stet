@@ -52,6 +52,8 @@ pub fn Device.receive(edit self, message: ToDevice) {
     @newest is some(newest) and (newest > seen or (newest == seen and @current == old @current))
   }
 
+  claim @current == old @current or (message is :offer(offer) and @current == offer)
+
   // An outcome is kept until its receipt comes.
   claim every id, outcome in old @unconfirmed {
     message == :receipt(id) or @unconfirmed.get(id) == outcome

@@ -50,7 +50,9 @@ pub type Simulation {
 }
   claim @solvers.items.size == @coordinator.ledger.hunt.volunteers.size
   claim every packet: Packet {
-    if @network.carries(packet) { is_genuine(packet, @coordinator.ledger, @solvers.items) }
+    if @network.carries(packet) {
+      is_genuine(packet, @coordinator.ledger, @solvers.items, @now)
+    }
   }
 
   // Whatever has reached a device is in the ledger.
@@ -75,6 +77,13 @@ pub type Simulation {
     }
   }
 
+  // However late an offer arrived, what's left of its time is in its volunteer's hours.
+  claim every volunteer, solver in @solvers.items {
+    if solver.device.current is some(offer) {
+      has_time(@coordinator.ledger.hunt, volunteer, @now, offer.due)
+    }
+  }
+
 spec fn outcome_on_record(ledger: Ledger, id: TestId) -> Outcome? {
   sent = ledger.tests.get(Int(id)) else return none
   match sent.status {
@@ -84,9 +93,11 @@ spec fn outcome_on_record(ledger: Ledger, id: TestId) -> Outcome? {
   }
 }
 
-spec fn is_genuine(packet: Packet, ledger: Ledger, solvers: [Solver]) -> Bool {
+// What the receiver of a packet may rely on. It stays true however long the packet takes.
+spec fn is_genuine(packet: Packet, ledger: Ledger, solvers: [Solver], now: Minute) -> Bool {
   match packet {
     :to_device(volunteer, :offer(offer)) => is_on_record(ledger, Int(volunteer), offer)
+      and has_time(ledger.hunt, Int(volunteer), now, offer.due)
     :from_device(volunteer, :ended(id, outcome)) =>
       solvers.get(Int(volunteer)) is some(solver) and solver.device.has_ended(id, outcome)
     :to_device(_, :receipt(id)) => outcome_on_record(ledger, id) is not none
@@ -159,10 +170,21 @@ fn Simulation.is_settled(self) -> Bool {
 }
 
 fn Simulation.step(edit self, observe: fn(Minute, VolunteerId, Event)) {
+  // Nobody spends a minute on a test outside their hours, or after the last day.
+  claim every volunteer, solver in @solvers.items {
+    if solver.device.current is not none {
+      has_time(@coordinator.ledger.hunt, volunteer, old @now, old @now + 1)
+    }
+  }
+
   changes_before = @coordinator.ledger.changes.size
   while @network.next_arrival(@now) is some(packet) { @deliver(packet) }
 
   for number in 0..@solvers.items.size {
+    invariant every solver in @solvers.items[..number] {
+      if solver.device.current is some(offer) { @now < offer.due }
+    }
+
     @update_silence(VolunteerId(number))
     @run_device(VolunteerId(number))
   }
@@ -189,14 +211,14 @@ fn Simulation.step(edit self, observe: fn(Minute, VolunteerId, Event)) {
 }
 
 fn Simulation.send(edit self, packet: Packet) {
-  proved require is_genuine(packet, @coordinator.ledger, @solvers.items)
+  proved require is_genuine(packet, @coordinator.ledger, @solvers.items, @now)
   claim identical(self, Simulation { ..old self, network: @network })
 
   @network.send(packet, @now, @conditions.faults)
 }
 
 fn Simulation.deliver(edit self, packet: Packet) {
-  proved require is_genuine(packet, @coordinator.ledger, @solvers.items)
+  proved require is_genuine(packet, @coordinator.ledger, @solvers.items, @now)
 
   match packet {
     :to_device(volunteer, message) => @deliver_to_device(volunteer, message)
@@ -209,7 +231,12 @@ fn Simulation.deliver(edit self, packet: Packet) {
 }
 
 fn Simulation.deliver_to_device(edit self, volunteer: VolunteerId, message: ToDevice) {
-  proved require is_genuine(:to_device(volunteer, message), @coordinator.ledger, @solvers.items)
+  proved require is_genuine(
+    :to_device(volunteer, message),
+    @coordinator.ledger,
+    @solvers.items,
+    @now,
+  )
 
   edit solver = @solvers[volunteer]
   if solver.silent_until is not none { return }
