@@ -89,12 +89,6 @@ fn end_of_shift_around(shifts: [Shift], minute: Minute) -> Minute? {
   claim if result is some(end) { end > minute and is_on_duty_throughout(shifts, minute, end) }
 
   today = day_of(minute)
-  prove every shift in shifts {
-    every day: Int {
-      if shift.includes(day, minute) { day == today or day == today - 1 }
-    }
-  }
-
   for at, shift in shifts {
     invariant every seen in shifts[..at] {
       not seen.includes(today, minute) and not seen.includes(today - 1, minute)
@@ -116,8 +110,6 @@ pub fn available_until(shifts: [Shift], now: Minute, limit: Minute) -> Minute {
 
   var reached = now
   while reached < limit {
-    invariant reached >= now and is_on_duty_throughout(shifts, now, reached)
-
     reached = end_of_shift_around(shifts, reached) else return reached
   }
 
@@ -147,25 +139,10 @@ pub fn has_room(shifts: [Shift], minutes: Int, from: Minute, until: Minute) -> B
       every shift in shifts { not fits_from(shifts, shift, earlier, minutes, from, until) }
     }
 
-    for at, shift in shifts {
-      invariant every seen in shifts[..at] {
-        not fits_from(shifts, seen, day, minutes, from, until)
-      }
-
+    for shift in shifts {
       start = max(from, start_of_day(day) + shift.from.minutes)
       end = start + minutes
       if end <= until and available_until(shifts, start, end) == end { return true }
-    }
-  }
-
-  prove every start in from..=until - minutes {
-    every shift in shifts {
-      every day: Int {
-        if shift.includes(day, start) and is_on_duty_throughout(shifts, start, start + minutes) {
-          day_of(from) - 1 <= day <= day_of(until)
-            and fits_from(shifts, shift, day, minutes, from, until)
-        }
-      }
     }
   }
 

@@ -270,17 +270,6 @@ pub fn Coordinator.tick(edit self, now: Minute) -> List<(VolunteerId, Offer)> {
   claim every at, sent in @ledger.tests { at < old @ledger.tests.size or sent.status is :under_way }
 
   for number in 0..@contacts.items.size {
-    invariant @contacts.items.size == (old @contacts.items).size
-    invariant every other in 0..@contacts.items.size {
-      @contacts.items[other]
-        == if other < number and is_overdue((old @contacts.items)[other], now) {
-          :out_of_touch
-        } else {
-          (old @contacts.items)[other]
-        }
-    }
-
-    invariant @ledger.tests.size == (old @ledger.tests).size
     invariant every at, was in old @ledger.tests {
       @ledger.tests[at]
         == if Int(was.volunteer) < number {
@@ -348,7 +337,6 @@ fn Coordinator.assign_tests(edit self, now: Minute) {
 
   for at, draft in copy @draft_order {
     invariant @has_only_made_offers(old @contacts.items)
-    invariant @has_only_added_tests(old @ledger.tests)
     invariant every earlier in @draft_order[..at] { @is_served(earlier, now) }
 
     while @wants_solver(draft, now) {

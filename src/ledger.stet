@@ -205,15 +205,7 @@ fn spoil(
     }
   }
 
-  for puzzle in puzzles {
-    invariant spoiled.items.size == (old spoiled).items.size
-    invariant every number in 0..spoiled.items.size {
-      spoiled.items[number].size + Int((old spoiled).items[number].has(volunteer))
-        == (old spoiled).items[number].size + Int(spoiled.items[number].has(volunteer))
-    }
-
-    spoiled[puzzle].add(volunteer)
-  }
+  for puzzle in puzzles { spoiled[puzzle].add(volunteer) }
 }
 
 pub proof fn spoiling_counts_once(
@@ -226,13 +218,6 @@ pub proof fn spoiling_counts_once(
   require every other: VolunteerId { other == volunteer or after.has(other) == before.has(other) }
   claim count_outside(after, panel_size) + Int(after.has(volunteer))
     == count_outside(before, panel_size) + Int(before.has(volunteer))
-
-  count_differs_at(
-    range_list(0, panel_size),
-    Int(volunteer),
-    number => is_outside(before, number),
-    number => is_outside(after, number),
-  )
 }
 
 // Records a test that's about to be sent. It uses up the volunteer's freshness at once, since a

@@ -181,10 +181,6 @@ fn Simulation.step(edit self, observe: fn(Minute, VolunteerId, Event)) {
   while @network.next_arrival(@now) is some(packet) { @deliver(packet) }
 
   for number in 0..@solvers.items.size {
-    invariant every solver in @solvers.items[..number] {
-      if solver.device.current is some(offer) { @now < offer.due }
-    }
-
     @update_silence(VolunteerId(number))
     @run_device(VolunteerId(number))
   }
