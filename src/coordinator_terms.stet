@@ -1,0 +1,118 @@
+// The terms in which the coordinator's claims are written. They spell out their own numbers, so
+// that a slip in one of the code's constants breaks a proof.
+part of coordinator
+
+// Every minute from `from` to `until` is in the volunteer's hours, and in the hunt.
+pub spec fn has_time(hunt: Hunt, volunteer: Int, from: Int, until: Int) -> Bool {
+  person = hunt.volunteers.get(volunteer) else return false
+  until <= Int(hunt.days) * 1440 and calendar.is_on_duty_throughout(person.hours, from, until)
+}
+
+pub spec fn is_on_record(ledger: Ledger, volunteer: Int, offer: Offer) -> Bool {
+  sent = ledger.tests.get(Int(offer.id)) else return false
+  Int(sent.volunteer) == volunteer and sent.draft == offer.draft
+}
+
+// Whether the volunteer is eligible for the draft, and available. They have to have checked in as
+// free in the last 15 minutes, have no test under way, and have time for this one.
+spec fn is_candidate(
+  ledger: Ledger,
+  contacts: [Contact],
+  id: DraftId,
+  volunteer: VolunteerId,
+  now: Minute,
+) -> Bool {
+  draft = ledger.hunt.drafts.get(Int(id)) else return false
+  contacts.get(Int(volunteer)) is some(:free(heard_at))
+    and now - heard_at < 15
+    and not is_busy(ledger, volunteer)
+    and ledger.is_unspoiled(volunteer, Int(draft.puzzle))
+    and has_time(ledger.hunt, Int(volunteer), now, now + draft.minutes)
+}
+
+spec fn is_busy(ledger: Ledger, volunteer: VolunteerId) -> Bool {
+  any sent in ledger.tests { sent.volunteer == volunteer and sent.status is :under_way }
+}
+
+// A draft's last fresh solver is used only when no other eligible volunteer is available. If the
+// puzzle has had all its tests, there may be others, but each of them is a last fresh solver too.
+spec fn spares_last_solvers(
+  ledger: Ledger,
+  contacts: [Contact],
+  draft: DraftId,
+  chosen: VolunteerId,
+  now: Minute,
+) -> Bool {
+  every other: VolunteerId {
+    if other != chosen and is_candidate(ledger, contacts, draft, other, now) {
+      not strands_a_draft(ledger, draft, chosen)
+        and (not empties_a_puzzle(ledger, draft, chosen) or empties_a_puzzle(ledger, draft, other))
+    }
+  }
+}
+
+// Someone who's reserved is only used for a draft's first test, and only if nobody who could be
+// spared has hours for it within a week.
+spec fn spares_reserves(ledger: Ledger, draft: DraftId, chosen: VolunteerId, now: Minute) -> Bool {
+  not takes_a_reserve(ledger, draft, chosen)
+    or (ledger.tests_in_hand(Int(draft)) == 0 and every other: VolunteerId {
+      if could_stand_in(ledger, draft, other, now) { empties_a_puzzle(ledger, draft, other) }
+    })
+}
+
+spec fn is_fair_pick(
+  ledger: Ledger,
+  contacts: [Contact],
+  draft: DraftId,
+  chosen: VolunteerId,
+  now: Minute,
+) -> Bool {
+  is_candidate(ledger, contacts, draft, chosen, now)
+    and spares_last_solvers(ledger, contacts, draft, chosen, now)
+    and spares_reserves(ledger, draft, chosen, now)
+}
+
+spec fn has_no_stale_check_in(contacts: [Contact], now: Minute) -> Bool {
+  every contact in contacts {
+    if contact is :free(heard_at) { now - heard_at < 15 }
+  }
+}
+
+spec fn is_overdue(contact: Contact, now: Minute) -> Bool {
+  match contact {
+    :out_of_touch => false
+    :free(since) => now - since >= 15
+    :offered(_, since) | :working(_, since) => now - since >= 30
+  }
+}
+
+spec fn after_silence(sent: Test, contacts: [Contact], now: Minute) -> Test {
+  contact = contacts.get(Int(sent.volunteer)) else return sent
+  if sent.status is :under_way and is_overdue(contact, now) {
+    Test { ..sent, status: :lapsed }
+  } else {
+    sent
+  }
+}
+
+// The draft isn't ready, has enough tests finished or under way, or could only go to people who are
+// being saved.
+spec fn Coordinator.is_served(self, id: DraftId, now: Minute) -> Bool {
+  draft = @ledger.hunt.drafts.get(Int(id)) else return true
+  now < draft.ready_at
+    or @ledger.tests_in_hand(Int(id)) >= draft.tests_wanted
+    or every other: VolunteerId {
+      if is_candidate(@ledger, @contacts.items, id, other, now) { not is_spare(@ledger, id, other) }
+    }
+}
+
+spec fn Coordinator.has_only_added_tests(self, before: [Test]) -> Bool {
+  before.is_prefix_of(@ledger.tests)
+    and every at in before.size..@ledger.tests.size { @ledger.tests[at].status is :under_way }
+}
+
+spec fn Coordinator.has_only_made_offers(self, before: [Contact]) -> Bool {
+  @contacts.items.size == before.size and every at, contact in @contacts.items {
+    contact == before[at] or (before[at] is :free(_) and contact is :offered(_, _))
+  }
+}
