@@ -2,12 +2,17 @@
 import cli
 import io
 import system
+import ./coordinator { Coordinator }
 import ./hunt { Positive }
 import ./hunt_file
+import ./ledger { Ledger }
 import ./network { Faults, Percent }
 import ./report { report }
 import ./simulation { Conditions }
 import ./timeline
+
+// No test is given out except by `tick`, whose claims say who may get it.
+claim never uses Ledger.open except [Coordinator.tick]
 
 // Simulates a volunteer panel testing a puzzle hunt's drafts over an unreliable network.
 data Options {

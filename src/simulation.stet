@@ -141,6 +141,8 @@ pub fn run(
   seed: Int,
   observe: fn(Minute, VolunteerId, Event),
 ) -> Simulation {
+  claim result.coordinator.ledger.hunt == hunt
+
   // Every test that anyone finished is in the ledger as finished, whatever was lost on the way.
   claim every solver in result.solvers.items {
     every ending in solver.device.endings {
