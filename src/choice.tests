@@ -152,6 +152,8 @@ test "prices that are equal tie, however their sums are rounded" {
 // Bo is the last fresh solver of Maze, which has had its test. Ana and Cy are reserved for the two
 // drafts of Knots.
 fn with_everyone_saved(take hunt: Hunt) -> Ledger {
+  require hunt.volunteers.size == 3
+
   hunt.drafts.push(draft_of(knots, 2))
   var ledger = Ledger(hunt)
   ledger.finish(maze_v1, ana)
