@@ -70,21 +70,51 @@ A puzzle is reported as running out if nobody would be left after the tests that
 one more revision like its latest.
 
 ## What's proved
-These hold for each node, whatever messages it gets, in any order, unless it panics.
-- Every offer that the coordinator gives out is in its ledger. A volunteer counts as fresh for a
-  puzzle exactly if the ledger has no test of it, or of one that gives it away, for them. Nobody is
-  given a new test of a puzzle that they aren't fresh for.
-- A draft's count is the number of its finished tests. A test becomes finished when its own device
-  says so, unless it was handed back, and no later message undoes or repeats that.
-- The coordinator's pick for a test uses up the last fresh solver of a draft that still needs tests
-  only if nobody else can take the test. It uses up any puzzle's last fresh solver only if each
-  other candidate is one too. Working out who is available is only tested.
-- A device works only on the newest offer that it has seen, starts none twice, and keeps each
-  outcome until its receipt comes.
+These hold unless the program panics. They start from the hunt as it was read, and end at the
+coordinator's ledger.
+
+For the nodes together, whatever the network loses, repeats or delays (src/simulation.stet):
+- Nobody counts as fresh for a puzzle once it, or one that gives it away, has reached their device.
+- A test that counts was finished on its volunteer's device, before any other offer that reveals
+  its answer had arrived there.
+- When a run ends, every test that was finished on a device is in the ledger as finished.
+- Nobody spends a minute on a test outside their hours or after the last day, however late its offer
+  arrives.
+
+For the coordinator, whatever messages it gets, in any order (src/coordinator.stet):
+- Every offer is in its ledger. A volunteer counts as fresh for a puzzle exactly if the ledger has
+  no test of it, or of one that gives it away, for them.
+- A draft's count is the number of its finished tests, and no later message undoes or repeats one.
+- A test only goes to someone who's eligible and available: fresh for it, with a check-in from the
+  last 15 minutes, no other test under way, and hours for it. No offer is sent outside those hours.
+- A test uses up the last fresh solver of a draft that still needs tests only if nobody else is
+  eligible and available. It uses up any puzzle's last fresh solver only if each other candidate is
+  one too. Availability goes by what the coordinator has heard, so someone whose check-ins were all
+  lost doesn't count.
+- A reserved solver is only used for a draft that has no test finished or under way, and only if
+  nobody spare has hours for it in the coming week. Spare means fresh for it, and neither reserved
+  nor a last fresh solver.
+- A test lapses when there has been no word of it for 30 minutes. After each minute, no draft that's
+  ready is short of tests, even by one that lapsed or was handed back, while someone spare is
+  available for it.
+
+For one choice among the candidates that it's given (src/choice.stet):
+- Someone spare is chosen if there is one.
+- A draft's first test waits only for an unreserved solver who isn't there yet and has hours in the
+  coming week, or because there are several candidates and each is a draft's last fresh solver.
+
+A device (src/device.stet) works only on the newest offer that it has seen, starts none twice, hands
+a test back when it's due, and keeps each outcome until its receipt comes.
 
 ## What's only tested
-That the nodes keep the rules together is tested on generated hunts and faults, against a record of
-what really happened: every finished test is counted, nobody finishes one after receiving its
-answer, tests fit in people's hours, and abandoned work is reassigned. Reserving solvers, choosing
-among the rest, reading the file, and the report are tested by examples. A script runs the built
-program on 900 drafts, 300 volunteers and 60 days, which takes a few seconds.
+- **That work gets done.** The proofs stop at entering a test in the ledger. That its offer is sent,
+  that devices check in and repeat their results, and that a run ends are only tested. So is giving
+  out a test when everyone who could take it is being saved.
+- **Who is chosen among equals.** The price of a volunteer's freshness, and the tie after it, are
+  compared with a plain model (src/model.tests) on generated hunts of up to 12 days.
+- **Whole hunts** of up to three days, with generated hours and faults, are checked against a record
+  of what really happened. An audit (src/audit.tests) goes over each offer and each wait, by the
+  messages that reached the coordinator.
+- **Reading the file, the order in which drafts are offered, the report and the timeline** are
+  tested by examples. A script runs the built program on 900 drafts, 300 volunteers and 60 days,
+  which takes a few seconds.
