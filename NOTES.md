@@ -29,8 +29,8 @@
 - A test that's handed back or has lapsed is given out again like any other, so it waits if everyone
   who could take it is being saved.
 - A test is due 30 minutes after it would end if it began at once, or when the volunteer's hours or
-  the hunt end, if that's sooner. A device hands back what isn't finished by then, and an
-  offer that arrives later at once. The coordinator doesn't repeat an offer that's due.
+  the hunt end, if that's sooner. A device hands back what isn't finished by then. An offer isn't
+  repeated once it's due, and one that arrives after that is handed back at once.
 - A device that gets a newer offer hands back its current test, and never starts an older one.
 - A result that comes after its test was reassigned still counts, so a draft can get more tests than
   it wanted.

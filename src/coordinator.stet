@@ -183,6 +183,16 @@ pub fn Coordinator.tick(edit self, now: Minute) -> List<(VolunteerId, Offer)> {
     @ledger.tests.get(at) == after_silence(was, old @contacts.items, now)
   }
 
+  // No check-in is forgotten early, no silence starts over, and a new offer's starts now.
+  claim every at, was in old @contacts.items {
+    @contacts.items.get(at) is some(contact)
+      and if is_overdue(was, now) {
+        contact is :out_of_touch
+      } else {
+        is_kept_or_offered(was, contact, now)
+      }
+  }
+
   // So that work which lapsed or was handed back goes to someone else, no draft is left short of
   // tests while someone who can be spared could take one.
   claim every draft: DraftId { @is_served(draft, now) }
@@ -228,13 +238,14 @@ fn Coordinator.assign_tests(edit self, now: Minute) {
 
   claim every draft: DraftId { @is_served(draft, now) }
   claim @has_only_added_tests(old @ledger.tests)
+  claim @has_only_made_offers(old @contacts.items, now)
 
   for at, draft in copy @draft_order {
-    invariant @has_only_made_offers(old @contacts.items)
+    invariant @has_only_made_offers(old @contacts.items, now)
     invariant every earlier in @draft_order[..at] { @is_served(earlier, now) }
 
     while @wants_solver(draft, now) {
-      invariant @has_only_made_offers(old @contacts.items)
+      invariant @has_only_made_offers(old @contacts.items, now)
       invariant @has_only_added_tests(old @ledger.tests)
       invariant every earlier in @draft_order[..at] { @is_served(earlier, now) }
 

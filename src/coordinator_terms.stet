@@ -111,8 +111,11 @@ spec fn Coordinator.has_only_added_tests(self, before: [Test]) -> Bool {
     and every at in before.size..@ledger.tests.size { @ledger.tests[at].status is :under_way }
 }
 
-spec fn Coordinator.has_only_made_offers(self, before: [Contact]) -> Bool {
-  @contacts.items.size == before.size and every at, contact in @contacts.items {
-    contact == before[at] or (before[at] is :free(_) and contact is :offered(_, _))
-  }
+spec fn Coordinator.has_only_made_offers(self, before: [Contact], now: Minute) -> Bool {
+  @contacts.items.size == before.size
+    and every at, contact in @contacts.items { is_kept_or_offered(before[at], contact, now) }
+}
+
+spec fn is_kept_or_offered(was: Contact, contact: Contact, now: Minute) -> Bool {
+  contact == was or (was is :free(_) and contact is :offered(_, first_sent) and first_sent == now)
 }
