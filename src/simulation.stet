@@ -189,6 +189,8 @@ fn Simulation.step(edit self, observe: fn(Minute, VolunteerId, Event)) {
 
   spec before = @coordinator.ledger
   offers = @coordinator.tick(@now)
+
+  // A tick ends no test, so what the devices and the ledger agreed on still holds.
   prove every id: TestId {
     outcome_on_record(@coordinator.ledger, id) == outcome_on_record(before, id)
   }
