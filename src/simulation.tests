@@ -1,10 +1,13 @@
 // Whole hunts, with every device acting at once. The checks go by what really happened, and use
 // none of the code's own rules.
 import ./audit { audit_assignments }
+import ./calendar { Shift }
 import ./hunt { Draft, DraftId, Positive, PuzzleId }
 import ./ledger { Ledger, Status }
 import ./model { Model }
-import ./samples { draft_of, is_within_hours, maze, meta, random_hunt, rebus, small_hunt }
+import ./samples {
+  ana, bo, daily, draft_of, is_within_hours, maze, meta, random_hunt, rebus, small_hunt,
+}
 
 data Entry { at: Minute, volunteer: VolunteerId, offer: Offer }
 
@@ -216,4 +219,34 @@ test "a test that everyone abandons goes round the whole panel once" {
 test "a first draft that wants the whole panel still leaves someone for its revision" {
   drafts: List<Draft> = [draft_of(maze, tests_wanted: 4), draft_of(maze, 2, ready_at: 2000)]
   expect audited_run(Hunt { ..small_hunt(4), drafts }, Conditions {}, 1).finished.items == [3, 1]
+}
+
+// Maze wants two long tests. Bo does one on day 1, which leaves Ana as its last fresh solver. She
+// has time for it on day 3, but on day 2, when Meta is ready, only for something shorter.
+fn maze_waits_for_ana() -> Hunt {
+  var hunt = Hunt { ..small_hunt(2), days: 3 }
+  hunt.drafts = [
+    Draft { ..draft_of(maze, tests_wanted: 2), minutes: 180 },
+    draft_of(meta, ready_at: 1440),
+  ]
+
+  hunt.volunteers[bo].hours = [daily(600, 900)]
+  hunt.volunteers[ana].hours = [
+    Shift { ..daily(600, 720), days: [2] },
+    Shift { ..daily(600, 900), days: [3] },
+  ]
+
+  hunt
+}
+
+test "a last fresh solver isn't used because the other volunteer was just given something else" {
+  var hunt = maze_waits_for_ana()
+  hunt.drafts.push(draft_of(rebus, ready_at: 1440))
+  expect audited_run(hunt, Conditions {}, 1).finished.items == [2, 1, 1]
+}
+
+test "a last fresh solver isn't used because the other volunteer's check-ins were lost" {
+  ledger =
+    audited_run(maze_waits_for_ana(), Conditions { faults: Faults { loss: 50 } }, each(0..20))
+  expect ledger.tests.first_where(sent => sent.draft == DraftId(1))?.volunteer == bo
 }
