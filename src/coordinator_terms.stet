@@ -13,6 +13,17 @@ pub spec fn is_on_record(ledger: Ledger, volunteer: Int, offer: Offer) -> Bool {
   Int(sent.volunteer) == volunteer and sent.draft == offer.draft
 }
 
+spec fn is_fresh_with_time(
+  ledger: Ledger,
+  id: DraftId,
+  volunteer: VolunteerId,
+  now: Minute,
+) -> Bool {
+  draft = ledger.hunt.drafts.get(Int(id)) else return false
+  ledger.is_unspoiled(volunteer, Int(draft.puzzle))
+    and has_time(ledger.hunt, Int(volunteer), now, now + draft.minutes)
+}
+
 // Whether the volunteer is eligible for the draft, and available. They have to have checked in as
 // free in the last 15 minutes, have no test under way, and have time for this one.
 spec fn is_candidate(
@@ -22,29 +33,27 @@ spec fn is_candidate(
   volunteer: VolunteerId,
   now: Minute,
 ) -> Bool {
-  draft = ledger.hunt.drafts.get(Int(id)) else return false
   contacts.get(Int(volunteer)) is some(:free(heard_at))
     and now - heard_at < 15
     and not is_busy(ledger, volunteer)
-    and ledger.is_unspoiled(volunteer, Int(draft.puzzle))
-    and has_time(ledger.hunt, Int(volunteer), now, now + draft.minutes)
+    and is_fresh_with_time(ledger, id, volunteer, now)
 }
 
 spec fn is_busy(ledger: Ledger, volunteer: VolunteerId) -> Bool {
   any sent in ledger.tests { sent.volunteer == volunteer and sent.status is :under_way }
 }
 
-// A draft's last fresh solver is used only when no other eligible volunteer is available. If the
-// puzzle has had all its tests, there may be others, but each of them is a last fresh solver too.
+// A draft's last fresh solver is used only when no other eligible volunteer has hours for the test,
+// whatever they're doing and whatever has been heard from them. If the puzzle has had all its
+// tests, there may be others, but each of them is a last fresh solver too.
 spec fn spares_last_solvers(
   ledger: Ledger,
-  contacts: [Contact],
   draft: DraftId,
   chosen: VolunteerId,
   now: Minute,
 ) -> Bool {
   every other: VolunteerId {
-    if other != chosen and is_candidate(ledger, contacts, draft, other, now) {
+    if other != chosen and is_fresh_with_time(ledger, draft, other, now) {
       not strands_a_draft(ledger, draft, chosen)
         and (not empties_a_puzzle(ledger, draft, chosen) or empties_a_puzzle(ledger, draft, other))
     }
@@ -68,7 +77,7 @@ spec fn is_fair_pick(
   now: Minute,
 ) -> Bool {
   is_candidate(ledger, contacts, draft, chosen, now)
-    and spares_last_solvers(ledger, contacts, draft, chosen, now)
+    and spares_last_solvers(ledger, draft, chosen, now)
     and spares_reserves(ledger, draft, chosen, now)
 }
 

@@ -107,12 +107,13 @@ fn is_last_after(hunt: Hunt, sent: [Entry], volunteer: VolunteerId, puzzle: Puzz
   )
 }
 
-// The network is perfect here, so that the coordinator knows who is really available.
-fn audit_last_solvers(hunt: Hunt, seed: Int) {
-  var sent = List<Entry>(), ended_at = Map<(VolunteerId, DraftId), Minute>()
-  _ = run(hunt, Conditions { abandonment: 30 }, seed, (at, volunteer, event) => {
-    if event is :sent(offer) { sent.push(Entry { at, volunteer, offer }) }
-    if event is :recorded(draft, _) { ended_at[(volunteer, draft)] = at }
+// Only the hours that the editors entered count here. Being busy or unheard of is no excuse.
+fn audit_last_solvers(hunt: Hunt, conditions: Conditions, seed: Int) {
+  var sent = List<Entry>()
+  _ = run(hunt, conditions, seed, (at, volunteer, event) => {
+    if event is :sent(offer) and sent.all(entry => entry.offer != offer) {
+      sent.push(Entry { at, volunteer, offer })
+    }
   })
 
   sent.sort_by(entry => Int(entry.offer.id))
@@ -124,24 +125,27 @@ fn audit_last_solvers(hunt: Hunt, seed: Int) {
     minutes = List.filled_by(draft.minutes, offset => entry.at + offset)
     for other in fresh_after(hunt, earlier, draft.puzzle) {
       has_time = minutes.all(minute => is_within_hours(hunt.volunteers[other], minute))
-      is_busy = earlier.any(
-        held => held.volunteer == other and ended_at[(other, held.offer.draft)] > entry.at
-      )
-      expect is_busy or not has_time or is_last_after(hunt, earlier, other, draft.puzzle)
+      expect not has_time or is_last_after(hunt, earlier, other, draft.puzzle)
     }
   }
 }
 
 // Few hunts offer this choice, so each run tries several, with a small panel that's always there.
-test "a last fresh solver is never used while someone who isn't one could take the test" (
+test "a last fresh solver is never used while someone who isn't one has hours for the test" (
   seed: u32,
 ) {
   set_time_limit(120s)
   var rng = random.new(seed)
-  audit_last_solvers(random_hunt(edit rng, max_days: 3), seed)
-  for _ in 0..10 {
-    volunteers = small_hunt(rng.between(2, 4)).volunteers
-    audit_last_solvers(Hunt { ..random_hunt(edit rng, max_days: 1), volunteers }, seed)
+  for conditions in [Conditions { abandonment: 30 }, random_conditions(edit rng)] {
+    audit_last_solvers(random_hunt(edit rng, max_days: 3), conditions, seed)
+    for _ in 0..10 {
+      volunteers = small_hunt(rng.between(2, 4)).volunteers
+      audit_last_solvers(
+        Hunt { ..random_hunt(edit rng, max_days: 1), volunteers },
+        conditions,
+        seed,
+      )
+    }
   }
 }
 
