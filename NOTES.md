@@ -25,7 +25,8 @@
 ## Other rules
 - Eligible means fresh for the puzzle. Available means that the device has checked in as free in
   the last 15 minutes, and since its last test ended or lapsed, and that the draft's minutes fit in
-  the volunteer's hours and in the hunt.
+  the volunteer's hours and in the hunt. In rule 3 the hours are enough, so a last fresh solver
+  isn't used just because someone else is busy or out of touch.
 - A test that's handed back or has lapsed is given out again like any other, so it waits if everyone
   who could take it is being saved.
 - A test is due 30 minutes after it would end if it began at once, or when the volunteer's hours or

@@ -59,7 +59,8 @@ sending it, and reassigns a test that's handed back or unheard of for 30 minutes
 
 To save unspoiled people, it offers puzzles before those that give them away, and chooses like this
 (src/choice.stet):
-- A puzzle's last fresh solver is the last choice for any test that would spoil it.
+- A puzzle's last fresh solver is the last choice for any test that would spoil it. The test waits
+  while someone else has hours for it, even if they're busy or out of touch.
 - One fresh solver is reserved for each untried draft, even one that isn't ready yet. Another draft
   can only have them for its first test, and only if no unreserved solver has hours for it in the
   coming week. It stops waiting for last fresh solvers once one is there and has been passed over.
@@ -87,10 +88,9 @@ For the coordinator, whatever messages it gets, in any order (src/coordinator.st
 - A draft's count is the number of its finished tests, and no later message undoes or repeats one.
 - A test only goes to someone who's eligible and available: fresh for it, with a check-in from the
   last 15 minutes, no other test under way, and hours for it. No offer is sent outside those hours.
-- A test uses up the last fresh solver of a draft that still needs tests only if nobody else is
-  eligible and available. It uses up any puzzle's last fresh solver only if each other candidate is
-  one too. Availability goes by what the coordinator has heard, so someone whose check-ins were all
-  lost doesn't count.
+- A test uses up the last fresh solver of a draft that still needs tests only if nobody else who's
+  fresh for the test has hours for it at that minute. It uses up any puzzle's last fresh solver only
+  if each such person is one too. Being busy or out of touch makes no difference.
 - A reserved solver is only used for a draft that has no test finished or under way, and only if
   nobody spare has hours for it in the coming week. Spare means fresh for it, and neither reserved
   nor a last fresh solver.
@@ -101,7 +101,7 @@ For the coordinator, whatever messages it gets, in any order (src/coordinator.st
 For one choice among the candidates that it's given (src/choice.stet):
 - Someone spare is chosen if there is one.
 - A draft's first test waits only for an unreserved solver who isn't there yet and has hours in the
-  coming week, or because there are several candidates and each is a draft's last fresh solver.
+  coming week, or because every candidate is a last fresh solver whom the rule above protects.
 
 A device (src/device.stet) works only on the newest offer that it has seen, starts none twice, hands
 a test back when it's due, and keeps each outcome until its receipt comes.

@@ -1,6 +1,6 @@
 // Chooses whose ignorance to spend on a test.
 import ./calendar { Minute }
-import ./hunt { DraftId, PuzzleId, VolunteerId }
+import ./hunt { DraftId, PuzzleId, VolunteerId, has_time }
 import ./ledger { Ledger, Test, reveals }
 
 // How far ahead to look for someone who could stand in for a volunteer who's being saved.
@@ -23,11 +23,17 @@ pub fn choose(
 ) -> VolunteerId? {
   claim if result is some(chosen) { available.has(chosen) }
   claim if result is some(chosen) and strands_a_draft(ledger, draft, chosen) {
-    every other in available { other == chosen }
+    every other: VolunteerId {
+      if available.has(other) or is_fresh_with_time(ledger, draft, other, now) { other == chosen }
+    }
   }
 
   claim if result is some(chosen) and empties_a_puzzle(ledger, draft, chosen) {
-    every other in available { empties_a_puzzle(ledger, draft, other) }
+    every other: VolunteerId {
+      if available.has(other) or is_fresh_with_time(ledger, draft, other, now) {
+        empties_a_puzzle(ledger, draft, other)
+      }
+    }
   }
 
   // If someone who can be spared is available, the test goes to such a person, and doesn't wait.
@@ -48,9 +54,10 @@ pub fn choose(
   }
 
   // A further test waits only if a saved solver is in the way, and a first test only for a stand-in
-  // who isn't here yet, or because several are here and each is a draft's last fresh solver.
+  // who isn't here yet, or because all who are here are last fresh solvers who mustn't be used.
   claim if result is none and not available.is_empty() {
     (available.size > 1 and every other in available { strands_a_draft(ledger, draft, other) })
+      or every present in available { is_protected(ledger, draft, present, now) }
       or (any other in available { takes_a_reserve(ledger, draft, other) }
         and (ledger.tests_in_hand(Int(draft)) > 0 or any other: VolunteerId {
           could_stand_in(ledger, draft, other, now) and not available.has(other)
@@ -65,6 +72,7 @@ pub fn choose(
     .filter(volunteer => scarcity(ledger, draft, volunteer) == least)
     .min_by(volunteer => (price(ledger, draft, volunteer), fresh_puzzle_count(ledger, volunteer)))
 
+  if has_alternative(ledger, draft, chosen, now) { return none }
   is_saved = is_reserved(ledger, draft, chosen) and can_wait(ledger, draft, available, now)
   if is_saved { none } else { chosen }
 }
@@ -108,6 +116,18 @@ pub spec fn is_spare(ledger: Ledger, draft: DraftId, volunteer: VolunteerId) -> 
   not empties_a_puzzle(ledger, draft, volunteer) and not takes_a_reserve(ledger, draft, volunteer)
 }
 
+// The volunteer is eligible, and has hours for the test now. They may be busy or out of touch.
+pub spec fn is_fresh_with_time(
+  ledger: Ledger,
+  id: DraftId,
+  volunteer: VolunteerId,
+  now: Minute,
+) -> Bool {
+  draft = ledger.hunt.drafts.get(Int(id)) else return false
+  ledger.is_unspoiled(volunteer, Int(draft.puzzle))
+    and has_time(ledger.hunt, Int(volunteer), now, now + draft.minutes)
+}
+
 // The volunteer is eligible, isn't reserved, and has hours for the test in the next seven days.
 pub spec fn could_stand_in(
   ledger: Ledger,
@@ -121,6 +141,16 @@ pub spec fn could_stand_in(
   ledger.is_unspoiled(volunteer, Int(draft.puzzle))
     and not takes_a_reserve(ledger, id, volunteer)
     and calendar.has_stretch(person.hours, draft.minutes, now, until)
+}
+
+// The volunteer is a last fresh solver, and someone who has to be used first has hours for the
+// test.
+spec fn is_protected(ledger: Ledger, draft: DraftId, volunteer: VolunteerId, now: Minute) -> Bool {
+  empties_a_puzzle(ledger, draft, volunteer) and any other: VolunteerId {
+    other != volunteer
+      and is_fresh_with_time(ledger, draft, other, now)
+      and (strands_a_draft(ledger, draft, volunteer) or not empties_a_puzzle(ledger, draft, other))
+  }
 }
 
 fn scarcity(ledger: Ledger, draft: DraftId, volunteer: VolunteerId) -> Scarcity {
@@ -185,6 +215,20 @@ fn untried_drafts(ledger: Ledger, puzzle: PuzzleId, besides: DraftId) -> Int {
   }
 
   count
+}
+
+// Whether the volunteer is a last fresh solver whom the draft can do without. This goes by the
+// others' hours alone, since someone who's busy or unheard of may be free in a minute.
+fn has_alternative(ledger: Ledger, id: DraftId, volunteer: VolunteerId, now: Minute) -> Bool {
+  claim result == is_protected(ledger, id, volunteer, now)
+
+  own = scarcity(ledger, id, volunteer)
+  if own is :spare | :reserved { return false }
+  ledger.fresh_solvers(ledger.hunt.drafts[id].puzzle).any(other => {
+    other != volunteer
+      and ledger.hunt.has_time_for(other, id, now)
+      and (own is :last_for_unfinished_draft or scarcity(ledger, id, other) is :spare | :reserved)
+  })
 }
 
 // A draft can do without a reserved volunteer if it has been tried, or if someone who isn't

@@ -165,13 +165,21 @@ fn with_everyone_saved(take hunt: Hunt) -> Ledger {
 test "a first test doesn't wait for a stand-in who's here, and can't be used" {
   ledger = with_everyone_saved(hunt_with_knots(3))
   expect choose(ledger, meta_v1, [ana, cy], 0) is none
-  expect choose(ledger, meta_v1, [bo], 0) == bo
   expect choose(ledger, meta_v1, [ana, bo, cy], 0) == ana
+}
+
+test "a last fresh solver is used only once the test no longer fits in anyone else's hours" {
+  var hunt = hunt_with_knots(3)
+  for other in [ana, cy] { hunt.volunteers[other].hours = [daily(0, 60)] }
+  ledger = with_everyone_saved(hunt)
+  expect choose(ledger, meta_v1, [bo], 0) is none
+  expect choose(ledger, meta_v1, [bo], 1) == bo
 }
 
 // Ana is the last for Rebus, and Bo, whose price is higher, for Maze and three more puzzles.
 test "of two last fresh solvers, the one who isn't reserved as well is used" {
   var hunt = hunt_with_knots(3)
+  hunt.volunteers[cy].hours = []
   for name in ["Cipher", "Riddle", "Anagram"] {
     extra = PuzzleId(hunt.puzzles.size)
     hunt.puzzles.push(Puzzle { name, gives_away: [] })

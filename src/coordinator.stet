@@ -3,8 +3,10 @@
 part coordinator_terms
 
 import ./calendar { Minute }
-import ./choice { could_stand_in, empties_a_puzzle, is_spare, strands_a_draft, takes_a_reserve }
-import ./hunt { DraftId, Hunt, VolunteerId }
+import ./choice {
+  could_stand_in, empties_a_puzzle, is_fresh_with_time, is_spare, strands_a_draft, takes_a_reserve,
+}
+import ./hunt { DraftId, Hunt, VolunteerId, has_time }
 import ./ledger { Ledger, Test, TestId }
 import ./protocol { Offer, ToCoordinator, ToDevice, repeat_interval }
 
@@ -308,7 +310,7 @@ fn Coordinator.can_take(self, id: DraftId, volunteer: VolunteerId, now: Minute) 
   draft = @ledger.hunt.drafts[id]
   @contacts[volunteer] is :free(_)
     and @ledger.is_fresh(volunteer, draft.puzzle)
-    and @deadline(id, volunteer, now) >= now + draft.minutes
+    and @ledger.hunt.has_time_for(volunteer, id, now)
 }
 
 // When a test that's offered now is due. That allows some time for delivery, but never runs past

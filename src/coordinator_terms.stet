@@ -2,26 +2,9 @@
 // that a slip in one of the code's constants breaks a proof.
 part of coordinator
 
-// Every minute from `from` to `until` is in the volunteer's hours, and in the hunt.
-pub spec fn has_time(hunt: Hunt, volunteer: Int, from: Int, until: Int) -> Bool {
-  person = hunt.volunteers.get(volunteer) else return false
-  until <= Int(hunt.days) * 1440 and calendar.is_on_duty_throughout(person.hours, from, until)
-}
-
 pub spec fn is_on_record(ledger: Ledger, volunteer: Int, offer: Offer) -> Bool {
   sent = ledger.tests.get(Int(offer.id)) else return false
   Int(sent.volunteer) == volunteer and sent.draft == offer.draft
-}
-
-spec fn is_fresh_with_time(
-  ledger: Ledger,
-  id: DraftId,
-  volunteer: VolunteerId,
-  now: Minute,
-) -> Bool {
-  draft = ledger.hunt.drafts.get(Int(id)) else return false
-  ledger.is_unspoiled(volunteer, Int(draft.puzzle))
-    and has_time(ledger.hunt, Int(volunteer), now, now + draft.minutes)
 }
 
 // Whether the volunteer is eligible for the draft, and available. They have to have checked in as

@@ -31,6 +31,20 @@ pub fn Hunt.revealed_by(self, draft: DraftId) -> List<PuzzleId> {
 // The midnight that ends the last day.
 pub fn Hunt.end(self) -> Minute { calendar.start_of_day(Int(@days) + 1) }
 
+// Every minute from `from` to `until` is in the volunteer's hours, and in the hunt.
+pub spec fn has_time(hunt: Hunt, volunteer: Int, from: Int, until: Int) -> Bool {
+  person = hunt.volunteers.get(volunteer) else return false
+  until <= Int(hunt.days) * 1440 and calendar.is_on_duty_throughout(person.hours, from, until)
+}
+
+// Whether a test that began now would fit in the volunteer's hours, and in the hunt.
+pub fn Hunt.has_time_for(self, volunteer: VolunteerId, draft: DraftId, now: Minute) -> Bool {
+  claim result == has_time(self, Int(volunteer), now, now + @drafts[draft].minutes)
+
+  end = now + @drafts[draft].minutes
+  end <= @end() and calendar.available_until(@volunteers[volunteer].hours, now, end) == end
+}
+
 // Someone can test both a puzzle and one that gives it away, but only in that order. A puzzle
 // reaches fewer others by spoiler links than its spoilers do, unless they're in a cycle.
 pub fn Hunt.drafts_before_their_spoilers(self) -> List<DraftId> {

@@ -70,9 +70,15 @@ fn Model.price(self, draft: DraftId, volunteer: VolunteerId) -> Int {
   @losses(draft, volunteer).sum(puzzle => 840 * (@tests_needed(puzzle) + 1) / @fresh(puzzle).size)
 }
 
-fn Model.has_hours_this_week(self, draft: DraftId, volunteer: VolunteerId, now: Minute) -> Bool {
+fn Model.has_hours(
+  self,
+  draft: DraftId,
+  volunteer: VolunteerId,
+  now: Minute,
+  horizon: Int,
+) -> Bool {
   var stretch = 0
-  for minute in now..min(now + 7 * 1440, Int(@hunt.days) * 1440) {
+  for minute in now..min(now + horizon, Int(@hunt.days) * 1440) {
     stretch = if is_within_hours(@hunt.volunteers[volunteer], minute) { stretch + 1 } else { 0 }
     if stretch == @hunt.drafts[draft].minutes { return true }
   }
@@ -91,7 +97,13 @@ pub fn Model.choose(self, draft: DraftId, available: [VolunteerId], now: Minute)
     )
   )
 
-  if @is_last_needed(draft, best) and available.size > 1 { return none }
+  others = @fresh(@hunt.drafts[draft].puzzle).filter(other => {
+    is_on_duty = @has_hours(draft, other, now, horizon: @hunt.drafts[draft].minutes)
+    other != best and (is_on_duty or available.has(other))
+  })
+
+  if @is_last_needed(draft, best) and not others.is_empty() { return none }
+  if @is_last(draft, best) and others.any(other => not @is_last(draft, other)) { return none }
   if not @is_reserved(draft, best) { return best }
   if @finished_or_under_way(draft) > 0 { return none }
 
@@ -99,7 +111,7 @@ pub fn Model.choose(self, draft: DraftId, available: [VolunteerId], now: Minute)
   has_stand_in = @fresh(@hunt.drafts[draft].puzzle)
     .filter(other => not @is_reserved(draft, other))
     .filter(other => not (is_one_passed_over and @is_last(draft, other)))
-    .any(other => @has_hours_this_week(draft, other, now))
+    .any(other => @has_hours(draft, other, now, horizon: 7 * 1440))
 
   if has_stand_in { none } else { best }
 }

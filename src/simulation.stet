@@ -1,9 +1,9 @@
 // Runs the coordinator and the devices a minute at a time, and plays the people who hold them.
 import random { Rng }
 import ./calendar { Minute }
-import ./coordinator { Coordinator, has_time, is_on_record }
+import ./coordinator { Coordinator, is_on_record }
 import ./device { Device }
-import ./hunt { DraftId, Hunt, VolunteerId }
+import ./hunt { DraftId, Hunt, VolunteerId, has_time }
 import ./ledger { Ledger, Status, TestId, reveals }
 import ./network { Faults, Network, Percent }
 import ./protocol { Offer, Outcome, ToCoordinator, ToDevice }
