@@ -116,5 +116,5 @@ a test back when it's due, and keeps each outcome until its receipt comes.
   of what really happened. An audit (src/audit.tests) goes over each offer and each wait, by the
   messages that reached the coordinator.
 - **Reading the file, the order in which drafts are offered, the report and the timeline** are
-  tested by examples. A script runs the built program on 900 drafts, 300 volunteers and 60 days,
-  which takes a few seconds.
+  tested by examples. Scripts run the built program on 900 drafts, 300 volunteers and 60 days,
+  which takes a few seconds, even if hours are listed day by day.

@@ -116,6 +116,25 @@ pub fn available_until(shifts: [Shift], now: Minute, limit: Minute) -> Minute {
   limit
 }
 
+// The next time that the clock shows the start of a shift, whichever days that shift lists.
+pub fn next_possible_start(shifts: [Shift], now: Minute) -> Minute {
+  claim result > now and every minute in now..result {
+    if is_on_duty(shifts, minute) { is_on_duty_throughout(shifts, now, minute) }
+  }
+
+  var soonest = now + minutes_per_day
+  for at, shift in shifts {
+    invariant soonest > now and every seen in shifts[..at] {
+      every day: Int { not (now < (day - 1) * 1440 + seen.from.minutes < soonest) }
+    }
+
+    latest_start = now - (now - shift.from.minutes).floor_mod(minutes_per_day)
+    soonest = min(soonest, latest_start + minutes_per_day)
+  }
+
+  soonest
+}
+
 // A stretch can be moved back to the start of the shift that it begins in, so only those are tried.
 spec fn fits_from(
   shifts: [Shift],
@@ -126,7 +145,9 @@ spec fn fits_from(
   until: Int,
 ) -> Bool {
   start = max(from, (day - 1) * 1440 + shift.from.minutes)
-  start + minutes <= until and is_on_duty_throughout(shifts, start, start + minutes)
+  shift.includes(day, start)
+    and start + minutes <= until
+    and is_on_duty_throughout(shifts, start, start + minutes)
 }
 
 // Whether the shifts have an unbroken stretch of this many minutes between `from` and `until`.
@@ -141,6 +162,7 @@ pub fn has_room(shifts: [Shift], minutes: Int, from: Minute, until: Minute) -> B
 
     for shift in shifts {
       start = max(from, start_of_day(day) + shift.from.minutes)
+      if shift.end_around(day, start) is none { continue }
       end = start + minutes
       if end <= until and available_until(shifts, start, end) == end { return true }
     }

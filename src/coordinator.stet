@@ -9,6 +9,7 @@ import ./choice {
 import ./hunt { DraftId, Hunt, VolunteerId, has_time }
 import ./ledger { Ledger, Test, TestId }
 import ./protocol { Offer, ToCoordinator, ToDevice, repeat_interval }
+import ./roster { Duty, Roster }
 
 // A test lapses after this many minutes with no word of it.
 const patience = 30
@@ -36,7 +37,9 @@ pub type Coordinator {
   pub readonly ledger: Ledger,
   contacts: SideTable<VolunteerId, Contact>,
   draft_order: List<DraftId>,
+  roster: Roster = Roster {},
 }
+  claim @roster.matches(@ledger.hunt)
   claim @contacts.items.size == @ledger.hunt.volunteers.size
   claim every draft: DraftId {
     if Int(draft) < @ledger.hunt.drafts.size { @draft_order.has(draft) }
@@ -216,6 +219,7 @@ pub fn Coordinator.tick(edit self, now: Minute) -> List<(VolunteerId, Offer)> {
     @notice_silence(VolunteerId(number), now)
   }
 
+  if not @roster.covers(now) { @roster = Roster(@ledger.hunt, now) }
   @assign_tests(now)
   @offers_to_send(now)
 }
@@ -233,7 +237,7 @@ fn Coordinator.notice_silence(edit self, volunteer: VolunteerId, now: Minute) {
 }
 
 fn Coordinator.assign_tests(edit self, now: Minute) {
-  proved require has_no_stale_check_in(@contacts.items, now)
+  proved require has_no_stale_check_in(@contacts.items, now) and @roster.covers(now)
   claim before Ledger.open(ledger, draft, chosen) {
     is_fair_pick(ledger, old @contacts.items, draft, chosen, now)
   }
@@ -284,33 +288,35 @@ fn Coordinator.wants_solver(self, id: DraftId, now: Minute) -> Bool {
 }
 
 fn Coordinator.pick_solver(self, draft: DraftId, now: Minute) -> VolunteerId? {
-  proved require has_no_stale_check_in(@contacts.items, now)
+  proved require has_no_stale_check_in(@contacts.items, now) and @roster.covers(now)
   claim if result is some(chosen) { is_fair_pick(@ledger, @contacts.items, draft, chosen, now) }
   claim if result is none { @is_served(draft, now) }
 
-  var available = List<VolunteerId>()
-  for number in 0..@contacts.items.size {
-    invariant every other: VolunteerId {
-      available.has(other)
-        == (Int(other) < number and is_candidate(@ledger, @contacts.items, draft, other, now))
-    }
-
-    volunteer = VolunteerId(number)
-    if @can_take(draft, volunteer, now) { available.push(volunteer) }
-  }
-
-  choice.choose(@ledger, draft, available, now)
+  choice.choose(@ledger, draft, @candidates(draft, now), now)
 }
 
-// Whether the volunteer is eligible for the draft, and available for as long as it takes.
-fn Coordinator.can_take(self, id: DraftId, volunteer: VolunteerId, now: Minute) -> Bool {
-  proved require has_no_stale_check_in(@contacts.items, now)
-  claim result == is_candidate(@ledger, @contacts.items, id, volunteer, now)
+// Those who are eligible for the draft, and available for as long as it takes.
+fn Coordinator.candidates(self, id: DraftId, now: Minute) -> List<VolunteerId> {
+  proved require has_no_stale_check_in(@contacts.items, now) and @roster.covers(now)
+  claim every volunteer: VolunteerId {
+    result.has(volunteer) == is_candidate(@ledger, @contacts.items, id, volunteer, now)
+  }
 
   draft = @ledger.hunt.drafts[id]
-  @contacts[volunteer] is :free(_)
-    and @ledger.is_fresh(volunteer, draft.puzzle)
-    and @ledger.hunt.has_time_for(volunteer, id, now)
+  var found = List<VolunteerId>()
+  for at, Duty { volunteer, ends_at } in @roster.duties {
+    invariant every seen in @roster.duties[..at] {
+      if now + draft.minutes <= seen.ends_at
+          and is_candidate(@ledger, @contacts.items, id, seen.volunteer, now) {
+        found.has(seen.volunteer)
+      }
+    }
+
+    is_available = now + draft.minutes <= ends_at and @contacts[volunteer] is :free(_)
+    if is_available and @ledger.is_fresh(volunteer, draft.puzzle) { found.push(volunteer) }
+  }
+
+  found
 }
 
 // When a test that's offered now is due. That allows some time for delivery, but never runs past

@@ -27,8 +27,9 @@ def shift():
     return {"from": f"{start}:00", "to": f"{start + 4}:00"}
 
 
-def day_by_day(daily):
-    return [{**daily, "days": [day]} for day in range(1, DAYS + 1)]
+def day_by_day(hours):
+    every_day = range(1, DAYS + 1)
+    return [{**entry, "days": [day]} for entry in hours for day in entry.get("days", every_day)]
 
 
 def run(puzzles, panel):
@@ -43,16 +44,26 @@ def run(puzzles, panel):
     return report, resource.getrusage(resource.RUSAGE_CHILDREN).ru_utime - before
 
 
-def compare(puzzle_count, panel_size, spoilers):
-    puzzles = [puzzle(number, spoilers) for number in range(puzzle_count)]
-    shifts = [shift() for _ in range(panel_size)]
-    expected, usual = run(puzzles, [[daily] for daily in shifts])
-    report, seconds = run(puzzles, [day_by_day(daily) for daily in shifts])
-    assert report == expected, f"a panel of {panel_size} got a different report"
-    assert seconds < 3 * usual + 1, f"a panel of {panel_size} took {seconds:.1f} s, not {usual:.1f}"
+def compare(puzzles, panel):
+    expected, usual = run(puzzles, panel)
+    report, seconds = run(puzzles, [day_by_day(hours) for hours in panel])
+    assert report == expected, f"a panel of {len(panel)} got a different report"
+    assert seconds < 3 * usual + 1, f"a panel of {len(panel)} took {seconds:.1f} s, not {usual:.1f}"
 
 
-# Drafts mostly wait for a stand-in, for one of a few fresh solvers, or for long enough hours.
-compare(100, panel_size=5, spoilers=0.8)
-compare(300, panel_size=16, spoilers=0.1)
-compare(300, panel_size=300, spoilers=0)
+for puzzle_count, panel_size, spoilers in [(100, 5, 0.8), (300, 16, 0.1), (300, 300, 0)]:
+    compare(
+        [puzzle(number, spoilers) for number in range(puzzle_count)],
+        [[shift()] for _ in range(panel_size)],
+    )
+
+# The first volunteer tests Maze, and the others are reserved for its revisions. So its spoilers wait
+# for the first one, who has time for one of them each week.
+maze = {"name": "Maze", "drafts": [{"day": day, "minutes": 20} for day in (1, 99, 99)]}
+metas = [
+    {"name": f"Meta {number}", "gives_away": ["Maze"], "drafts": [{"day": 2, "minutes": 200}]}
+    for number in range(60)
+]
+weekly = {"from": "13:00", "to": "17:00", "days": list(range(7, DAYS, 7))}
+all_day = {"from": "09:00", "to": "21:00"}
+compare([maze, *metas], [[{"from": "06:00", "to": "07:00"}, weekly], [all_day], [all_day]])
