@@ -35,6 +35,8 @@
 - A device that gets a newer offer hands back its current test, and never starts an older one.
 - A result that comes after its test was reassigned still counts, so a draft can get more tests than
   it wanted.
+- Puzzles that give each other away, or do so in a ring, can't all come before their spoilers.
+  They're offered in no promised order.
 - A revision doesn't retire the drafts before it. Each is offered until it has had its tests.
 - A draft may be dated after the last day. It's never offered, but a solver is saved for it.
 - A volunteer with no hours left still counts as fresh.

@@ -115,6 +115,7 @@ a test back when it's due, and keeps each outcome until its receipt comes.
 - **Whole hunts** of up to three days, with generated hours and faults, are checked against a record
   of what really happened. An audit (src/audit.tests) goes over each offer and each wait, by the
   messages that reached the coordinator.
-- **Reading the file, the order in which drafts are offered, the report and the timeline** are
-  tested by examples. Scripts run the built program on 900 drafts, 300 volunteers and 60 days,
-  which takes a few seconds, even if hours are listed day by day.
+- **The order in which drafts are offered** is checked on generated spoiler links.
+- **Reading the file, the report and the timeline** are tested by examples. Scripts run the built
+  program on 900 drafts, 300 volunteers and 60 days, which takes a few seconds, even if hours are
+  listed day by day.

@@ -46,19 +46,24 @@ pub fn Hunt.has_time_for(self, volunteer: VolunteerId, draft: DraftId, now: Minu
 }
 
 // Someone can test both a puzzle and one that gives it away, but only in that order. A puzzle
-// reaches fewer others by spoiler links than its spoilers do, unless they're in a cycle.
+// reaches fewer others by one-way links than its spoilers do, unless such links form a ring.
 pub fn Hunt.drafts_before_their_spoilers(self) -> List<DraftId> {
   claim every draft: DraftId {
     if Int(draft) < @drafts.size { result.has(draft) }
   }
 
   reach = List.filled_by(@puzzles.size, number => {
-    graph.reachable([PuzzleId(number)], puzzle => copy @puzzles[puzzle].gives_away).size
+    graph.reachable([PuzzleId(number)], puzzle => @one_way_links(puzzle)).size
   })
 
   List
     .filled_by(@drafts.size, number => DraftId(number))
     .sorted_by(id => (reach[Int(@drafts[id].puzzle)], @drafts[id].ready_at))
+}
+
+// No order helps two puzzles that give each other away.
+fn Hunt.one_way_links(self, from: PuzzleId) -> List<PuzzleId> {
+  @puzzles[from].gives_away.filter(to => not @puzzles[to].gives_away.has(from))
 }
 
 pub fn Hunt.draft_name(self, id: DraftId) -> Text {
