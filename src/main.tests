@@ -71,3 +71,14 @@ test "the timeline shows an abandoned test being handed back" with scenarios {
     ]
   })
 }
+
+test "the timeline doesn't show anyone accepting an offer that came after their hours"
+    with scenarios {
+  with_tool(() => {
+    command = "- --loss 0 --duplicate 0 --delay 60 --silence 0 --timeline"
+    stdout = run_command(command, input: solo_hunt.replace("12:00", "09:01")).stdout
+    expect stdout.contains("Ana receives Maze v1")
+    expect not stdout.contains("Ana accepts")
+    expect stdout.contains("1 test sent out: 0 finished, 1 handed back")
+  })
+}
