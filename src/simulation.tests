@@ -11,7 +11,13 @@ import ./samples {
 
 data Entry { at: Minute, volunteer: VolunteerId, offer: Offer }
 
-data History { first_sent: List<Entry> = [], received: List<Entry> = [], solved: List<Entry> = [] }
+data History {
+  first_sent: List<Entry> = [],
+  received: List<Entry> = [],
+  acceptable: List<Entry> = [],
+  started: List<Entry> = [],
+  solved: List<Entry> = [],
+}
 
 fn gives_answer(hunt: Hunt, entry: Entry, volunteer: VolunteerId, puzzle: PuzzleId) -> Bool {
   seen = hunt.drafts[entry.offer.draft].puzzle
@@ -32,16 +38,25 @@ fn History.check_event(edit self, hunt: Hunt, at: Minute, volunteer: VolunteerId
       for minute in at..offer.due { expect is_within_hours(hunt.volunteers[volunteer], minute) }
       @first_sent.push(Entry { at, volunteer, offer })
     }
-    :received(offer) => @received.push(Entry { at, volunteer, offer })
+    :received(offer) => {
+      is_newest = @received.all(entry => entry.volunteer != volunteer or entry.offer.id < offer.id)
+      if is_newest and at < offer.due { @acceptable.push(Entry { at, volunteer, offer }) }
+      @received.push(Entry { at, volunteer, offer })
+    }
+    :started(offer) => {
+      expect is_within_hours(hunt.volunteers[volunteer], at)
+      @started.push(Entry { at, volunteer, offer })
+    }
     :solved(offer) => {
       puzzle = hunt.drafts[offer.draft].puzzle
       expect @received.all(
         entry => entry.offer == offer or not gives_answer(hunt, entry, volunteer, puzzle)
       )
       expect @solved.all(entry => entry.offer != offer) and at <= offer.due
+      expect @started.any(entry => entry.offer == offer)
       @solved.push(Entry { at, volunteer, offer })
     }
-    :started(_) | :went_silent | :came_back | :heard(_) | :recorded(_, _) => {}
+    :went_silent | :came_back | :heard(_) | :recorded(_, _) => {}
   }
 }
 
@@ -52,6 +67,8 @@ fn audited_run(hunt: Hunt, conditions: Conditions, seed: Int) -> Ledger {
     history.check_event(hunt, at, volunteer, event)
     events.push((at, volunteer, event))
   })
+
+  expect history.started == history.acceptable
 
   ledger = ended.coordinator.ledger
   expect ledger.tests == audit_assignments(hunt, events)
