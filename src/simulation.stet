@@ -247,7 +247,9 @@ fn Simulation.deliver_to_device(edit self, volunteer: VolunteerId, message: ToDe
   @events.push((volunteer, :received(offer)))
   if solver.device.current == before { return }
 
-  @events.push((volunteer, :started(offer)))
+  // The device hands back an overdue offer this minute, without ever accepting it.
+  if @now < offer.due { @events.push((volunteer, :started(offer))) }
+
   minutes = Int(@coordinator.ledger.hunt.drafts[offer.draft].minutes)
   is_abandoned = @rng.below(100) < @conditions.abandonment
   solver.solves_at = if is_abandoned {
