@@ -86,8 +86,10 @@ For the coordinator, whatever messages it gets, in any order (src/coordinator.st
 - Every offer is in its ledger. A volunteer counts as fresh for a puzzle exactly if the ledger has
   no test of it, or of one that gives it away, for them.
 - A draft's count is the number of its finished tests, and no later message undoes or repeats one.
-- A test only goes to someone who's eligible and available: fresh for it, with a check-in from the
-  last 15 minutes, no other test under way, and hours for it. No offer is sent outside those hours.
+- A test is only given out if its draft is ready, and wants more than are finished or under way.
+- A test only goes to someone who's fresh for it and available. Available means that they have hours
+  for it and no test under way, and that a check-in arrived in the last 15 minutes, and since they
+  last had one under way. No offer is sent outside those hours.
 - A test uses up the last fresh solver of a draft that still needs tests only if nobody else who's
   fresh for the test has hours for it at that minute. It uses up any puzzle's last fresh solver only
   if each such person is one too. Being busy or out of touch makes no difference.

@@ -289,6 +289,7 @@ fn Coordinator.wants_solver(self, id: DraftId, now: Minute) -> Bool {
 
 fn Coordinator.pick_solver(self, draft: DraftId, now: Minute) -> VolunteerId? {
   proved require has_no_stale_check_in(@contacts.items, now) and @roster.covers(now)
+  proved require is_short_of_tests(@ledger, draft, now)
   claim if result is some(chosen) { is_fair_pick(@ledger, @contacts.items, draft, chosen, now) }
   claim if result is none { @is_served(draft, now) }
 

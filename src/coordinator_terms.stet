@@ -52,6 +52,12 @@ spec fn spares_reserves(ledger: Ledger, draft: DraftId, chosen: VolunteerId, now
     })
 }
 
+// The draft is ready, and wants more tests than are finished or under way.
+spec fn is_short_of_tests(ledger: Ledger, id: DraftId, now: Minute) -> Bool {
+  draft = ledger.hunt.drafts.get(Int(id)) else return false
+  draft.ready_at <= now and ledger.tests_in_hand(Int(id)) < draft.tests_wanted
+}
+
 spec fn is_fair_pick(
   ledger: Ledger,
   contacts: [Contact],
@@ -59,7 +65,8 @@ spec fn is_fair_pick(
   chosen: VolunteerId,
   now: Minute,
 ) -> Bool {
-  is_candidate(ledger, contacts, draft, chosen, now)
+  is_short_of_tests(ledger, draft, now)
+    and is_candidate(ledger, contacts, draft, chosen, now)
     and spares_last_solvers(ledger, draft, chosen, now)
     and spares_reserves(ledger, draft, chosen, now)
 }
@@ -90,12 +97,9 @@ spec fn after_silence(sent: Test, contacts: [Contact], now: Minute) -> Test {
 // The draft isn't ready, has enough tests finished or under way, or could only go to people who are
 // being saved.
 spec fn Coordinator.is_served(self, id: DraftId, now: Minute) -> Bool {
-  draft = @ledger.hunt.drafts.get(Int(id)) else return true
-  now < draft.ready_at
-    or @ledger.tests_in_hand(Int(id)) >= draft.tests_wanted
-    or every other: VolunteerId {
-      if is_candidate(@ledger, @contacts.items, id, other, now) { not is_spare(@ledger, id, other) }
-    }
+  not is_short_of_tests(@ledger, id, now) or every other: VolunteerId {
+    if is_candidate(@ledger, @contacts.items, id, other, now) { not is_spare(@ledger, id, other) }
+  }
 }
 
 spec fn Coordinator.has_only_added_tests(self, before: [Test]) -> Bool {
