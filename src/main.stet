@@ -22,7 +22,7 @@ data Options {
   loss: Percent = 20,       // percent of messages that are lost
   duplicate: Percent = 10,  // percent of the rest that arrive twice
   delay: Positive = 5,      // the most minutes that a message takes
-  silence: Percent = 5,     // a device's percent chance each hour of going silent
+  silence: Percent = 5,     // times that a device goes silent per 100 hours in touch
   abandon: Percent = 15,    // percent of tests that their solvers walk away from
 }
 

@@ -14,7 +14,7 @@ const longest_silence = 6 * 60
 // The defaults are a world in which nothing goes wrong.
 pub data Conditions {
   faults: Faults = Faults {},
-  silence: Percent = 0,      // a device's chance each hour of going silent
+  silence: Percent = 0,      // times that a device goes silent per 100 hours in touch
   abandonment: Percent = 0,  // a solver's chance of walking away from a test
 }
 
