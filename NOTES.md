@@ -1,17 +1,34 @@
 # Notes
 
 ## Open questions
+- **Should someone who has no hours for a revision count as saved for it?** Here they do. Say that
+  Maze is revised on day 3, Ana is there every day, and three others only on day 1. The first draft
+  can go to Ana, and then the revision is never tested, and Maze isn't reported as running out. The
+  alternative is to count only those who have hours for a draft, so that more early tests would wait.
+- **Should a test wait for someone's later hours, to keep a last fresh solver?** Here it only does
+  if that solver is also reserved for an untried draft. So at 17:00 Meta can use up the only person
+  who could give Maze its second test, though someone else could take Meta at 18:00. Nor does a
+  spoiler that nobody else can take wait for the puzzle that it gives away to be ready. Waiting
+  would often get both tested, but can leave the spoiler untested.
+- **Should a revision replace the drafts before it?** Here each is offered until it has had its
+  tests, oldest first. If two are ready and one fresh solver is left, the outdated one gets them.
 - **Do spoiler links chain?** Here they don't, and they go one way. If A gives away B, and B gives
   away C, someone who got A knows B's answer but hasn't seen B, so they're still fresh for C.
   Editors who disagree can list C under A too.
 - **What if several volunteers are available, and each is the last fresh solver of some draft?**
   Read to the letter, the spec lets none of them be used. The test does wait while those drafts
   still need tests. A puzzle that has had all its tests would make it wait forever, so such a
-  puzzle's last fresh solver is used in that tie.
+  puzzle's last fresh solver is used in that tie. If the drafts are dated after the last day, the
+  test waits for as long as those volunteers' hours coincide, which can be the whole hunt.
 - **What if a draft's first test can only go to a last fresh solver, or to someone who's reserved
   for an untried draft?** If both are available, the spec protects the last fresh solver, even of a
   puzzle that has had all its tests. So the reserved one is used, unless someone who's neither has
   hours in the coming week. Protecting both would leave the draft untested for good.
+- **Should the coordinator allow for a slow network?** Here a 60-minute test can go to someone with
+  exactly an hour left, even if another has more. With the default delay, about one in eight of
+  those runs out of time and wastes its solver. And tests lapse after 30 minutes whatever the delay,
+  so at `--delay 600` one test can use up eight people. Margins would turn away those whose hours
+  only just fit, and reassign work later.
 
 ## Rules that must always hold
 1. Anyone who may have received a puzzle, or one that gives it away, never counts as fresh for it
@@ -37,9 +54,7 @@
   it wanted.
 - Puzzles that give each other away, or do so in a ring, can't all come before their spoilers.
   They're offered in no promised order.
-- A revision doesn't retire the drafts before it. Each is offered until it has had its tests.
 - A draft may be dated after the last day. It's never offered, but a solver is saved for it.
-- A volunteer with no hours left still counts as fresh.
 - Names that differ only in case or outer spaces are the same name.
 - A simulated solver takes from half to all of a draft's minutes. A silence lasts from 10 minutes to
   6 hours, and the solver works on through it. Nodes don't lie or lose their memory, and their
