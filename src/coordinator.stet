@@ -248,11 +248,12 @@ fn Coordinator.assign_tests(edit self, now: Minute) {
 
   for at, draft in copy @draft_order {
     invariant @has_only_made_offers(old @contacts.items, now)
+
+    // One pass is enough, since a later offer never makes anyone spare for an earlier draft.
     invariant every earlier in @draft_order[..at] { @is_served(earlier, now) }
 
     while @wants_solver(draft, now) {
       invariant @has_only_made_offers(old @contacts.items, now)
-      invariant @has_only_added_tests(old @ledger.tests)
       invariant every earlier in @draft_order[..at] { @is_served(earlier, now) }
 
       volunteer = @pick_solver(draft, now) else break

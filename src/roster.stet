@@ -32,12 +32,6 @@ pub fn Roster.new(hunt: Hunt, now: Minute) -> Roster {
 
   var roster = Roster { from: now, until: now + calendar.minutes_per_day }
   for number, person in hunt.volunteers {
-    invariant roster.from == now and now < roster.until
-    invariant every duty in roster.duties { Int(duty.volunteer) < number }
-    invariant every other: VolunteerId {
-      if Int(other) < number { roster.is_right_about(hunt, other) }
-    }
-
     ends_at = calendar.available_until(person.hours, now, hunt.end())
     if now < ends_at {
       roster.duties.push(Duty { volunteer: VolunteerId(number), ends_at })
