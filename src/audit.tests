@@ -92,7 +92,9 @@ fn Audit.lapse_silent_tests(edit self, now: Minute) {
 
 fn Audit.wants_solver(self, id: DraftId, now: Minute) -> Bool {
   draft = @model.hunt.drafts[id]
-  draft.ready_at <= now and @model.finished_or_under_way(id) < draft.tests_wanted
+  draft.ready_at <= now
+    and not @model.is_replaced(id, now)
+    and @model.finished_or_under_way(id) < draft.tests_wanted
 }
 
 // Those who are eligible and available.

@@ -6,7 +6,7 @@ import ./calendar { Minute }
 import ./choice {
   could_stand_in, empties_a_puzzle, is_fresh_with_time, is_spare, strands_a_draft, takes_a_reserve,
 }
-import ./hunt { DraftId, Hunt, VolunteerId, has_time }
+import ./hunt { DraftId, Hunt, VolunteerId, has_time, is_replaced }
 import ./ledger { Ledger, Test, TestId }
 import ./protocol { Offer, ToCoordinator, ToDevice, repeat_interval }
 import ./roster { Duty, Roster }

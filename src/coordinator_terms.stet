@@ -52,10 +52,12 @@ spec fn spares_reserves(ledger: Ledger, draft: DraftId, chosen: VolunteerId, now
     })
 }
 
-// The draft is ready, and wants more tests than are finished or under way.
+// The draft is ready and not replaced, and wants more tests than are finished or under way.
 spec fn is_short_of_tests(ledger: Ledger, id: DraftId, now: Minute) -> Bool {
   draft = ledger.hunt.drafts.get(Int(id)) else return false
-  draft.ready_at <= now and ledger.tests_in_hand(Int(id)) < draft.tests_wanted
+  draft.ready_at <= now
+    and not is_replaced(ledger.hunt, Int(id), now)
+    and ledger.tests_in_hand(Int(id)) < draft.tests_wanted
 }
 
 spec fn is_fair_pick(
@@ -94,8 +96,8 @@ spec fn after_silence(sent: Test, contacts: [Contact], now: Minute) -> Test {
   }
 }
 
-// The draft isn't ready, has enough tests finished or under way, or could only go to people who are
-// being saved.
+// The draft isn't ready, is replaced, has enough tests finished or under way, or could only go to
+// people who are being saved.
 spec fn Coordinator.is_served(self, id: DraftId, now: Minute) -> Bool {
   not is_short_of_tests(@ledger, id, now) or every other: VolunteerId {
     if is_candidate(@ledger, @contacts.items, id, other, now) { not is_spare(@ledger, id, other) }

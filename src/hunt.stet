@@ -31,6 +31,17 @@ pub fn Hunt.revealed_by(self, draft: DraftId) -> List<PuzzleId> {
 // The midnight that ends the last day.
 pub fn Hunt.end(self) -> Minute { calendar.start_of_day(Int(@days) + 1) }
 
+// A later draft of the same puzzle is ready by now, and isn't dated after the last day.
+pub spec fn is_replaced(hunt: Hunt, number: Int, now: Int) -> Bool {
+  draft = hunt.drafts.get(number) else return false
+  any later in hunt.drafts {
+    later.puzzle == draft.puzzle
+      and later.revision > draft.revision
+      and later.ready_at <= now
+      and later.ready_at < Int(hunt.days) * 1440
+  }
+}
+
 // Every minute from `from` to `until` is in the volunteer's hours, and in the hunt.
 pub spec fn has_time(hunt: Hunt, volunteer: Int, from: Int, until: Int) -> Bool {
   person = hunt.volunteers.get(volunteer) else return false

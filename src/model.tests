@@ -34,6 +34,14 @@ fn Model.drafts_of(self, puzzle: PuzzleId) -> List<DraftId> {
     .filter(draft => @hunt.drafts[draft].puzzle == puzzle)
 }
 
+// This goes by the order in which the drafts are listed, and not by their revision numbers.
+pub fn Model.is_replaced(self, draft: DraftId, now: Minute) -> Bool {
+  @hunt.drafts[Int(draft) + 1..].any(later => {
+    is_in_hunt = later.ready_at / 1440 < @hunt.days
+    later.puzzle == @hunt.drafts[draft].puzzle and is_in_hunt and later.ready_at <= now
+  })
+}
+
 pub fn Model.finished_or_under_way(self, draft: DraftId) -> Int {
   @tests.count(sent => sent.draft == draft and sent.status is :finished | :under_way)
 }
