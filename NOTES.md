@@ -10,8 +10,6 @@
   who could give Maze its second test, though someone else could take Meta at 18:00. Nor does a
   spoiler that nobody else can take wait for the puzzle that it gives away to be ready. Waiting
   would often get both tested, but can leave the spoiler untested.
-- **Should a revision replace the drafts before it?** Here each is offered until it has had its
-  tests, oldest first. If two are ready and one fresh solver is left, the outdated one gets them.
 - **Do spoiler links chain?** Here they don't, and they go one way. If A gives away B, and B gives
   away C, someone who got A knows B's answer but hasn't seen B, so they're still fresh for C.
   Editors who disagree can list C under A too.
@@ -36,8 +34,10 @@
 2. Each finished test counts once, however late or often it's reported.
 3. A draft's last fresh solver is used only when no other eligible volunteer is available.
 4. A test that counts was finished by someone who hadn't been given the answer.
-5. A test that's abandoned, or whose device goes silent, goes to someone else.
+5. A test that's abandoned, or whose device goes silent, goes to someone else, unless its draft is
+   replaced.
 6. Nobody is asked to test outside their hours, or works on two tests at once.
+7. Nobody new is given a draft once its revision is ready.
 
 ## Other rules
 - Eligible means fresh for the puzzle. Available means that the device has checked in as free in
@@ -54,7 +54,9 @@
   it wanted.
 - Puzzles that give each other away, or do so in a ring, can't all come before their spoilers.
   They're offered in no promised order.
-- A draft may be dated after the last day. It's never offered, but a solver is saved for it.
+- A draft may be dated after the last day. It's never offered and replaces nothing, but a solver is
+  saved for it. One that's ready at 24:00 on the last day counts as such a draft.
+- An unconfirmed offer is still repeated after its draft is replaced, since its solver is used up.
 - Names that differ only in case or outer spaces are the same name.
 - A simulated solver takes from half to all of a draft's minutes. A silence lasts from 10 minutes to
   6 hours, and the solver works on through it. Nodes don't lie or lose their memory, and their

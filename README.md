@@ -52,6 +52,10 @@ A hunt is a JSON file, or `-` for standard input.
 A draft is ready on `day` (1) at `at` (00:00), takes `minutes` and wants `tests` (1) finished tests.
 Hours repeat daily unless they list `days`, and run past midnight if `to` isn't after `from`.
 
+A draft is *replaced* from the minute that a later draft of its puzzle is ready, even if both become
+ready together. It then needs no more tests and goes to nobody new, but a test that's already out
+carries on and counts. The report marks it `(replaced)` if it got fewer tests than it wanted.
+
 ## How it works
 Devices (src/device.stet) check in every five minutes, and repeat a result until they get a receipt.
 The coordinator (src/coordinator.stet) enters each offer in its ledger (src/ledger.stet) before

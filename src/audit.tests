@@ -118,7 +118,7 @@ fn Audit.check_offer(edit self, volunteer: VolunteerId, offer: Offer, now: Minut
   expect @model.choose(draft, candidates, now) is not none
 
   // A last fresh solver is used only when there's nobody else.
-  if @model.is_last_needed(draft, volunteer) { expect candidates == [volunteer] }
+  if @model.is_last_needed(draft, volunteer, now) { expect candidates == [volunteer] }
   if @model.is_last(draft, volunteer) {
     expect candidates.all(other => @model.is_last(draft, other))
   }

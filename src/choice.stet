@@ -1,6 +1,6 @@
 // Chooses whose ignorance to spend on a test.
 import ./calendar { Minute }
-import ./hunt { DraftId, PuzzleId, VolunteerId, has_time }
+import ./hunt { DraftId, PuzzleId, VolunteerId, has_time, is_replaced }
 import ./ledger { Ledger, Test, reveals }
 
 // How far ahead to look for someone who could stand in for a volunteer who's being saved.
@@ -22,7 +22,7 @@ pub fn choose(
   now: Minute,
 ) -> VolunteerId? {
   claim if result is some(chosen) { available.has(chosen) }
-  claim if result is some(chosen) and strands_a_draft(ledger, draft, chosen) {
+  claim if result is some(chosen) and strands_a_draft(ledger, draft, chosen, now) {
     every other: VolunteerId {
       if available.has(other) or is_fresh_with_time(ledger, draft, other, now) { other == chosen }
     }
@@ -37,18 +37,18 @@ pub fn choose(
   }
 
   // If someone who can be spared is available, the test goes to such a person, and doesn't wait.
-  claim if any other in available { is_spare(ledger, draft, other) } {
-    result is some(chosen) and is_spare(ledger, draft, chosen)
+  claim if any other in available { is_spare(ledger, draft, other, now) } {
+    result is some(chosen) and is_spare(ledger, draft, chosen, now)
   }
 
   // Someone who's reserved is only used for a draft's first test, and only if nobody who could be
   // spared has hours for it within a week. An unreserved last fresh solver is waited for too,
   // unless one is available already.
-  claim if result is some(chosen) and takes_a_reserve(ledger, draft, chosen) {
+  claim if result is some(chosen) and takes_a_reserve(ledger, draft, chosen, now) {
     ledger.tests_in_hand(Int(draft)) == 0 and every other: VolunteerId {
       if could_stand_in(ledger, draft, other, now) {
         empties_a_puzzle(ledger, draft, other)
-          and any present in available { not takes_a_reserve(ledger, draft, present) }
+          and any present in available { not takes_a_reserve(ledger, draft, present, now) }
       }
     }
   }
@@ -56,24 +56,26 @@ pub fn choose(
   // A further test waits only if a saved solver is in the way, and a first test only for a stand-in
   // who isn't here yet, or because all who are here are last fresh solvers who mustn't be used.
   claim if result is none and not available.is_empty() {
-    (available.size > 1 and every other in available { strands_a_draft(ledger, draft, other) })
+    (available.size > 1 and every other in available { strands_a_draft(ledger, draft, other, now) })
       or every present in available { is_protected(ledger, draft, present, now) }
-      or (any other in available { takes_a_reserve(ledger, draft, other) }
+      or (any other in available { takes_a_reserve(ledger, draft, other, now) }
         and (ledger.tests_in_hand(Int(draft)) > 0 or any other: VolunteerId {
           could_stand_in(ledger, draft, other, now) and not available.has(other)
         }))
   }
 
-  least_scarce = try available.min_by(volunteer => Int(scarcity(ledger, draft, volunteer)))
-  least = scarcity(ledger, draft, least_scarce)
+  least_scarce = try available.min_by(volunteer => Int(scarcity(ledger, draft, volunteer, now)))
+  least = scarcity(ledger, draft, least_scarce, now)
   if least is :last_for_unfinished_draft and available.size > 1 { return none }
 
   chosen = try available
-    .filter(volunteer => scarcity(ledger, draft, volunteer) == least)
-    .min_by(volunteer => (price(ledger, draft, volunteer), fresh_puzzle_count(ledger, volunteer)))
+    .filter(volunteer => scarcity(ledger, draft, volunteer, now) == least)
+    .min_by(
+      volunteer => (price(ledger, draft, volunteer, now), fresh_puzzle_count(ledger, volunteer))
+    )
 
   if has_alternative(ledger, draft, chosen, now) { return none }
-  is_saved = is_reserved(ledger, draft, chosen) and can_wait(ledger, draft, available, now)
+  is_saved = is_reserved(ledger, draft, chosen, now) and can_wait(ledger, draft, available, now)
   if is_saved { none } else { chosen }
 }
 
@@ -85,35 +87,56 @@ pub spec fn empties_a_puzzle(ledger: Ledger, draft: DraftId, volunteer: Voluntee
 }
 
 // The test would use up the last fresh solver of a draft that still needs tests.
-pub spec fn strands_a_draft(ledger: Ledger, draft: DraftId, volunteer: VolunteerId) -> Bool {
+pub spec fn strands_a_draft(
+  ledger: Ledger,
+  draft: DraftId,
+  volunteer: VolunteerId,
+  now: Minute,
+) -> Bool {
   any puzzle in 0..ledger.hunt.puzzles.size {
     reveals(ledger.hunt, draft, puzzle)
       and ledger.is_alone_fresh(volunteer, puzzle)
-      and ledger.needs_tests(puzzle)
+      and ledger.needs_tests(puzzle, now)
   }
 }
 
 // The test would use up someone who's fresh for a puzzle, and leave it with fewer fresh solvers
-// than it has other drafts that are untried.
-pub spec fn takes_a_reserve(ledger: Ledger, draft: DraftId, volunteer: VolunteerId) -> Bool {
+// than it has other drafts that are untried and not replaced.
+pub spec fn takes_a_reserve(
+  ledger: Ledger,
+  draft: DraftId,
+  volunteer: VolunteerId,
+  now: Minute,
+) -> Bool {
   any puzzle in 0..ledger.hunt.puzzles.size {
     reveals(ledger.hunt, draft, puzzle)
       and ledger.is_unspoiled(volunteer, puzzle)
-      and ledger.supply(puzzle) - 1 < reserve(ledger, puzzle, draft)
+      and ledger.supply(puzzle) - 1 < reserve(ledger, puzzle, draft, now)
   }
 }
 
-spec fn reserve(ledger: Ledger, puzzle: Int, besides: DraftId) -> Int {
-  range_list(0, ledger.hunt.drafts.size).count(other => is_waiting(ledger, other, puzzle, besides))
+spec fn reserve(ledger: Ledger, puzzle: Int, besides: DraftId, now: Minute) -> Int {
+  range_list(0, ledger.hunt.drafts.size)
+    .count(other => is_waiting(ledger, other, puzzle, besides, now))
 }
 
-spec fn is_waiting(ledger: Ledger, number: Int, puzzle: Int, besides: DraftId) -> Bool {
+spec fn is_waiting(
+  ledger: Ledger,
+  number: Int,
+  puzzle: Int,
+  besides: DraftId,
+  now: Minute,
+) -> Bool {
   draft = ledger.hunt.drafts.get(number) else return false
-  Int(draft.puzzle) == puzzle and number != Int(besides) and ledger.tests_in_hand(number) == 0
+  Int(draft.puzzle) == puzzle
+    and number != Int(besides)
+    and ledger.tests_in_hand(number) == 0
+    and not is_replaced(ledger.hunt, number, now)
 }
 
-pub spec fn is_spare(ledger: Ledger, draft: DraftId, volunteer: VolunteerId) -> Bool {
-  not empties_a_puzzle(ledger, draft, volunteer) and not takes_a_reserve(ledger, draft, volunteer)
+pub spec fn is_spare(ledger: Ledger, draft: DraftId, volunteer: VolunteerId, now: Minute) -> Bool {
+  not empties_a_puzzle(ledger, draft, volunteer)
+    and not takes_a_reserve(ledger, draft, volunteer, now)
 }
 
 // The volunteer is eligible, and has hours for the test now. They may be busy or out of touch.
@@ -139,7 +162,7 @@ pub spec fn could_stand_in(
   person = ledger.hunt.volunteers.get(Int(volunteer)) else return false
   until = min(now + 7 * 1440, Int(ledger.hunt.days) * 1440)
   ledger.is_unspoiled(volunteer, Int(draft.puzzle))
-    and not takes_a_reserve(ledger, id, volunteer)
+    and not takes_a_reserve(ledger, id, volunteer, now)
     and calendar.has_stretch(person.hours, draft.minutes, now, until)
 }
 
@@ -149,17 +172,18 @@ spec fn is_protected(ledger: Ledger, draft: DraftId, volunteer: VolunteerId, now
   empties_a_puzzle(ledger, draft, volunteer) and any other: VolunteerId {
     other != volunteer
       and is_fresh_with_time(ledger, draft, other, now)
-      and (strands_a_draft(ledger, draft, volunteer) or not empties_a_puzzle(ledger, draft, other))
+      and (strands_a_draft(ledger, draft, volunteer, now)
+        or not empties_a_puzzle(ledger, draft, other))
   }
 }
 
-fn scarcity(ledger: Ledger, draft: DraftId, volunteer: VolunteerId) -> Scarcity {
-  claim (result is :spare) == is_spare(ledger, draft, volunteer)
+fn scarcity(ledger: Ledger, draft: DraftId, volunteer: VolunteerId, now: Minute) -> Scarcity {
+  claim (result is :spare) == is_spare(ledger, draft, volunteer, now)
   claim if result is not :last_for_unfinished_draft {
-    (result is :reserved | :last_and_reserved) == takes_a_reserve(ledger, draft, volunteer)
+    (result is :reserved | :last_and_reserved) == takes_a_reserve(ledger, draft, volunteer, now)
   }
 
-  claim (result is :last_for_unfinished_draft) == strands_a_draft(ledger, draft, volunteer)
+  claim (result is :last_for_unfinished_draft) == strands_a_draft(ledger, draft, volunteer, now)
   claim (result is :last_for_unfinished_draft | :last_and_reserved | :last_for_tested_puzzle)
     == empties_a_puzzle(ledger, draft, volunteer)
 
@@ -169,12 +193,12 @@ fn scarcity(ledger: Ledger, draft: DraftId, volunteer: VolunteerId) -> Scarcity 
     invariant is_last == any seen in revealed[..at] { ledger.is_alone_fresh(volunteer, Int(seen)) }
 
     if ledger.is_last_solver(volunteer, puzzle) {
-      if ledger.tests_needed(puzzle) > 0 { return :last_for_unfinished_draft }
+      if ledger.tests_needed(puzzle, now) > 0 { return :last_for_unfinished_draft }
       is_last = true
     }
   }
 
-  match (is_last, is_reserved(ledger, draft, volunteer)) {
+  match (is_last, is_reserved(ledger, draft, volunteer, now)) {
     (false, false) => :spare
     (false, true) => :reserved
     (true, false) => :last_for_tested_puzzle
@@ -198,20 +222,25 @@ fn losses(ledger: Ledger, draft: DraftId, volunteer: VolunteerId) -> List<Puzzle
 }
 
 // Whether the test would leave a puzzle without one fresh solver for each of its untried drafts.
-fn is_reserved(ledger: Ledger, draft: DraftId, volunteer: VolunteerId) -> Bool {
-  claim result == takes_a_reserve(ledger, draft, volunteer)
+fn is_reserved(ledger: Ledger, draft: DraftId, volunteer: VolunteerId, now: Minute) -> Bool {
+  claim result == takes_a_reserve(ledger, draft, volunteer, now)
 
   losses(ledger, draft, volunteer).any(puzzle => {
-    ledger.fresh_count(puzzle) <= untried_drafts(ledger, puzzle, besides: draft)
+    ledger.fresh_count(puzzle) <= untried_drafts(ledger, puzzle, draft, now)
   })
 }
 
-fn untried_drafts(ledger: Ledger, puzzle: PuzzleId, besides: DraftId) -> Int {
-  claim result == reserve(ledger, Int(puzzle), besides)
+fn untried_drafts(ledger: Ledger, puzzle: PuzzleId, besides: DraftId, now: Minute) -> Int {
+  claim result == reserve(ledger, Int(puzzle), besides, now)
 
   var count = 0
   for id: DraftId, draft in ledger.hunt.drafts {
-    if draft.puzzle == puzzle and id != besides and not ledger.is_tried(id) { count += 1 }
+    if draft.puzzle == puzzle
+        and id != besides
+        and not ledger.is_tried(id)
+        and not ledger.is_replaced(id, now) {
+      count += 1
+    }
   }
 
   count
@@ -222,12 +251,13 @@ fn untried_drafts(ledger: Ledger, puzzle: PuzzleId, besides: DraftId) -> Int {
 fn has_alternative(ledger: Ledger, id: DraftId, volunteer: VolunteerId, now: Minute) -> Bool {
   claim result == is_protected(ledger, id, volunteer, now)
 
-  own = scarcity(ledger, id, volunteer)
+  own = scarcity(ledger, id, volunteer, now)
   if own is :spare | :reserved { return false }
   ledger.fresh_solvers(ledger.hunt.drafts[id].puzzle).any(other => {
     other != volunteer
       and ledger.hunt.has_time_for(other, id, now)
-      and (own is :last_for_unfinished_draft or scarcity(ledger, id, other) is :spare | :reserved)
+      and (own is :last_for_unfinished_draft
+        or scarcity(ledger, id, other, now) is :spare | :reserved)
   })
 }
 
@@ -237,30 +267,30 @@ fn can_wait(ledger: Ledger, id: DraftId, available: [VolunteerId], now: Minute) 
   claim result
     == (ledger.tests_in_hand(Int(id)) > 0 or any other: VolunteerId {
       could_stand_in(ledger, id, other, now)
-        and (is_spare(ledger, id, other)
-          or every present in available { takes_a_reserve(ledger, id, present) })
+        and (is_spare(ledger, id, other, now)
+          or every present in available { takes_a_reserve(ledger, id, present, now) })
     })
 
   if ledger.is_tried(id) { return true }
 
   // Someone unreserved who's here already was passed over for being a last fresh solver. Any other
   // last fresh solver would be too, so waiting for one might never end.
-  needs_spare = available.any(other => not is_reserved(ledger, id, other))
+  needs_spare = available.any(other => not is_reserved(ledger, id, other, now))
   hunt = ledger.hunt
   draft = hunt.drafts[id]
   until = min(now + lookahead, hunt.end())
   ledger.fresh_solvers(draft.puzzle).any(other => {
-    not is_reserved(ledger, id, other)
-      and (not needs_spare or scarcity(ledger, id, other) is :spare)
+    not is_reserved(ledger, id, other, now)
+      and (not needs_spare or scarcity(ledger, id, other, now) is :spare)
       and calendar.has_room(hunt.volunteers[other].hours, draft.minutes, now, until)
   })
 }
 
 // Each puzzle that the test would spoil costs its demand divided by its supply. Demand is one more
 // than the tests that it needs, since editors may yet revise a puzzle that seems done.
-fn price(ledger: Ledger, draft: DraftId, volunteer: VolunteerId) -> F64 {
+fn price(ledger: Ledger, draft: DraftId, volunteer: VolunteerId, now: Minute) -> F64 {
   total = losses(ledger, draft, volunteer)
-    .sum(puzzle => F64(ledger.tests_needed(puzzle) + 1) / F64(ledger.fresh_count(puzzle)))
+    .sum(puzzle => F64(ledger.tests_needed(puzzle, now) + 1) / F64(ledger.fresh_count(puzzle)))
 
   // Whole billionths, so that rounding in the sum doesn't decide a tie.
   (total * 1e9).round()
@@ -277,6 +307,7 @@ pub proof fn a_test_frees_nobody(
   given: DraftId,
   taker: VolunteerId,
   draft: DraftId,
+  now: Minute,
 ) {
   require after.hunt == before.hunt
     and after.tests == before.tests + [Test { draft: given, volunteer: taker, status: :under_way }]
@@ -284,12 +315,12 @@ pub proof fn a_test_frees_nobody(
   require before.hunt.drafts.get(Int(given)) is some(sent)
     and before.is_unspoiled(taker, Int(sent.puzzle))
   claim every other: VolunteerId {
-    if other != taker and is_spare(after, draft, other) { is_spare(before, draft, other) }
+    if other != taker and is_spare(after, draft, other, now) { is_spare(before, draft, other, now) }
   }
 
   prove every puzzle in 0..before.hunt.puzzles.size {
-    after.supply(puzzle) - reserve(after, puzzle, draft)
-      <= before.supply(puzzle) - reserve(before, puzzle, draft)
+    after.supply(puzzle) - reserve(after, puzzle, draft, now)
+      <= before.supply(puzzle) - reserve(before, puzzle, draft, now)
   } by {
     prove after.supply(puzzle)
           + Int(before.is_unspoiled(taker, puzzle) and reveals(before.hunt, given, puzzle))
@@ -305,8 +336,8 @@ pub proof fn a_test_frees_nobody(
     count_differs_at(
       range_list(0, before.hunt.drafts.size),
       Int(given),
-      other => is_waiting(before, other, puzzle, draft),
-      other => is_waiting(after, other, puzzle, draft),
+      other => is_waiting(before, other, puzzle, draft, now),
+      other => is_waiting(after, other, puzzle, draft, now),
     )
   }
 }

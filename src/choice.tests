@@ -69,6 +69,19 @@ test "a spoiler doesn't wait for puzzles that have had all their tests" {
   expect choose(ledger, meta_v1, [ana, bo], 0) == ana
 }
 
+test "a replaced draft needs no tests, so a spoiler doesn't wait for it" {
+  var hunt = small_hunt(3)
+  hunt.puzzles[meta].gives_away = [maze, rebus]
+  hunt.drafts.push(draft_of(rebus, 2, ready_at: 1000))
+  hunt.volunteers[cy].hours = []
+  var ledger = Ledger(hunt)
+  for volunteer in [bo, cy] { ledger.waste(maze_v1, volunteer) }
+  ledger.waste(rebus_v1, ana)
+  ledger.finish(DraftId(3), cy)
+  expect choose(ledger, meta_v1, [ana, bo], 999) is none
+  expect choose(ledger, meta_v1, [ana, bo], 1000) == bo
+}
+
 test "a draft's further tests leave one fresh solver for each later revision" {
   var hunt = small_hunt(4)
   hunt.drafts[maze_v1].tests_wanted = 4
@@ -154,7 +167,7 @@ test "prices that are equal tie, however their sums are rounded" {
 fn with_everyone_saved(take hunt: Hunt) -> Ledger {
   require hunt.volunteers.size == 3
 
-  hunt.drafts.push(draft_of(knots, 2))
+  hunt.drafts.push(draft_of(knots, 2, ready_at: 1000))
   var ledger = Ledger(hunt)
   ledger.finish(maze_v1, ana)
   ledger.finish(maze_v1, cy)

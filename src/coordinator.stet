@@ -274,18 +274,20 @@ fn Coordinator.offer(edit self, draft: DraftId, volunteer: VolunteerId, now: Min
   @contacts[volunteer] = :offered(Offer { id, draft, due }, now)
   prove every other: DraftId {
     every person: VolunteerId {
-      if person != volunteer and is_spare(@ledger, other, person) {
-        is_spare(before, other, person)
+      if person != volunteer and is_spare(@ledger, other, person, now) {
+        is_spare(before, other, person, now)
       }
     }
   } by {
-    choice.a_test_frees_nobody(before, @ledger, draft, volunteer, other)
+    choice.a_test_frees_nobody(before, @ledger, draft, volunteer, other, now)
   }
 }
 
 fn Coordinator.wants_solver(self, id: DraftId, now: Minute) -> Bool {
   draft = @ledger.hunt.drafts[id]
-  draft.ready_at <= now and @ledger.finished[id] + @ledger.under_way[id] < draft.tests_wanted
+  draft.ready_at <= now
+    and @ledger.finished[id] + @ledger.under_way[id] < draft.tests_wanted
+    and not @ledger.is_replaced(id, now)
 }
 
 fn Coordinator.pick_solver(self, draft: DraftId, now: Minute) -> VolunteerId? {

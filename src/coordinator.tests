@@ -1,4 +1,4 @@
-import ./samples { ana, bo, daily, draft_of, maze, maze_v1, meta, small_hunt }
+import ./samples { ana, bo, cy, daily, draft_of, maze, maze_v1, meta, small_hunt }
 
 // Ana and Bo, with just Maze to test.
 fn maze_hunt() -> Hunt { Hunt { ..small_hunt(2), drafts: [draft_of(maze)] } }
@@ -82,6 +82,35 @@ test "a late result and its replacement count once each, and every copy gets a r
   }
 
   expect coordinator.ledger.finished[maze_v1] == 2
+}
+
+fn revised_at(minute: Minute) -> Hunt {
+  Hunt { ..maze_hunt(), drafts: [draft_of(maze), draft_of(maze, 2, ready_at: minute)] }
+}
+
+fn first_offer(hunt: Hunt, now: Minute) -> DraftId? {
+  var coordinator = Coordinator(hunt)
+  coordinator.hear(ana, :free, now)
+  coordinator.tick(now).first().map(sent => sent.1.draft)
+}
+
+test "a draft is replaced from the minute that its revision is ready, even if they're ready together" {
+  expect first_offer(revised_at(600), 599) == maze_v1
+  expect first_offer(revised_at(600), 600) == DraftId(1)
+  expect first_offer(revised_at(0), 0) == DraftId(1)
+}
+
+test "a replaced draft's offer is repeated, goes to nobody else when it lapses, and counts late" {
+  var coordinator = Coordinator(Hunt { ..revised_at(1), volunteers: small_hunt(3).volunteers })
+  coordinator.hear(ana, :free, 0)
+  for now in [0, 5] { expect coordinator.tick(now) == [(ana, anas_offer)] }
+  for volunteer in [bo, cy] { coordinator.hear(volunteer, :free, 30) }
+  expect coordinator.tick(30).map(sent => (sent.0, sent.1.draft)) == [(bo, DraftId(1))]
+  for _ in 0..2 {
+    coordinator.hear(ana, :ended(anas_offer.id, :finished), 2000)
+  }
+
+  expect coordinator.ledger.finished.items == [1, 0]
 }
 
 test "a result for someone else's test, or an unknown one, is ignored" {

@@ -37,7 +37,7 @@ spec fn spares_last_solvers(
 ) -> Bool {
   every other: VolunteerId {
     if other != chosen and is_fresh_with_time(ledger, draft, other, now) {
-      not strands_a_draft(ledger, draft, chosen)
+      not strands_a_draft(ledger, draft, chosen, now)
         and (not empties_a_puzzle(ledger, draft, chosen) or empties_a_puzzle(ledger, draft, other))
     }
   }
@@ -46,7 +46,7 @@ spec fn spares_last_solvers(
 // Someone who's reserved is only used for a draft's first test, and only if nobody who could be
 // spared has hours for it within a week.
 spec fn spares_reserves(ledger: Ledger, draft: DraftId, chosen: VolunteerId, now: Minute) -> Bool {
-  not takes_a_reserve(ledger, draft, chosen)
+  not takes_a_reserve(ledger, draft, chosen, now)
     or (ledger.tests_in_hand(Int(draft)) == 0 and every other: VolunteerId {
       if could_stand_in(ledger, draft, other, now) { empties_a_puzzle(ledger, draft, other) }
     })
@@ -100,7 +100,9 @@ spec fn after_silence(sent: Test, contacts: [Contact], now: Minute) -> Test {
 // people who are being saved.
 spec fn Coordinator.is_served(self, id: DraftId, now: Minute) -> Bool {
   not is_short_of_tests(@ledger, id, now) or every other: VolunteerId {
-    if is_candidate(@ledger, @contacts.items, id, other, now) { not is_spare(@ledger, id, other) }
+    if is_candidate(@ledger, @contacts.items, id, other, now) {
+      not is_spare(@ledger, id, other, now)
+    }
   }
 }
 

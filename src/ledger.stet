@@ -1,6 +1,8 @@
 // The record of every test that has been sent out. Who is fresh, and how many tests a draft has
 // had, both follow from it.
-import ./hunt { DraftId, Hunt, PuzzleId, VolunteerId }
+import ./calendar { Minute }
+import ./hunt { DraftId, Hunt, PuzzleId, VolunteerId, is_replaced }
+import ./window { Window, windows }
 
 // Ids rise in the order that tests are opened.
 pub type TestId = index of Ledger.tests
@@ -20,9 +22,12 @@ pub type Ledger {
   pub readonly spoiled: SideTable<PuzzleId, Set<VolunteerId>>,
   pub readonly finished: SideTable<DraftId, Int>,
   pub readonly under_way: SideTable<DraftId, Int>,
+  windows: SideTable<DraftId, Window>,
 }
   claim @spoiled.items.size == @hunt.puzzles.size
   claim @finished.items.size == @hunt.drafts.size and @under_way.items.size == @hunt.drafts.size
+  claim @windows.items.size == @hunt.drafts.size
+  claim every draft, window in @windows.items { window.matches(@hunt, draft) }
 
   // A volunteer is spoiled for a puzzle exactly if they were sent a test that reveals it, whatever
   // became of that test.
@@ -86,8 +91,15 @@ pub fn Ledger.new(take hunt: Hunt) -> Ledger {
     spoiled: SideTable.filled(hunt.puzzles, Set<VolunteerId>()),
     finished: SideTable.filled(hunt.drafts, 0),
     under_way: SideTable.filled(hunt.drafts, 0),
+    windows: windows(hunt),
     hunt,
   }
+}
+
+pub fn Ledger.is_replaced(self, draft: DraftId, now: Minute) -> Bool {
+  claim result == is_replaced(@hunt, Int(draft), now)
+
+  @windows[draft].is_closed(now)
 }
 
 pub fn Ledger.is_fresh(self, volunteer: VolunteerId, puzzle: PuzzleId) -> Bool {
@@ -159,27 +171,32 @@ pub spec fn Ledger.tests_in_hand(self, draft: Int) -> Int {
   tally(@tests, draft, :finished) + tally(@tests, draft, :under_way)
 }
 
-// How many more tests have to finish, over all of a puzzle's drafts, even those that aren't ready.
-pub fn Ledger.tests_needed(self, puzzle: PuzzleId) -> Int {
-  claim (result > 0) == @needs_tests(Int(puzzle))
+// How many more tests have to finish, over the puzzle's drafts that aren't replaced, even those
+// that aren't ready.
+pub fn Ledger.tests_needed(self, puzzle: PuzzleId, now: Minute) -> Int {
+  claim (result > 0) == @needs_tests(Int(puzzle), now)
 
   var needed = 0
   for id: DraftId, draft in @hunt.drafts {
+    if draft.puzzle != puzzle or @is_replaced(id, now) { continue }
+
     // A late result can take a draft past the tests that it wanted.
-    if draft.puzzle == puzzle { needed += max(draft.tests_wanted - @finished[id], 0) }
+    needed += max(draft.tests_wanted - @finished[id], 0)
   }
 
   needed
 }
 
-pub spec fn Ledger.needs_tests(self, puzzle: Int) -> Bool {
-  any draft in 0..@hunt.drafts.size { @is_unfinished_draft_of(draft, puzzle) }
+pub spec fn Ledger.needs_tests(self, puzzle: Int, now: Minute) -> Bool {
+  any draft in 0..@hunt.drafts.size { @is_unfinished_draft_of(draft, puzzle, now) }
 }
 
-spec fn Ledger.is_unfinished_draft_of(self, number: Int, puzzle: Int) -> Bool {
+spec fn Ledger.is_unfinished_draft_of(self, number: Int, puzzle: Int, now: Minute) -> Bool {
   draft = @hunt.drafts.get(number) else return false
   finished = @finished.items.get(number) else return false
-  Int(draft.puzzle) == puzzle and finished < draft.tests_wanted
+  Int(draft.puzzle) == puzzle
+    and finished < draft.tests_wanted
+    and not is_replaced(@hunt, number, now)
 }
 
 spec fn names(puzzles: [PuzzleId], number: Int) -> Bool {

@@ -28,10 +28,10 @@ fn Model.fresh_puzzles(self, volunteer: VolunteerId) -> List<PuzzleId> {
     .filter(puzzle => @is_fresh(volunteer, puzzle))
 }
 
-fn Model.drafts_of(self, puzzle: PuzzleId) -> List<DraftId> {
+fn Model.current_drafts(self, puzzle: PuzzleId, now: Minute) -> List<DraftId> {
   List
     .filled_by(@hunt.drafts.size, number => DraftId(number))
-    .filter(draft => @hunt.drafts[draft].puzzle == puzzle)
+    .filter(draft => @hunt.drafts[draft].puzzle == puzzle and not @is_replaced(draft, now))
 }
 
 // This goes by the order in which the drafts are listed, and not by their revision numbers.
@@ -46,8 +46,8 @@ pub fn Model.finished_or_under_way(self, draft: DraftId) -> Int {
   @tests.count(sent => sent.draft == draft and sent.status is :finished | :under_way)
 }
 
-fn Model.tests_needed(self, puzzle: PuzzleId) -> Int {
-  @drafts_of(puzzle).sum(draft => {
+fn Model.tests_needed(self, puzzle: PuzzleId, now: Minute) -> Int {
+  @current_drafts(puzzle, now).sum(draft => {
     finished = @tests.count(sent => sent.draft == draft and sent.status is :finished)
     max(@hunt.drafts[draft].tests_wanted - finished, 0)
   })
@@ -61,21 +61,23 @@ pub fn Model.is_last(self, draft: DraftId, volunteer: VolunteerId) -> Bool {
   @losses(draft, volunteer).any(puzzle => @fresh(puzzle).size == 1)
 }
 
-pub fn Model.is_last_needed(self, draft: DraftId, volunteer: VolunteerId) -> Bool {
-  @losses(draft, volunteer).any(puzzle => @fresh(puzzle).size == 1 and @tests_needed(puzzle) > 0)
+pub fn Model.is_last_needed(self, draft: DraftId, volunteer: VolunteerId, now: Minute) -> Bool {
+  @losses(draft, volunteer)
+    .any(puzzle => @fresh(puzzle).size == 1 and @tests_needed(puzzle, now) > 0)
 }
 
-fn Model.is_reserved(self, draft: DraftId, volunteer: VolunteerId) -> Bool {
+fn Model.is_reserved(self, draft: DraftId, volunteer: VolunteerId, now: Minute) -> Bool {
   @losses(draft, volunteer).any(puzzle => {
-    untried =
-      @drafts_of(puzzle).count(other => other != draft and @finished_or_under_way(other) == 0)
+    untried = @current_drafts(puzzle, now)
+      .count(other => other != draft and @finished_or_under_way(other) == 0)
     @fresh(puzzle).size - 1 < untried
   })
 }
 
 // In 840ths, which is exact for a panel of up to eight.
-fn Model.price(self, draft: DraftId, volunteer: VolunteerId) -> Int {
-  @losses(draft, volunteer).sum(puzzle => 840 * (@tests_needed(puzzle) + 1) / @fresh(puzzle).size)
+fn Model.price(self, draft: DraftId, volunteer: VolunteerId, now: Minute) -> Int {
+  @losses(draft, volunteer)
+    .sum(puzzle => 840 * (@tests_needed(puzzle, now) + 1) / @fresh(puzzle).size)
 }
 
 fn Model.has_hours(
@@ -97,10 +99,10 @@ fn Model.has_hours(
 pub fn Model.choose(self, draft: DraftId, available: [VolunteerId], now: Minute) -> VolunteerId? {
   best = try available.min_by(
     volunteer => (
-      @is_last_needed(draft, volunteer),
+      @is_last_needed(draft, volunteer, now),
       @is_last(draft, volunteer),
-      @is_reserved(draft, volunteer),
-      @price(draft, volunteer),
+      @is_reserved(draft, volunteer, now),
+      @price(draft, volunteer, now),
       @fresh_puzzles(volunteer).size,
     )
   )
@@ -110,14 +112,14 @@ pub fn Model.choose(self, draft: DraftId, available: [VolunteerId], now: Minute)
     other != best and (is_on_duty or available.has(other))
   })
 
-  if @is_last_needed(draft, best) and not others.is_empty() { return none }
+  if @is_last_needed(draft, best, now) and not others.is_empty() { return none }
   if @is_last(draft, best) and others.any(other => not @is_last(draft, other)) { return none }
-  if not @is_reserved(draft, best) { return best }
+  if not @is_reserved(draft, best, now) { return best }
   if @finished_or_under_way(draft) > 0 { return none }
 
-  is_one_passed_over = available.any(other => not @is_reserved(draft, other))
+  is_one_passed_over = available.any(other => not @is_reserved(draft, other, now))
   has_stand_in = @fresh(@hunt.drafts[draft].puzzle)
-    .filter(other => not @is_reserved(draft, other))
+    .filter(other => not @is_reserved(draft, other, now))
     .filter(other => not (is_one_passed_over and @is_last(draft, other)))
     .any(other => @has_hours(draft, other, now, horizon: 7 * 1440))
 

@@ -13,11 +13,12 @@ fn completed_tests(ledger: Ledger) -> Text {
     testers = ledger.tests
       .filter(sent => sent.draft == id and sent.status is :finished)
       .map(sent => sent.volunteer)
+    is_cut_short = ledger.is_replaced(id, ledger.hunt.end()) and testers.size < draft.tests_wanted
     rows.push([
       ledger.hunt.draft_name(id),
       "{ledger.finished[id]}",
       "{draft.tests_wanted}",
-      names(ledger, testers),
+      names(ledger, testers) + if is_cut_short { " (replaced)" } else { "" },
     ])
   }
 
@@ -29,7 +30,8 @@ fn running_out(ledger: Ledger) -> Text {
   for id: PuzzleId, puzzle in ledger.hunt.puzzles {
     if not is_running_out(ledger, id) { continue }
     fresh = ledger.fresh_solvers(id)
-    rows.push([puzzle.name, "{fresh.size}", "{ledger.tests_needed(id)}", names(ledger, fresh)])
+    needed = ledger.tests_needed(id, ledger.hunt.end())
+    rows.push([puzzle.name, "{fresh.size}", "{needed}", names(ledger, fresh)])
   }
 
   section("Running out of fresh solvers", rows)
@@ -40,7 +42,7 @@ fn running_out(ledger: Ledger) -> Text {
 fn is_running_out(ledger: Ledger, puzzle: PuzzleId) -> Bool {
   latest = ledger.hunt.drafts.last_where(draft => draft.puzzle == puzzle)
   next_revision = if latest is some(draft) { Int(draft.tests_wanted) } else { 1 }
-  ledger.fresh_count(puzzle) <= ledger.tests_needed(puzzle) + next_revision
+  ledger.fresh_count(puzzle) <= ledger.tests_needed(puzzle, ledger.hunt.end()) + next_revision
 }
 
 fn totals(ledger: Ledger) -> Text {

@@ -1,5 +1,5 @@
 import ./hunt { Hunt }
-import ./samples { ana, bo, cy, maze, maze_v1, meta_v1, small_hunt }
+import ./samples { ana, bo, cy, draft_of, maze, maze_v1, meta_v1, small_hunt }
 
 test "the report has finished tests, scarce puzzles and totals" {
   var ledger = Ledger(small_hunt(4))
@@ -20,6 +20,18 @@ test "the report has finished tests, scarce puzzles and totals" {
     3 tests sent out: 1 finished, 1 handed back, 1 unanswered
 
     """
+}
+
+test "a draft is marked as replaced if it's short of tests, and a revision was ready before the end" {
+  var hunt = small_hunt(2)
+  hunt.drafts = [draft_of(maze), draft_of(maze, 2, ready_at: hunt.end())]
+  expect not report(Ledger(hunt)).contains("(replaced)")
+
+  hunt.drafts[1].ready_at -= 1
+  var ledger = Ledger(hunt)
+  expect report(ledger).contains("Maze v1         0       1  nobody (replaced)\n")
+  ledger.update(ledger.open(maze_v1, ana), :finished)
+  expect not report(ledger).contains("(replaced)")
 }
 
 test "a puzzle is running out if its tests and one more revision would take everyone" {

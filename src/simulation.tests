@@ -190,7 +190,7 @@ test "work is reassigned until it's done or nobody fresh is left" (seed: u32) {
 }
 
 // The drafts are ready by the second morning or never, so there's time for every test.
-test "saving people never leaves a draft untested while someone could try it" (seed: u32) {
+test "saving people never leaves a latest draft untested while someone could try it" (seed: u32) {
   set_time_limit(120s)
   var rng = random.new(seed)
   rough = Conditions { faults: Faults { loss: 20, max_delay: 10 }, silence: 5, abandonment: 30 }
@@ -207,10 +207,12 @@ test "saving people never leaves a draft untested while someone could try it" (s
     model = Model { hunt, tests: ended.coordinator.ledger.tests }
     for id: DraftId, draft in hunt.drafts {
       if draft.ready_at >= hunt.end() or model.finished_or_under_way(id) > 0 { continue }
+      if model.is_replaced(id, hunt.end()) { continue }
 
       // The spec lets nobody be used if several are left, and each is a draft's last fresh solver.
       fresh = model.fresh(draft.puzzle)
-      expect fresh.size != 1 and fresh.all(volunteer => model.is_last_needed(id, volunteer))
+      expect fresh.size != 1
+        and fresh.all(volunteer => model.is_last_needed(id, volunteer, hunt.end()))
     }
   }
 }
