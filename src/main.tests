@@ -212,3 +212,98 @@ test "a draft that's dated after the last day replaces nothing, and has a solver
     """
   expect_calm_report(hunt, stdout)
 }
+
+test "a first draft waits for someone else, if only one solver has hours for its revision"
+    with scenarios {
+  hunt = `
+    {
+      "days": 3,
+      "puzzles": [
+        {"name": "Maze", "drafts": [{"minutes": 30}, {"day": 3, "minutes": 30}]}
+      ],
+      "volunteers": [
+        {"name": "Ana", "hours": [{"from": "18:00", "to": "20:00"}]},
+        {"name": "Bo", "hours": [{"from": "19:00", "to": "21:00", "days": [1]}]},
+        {"name": "Cy", "hours": [{"from": "19:00", "to": "21:00", "days": [1]}]},
+        {"name": "Di", "hours": [{"from": "19:00", "to": "21:00", "days": [1]}]}
+      ]
+    }
+    `
+  stdout = """
+    Completed tests
+      Draft    Finished  Wanted  Tested by
+      Maze v1         1       1  Bo
+      Maze v2         1       1  Ana
+
+    Running out of fresh solvers: none
+
+    2 tests sent out: 2 finished, 0 handed back, 0 unanswered
+    3,466 messages sent: 0 lost, 0 duplicated
+
+    """
+  expect_calm_report(hunt, stdout)
+}
+
+test "a spoiler waits for someone else, if only one solver has hours long enough for its puzzle"
+    with scenarios {
+  hunt = `
+    {
+      "days": 2,
+      "puzzles": [
+        {"name": "Maze", "drafts": [{"day": 2, "minutes": 90}]},
+        {"name": "Meta", "gives_away": ["Maze"], "drafts": [{"minutes": 30}]}
+      ],
+      "volunteers": [
+        {"name": "Ana", "hours": [{"from": "18:00", "to": "20:00"}]},
+        {"name": "Bo", "hours": [{"from": "19:00", "to": "20:00"}]},
+        {"name": "Cy", "hours": [{"from": "19:00", "to": "20:00"}]}
+      ]
+    }
+    `
+  stdout = """
+    Completed tests
+      Draft    Finished  Wanted  Tested by
+      Maze v1         1       1  Ana
+      Meta v1         1       1  Bo
+
+    Running out of fresh solvers
+      Puzzle  Fresh  Tests needed  Still fresh
+      Maze        1             0  Cy
+
+    2 tests sent out: 2 finished, 0 handed back, 0 unanswered
+    1,738 messages sent: 0 lost, 0 duplicated
+
+    """
+  expect_calm_report(hunt, stdout)
+}
+
+test "a second test doesn't take the only solver who has hours for the revision" with scenarios {
+  hunt = `
+    {
+      "days": 2,
+      "puzzles": [
+        {"name": "Maze", "drafts": [{"minutes": 30, "tests": 2}, {"day": 2, "minutes": 30}]}
+      ],
+      "volunteers": [
+        {"name": "Ana", "hours": [{"from": "18:00", "to": "20:00"}]},
+        {"name": "Bo", "hours": [{"from": "09:00", "to": "10:00", "days": [1]}]},
+        {"name": "Cy", "hours": [{"from": "09:00", "to": "09:15"}]}
+      ]
+    }
+    `
+  stdout = """
+    Completed tests
+      Draft    Finished  Wanted  Tested by
+      Maze v1         1       2  Bo (replaced)
+      Maze v2         1       1  Ana
+
+    Running out of fresh solvers
+      Puzzle  Fresh  Tests needed  Still fresh
+      Maze        1             0  Cy
+
+    2 tests sent out: 2 finished, 0 handed back, 0 unanswered
+    1,737 messages sent: 0 lost, 0 duplicated
+
+    """
+  expect_calm_report(hunt, stdout)
+}
