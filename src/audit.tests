@@ -123,6 +123,16 @@ fn Audit.check_offer(edit self, volunteer: VolunteerId, offer: Offer, now: Minut
     expect candidates.all(other => @model.is_last(draft, other))
   }
 
+  // A further test never spoils the only fresh person who has hours for an untried draft.
+  if @model.finished_or_under_way(draft) > 0 {
+    for id: DraftId, other in @model.hunt.drafts {
+      is_untried = @model.finished_or_under_way(id) == 0 and not @model.is_replaced(id, now)
+      if is_untried and @model.reveals(draft, other.puzzle) {
+        expect @model.fresh_with_hours(id, now) != [volunteer]
+      }
+    }
+  }
+
   @model.tests.push(Test { draft, volunteer, status: :under_way })
   @last_word.push(now)
   @checked_in_at[volunteer] = none

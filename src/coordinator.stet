@@ -6,8 +6,8 @@ import ./calendar { Minute }
 import ./choice {
   could_stand_in, empties_a_puzzle, is_fresh_with_time, is_spare, strands_a_draft, takes_a_reserve,
 }
-import ./hunt { DraftId, Hunt, VolunteerId, has_time, is_replaced }
-import ./ledger { Ledger, Test, TestId }
+import ./hunt { DraftId, Hunt, VolunteerId, has_hours, has_time, is_replaced }
+import ./ledger { Ledger, Test, TestId, reveals }
 import ./protocol { Offer, ToCoordinator, ToDevice, repeat_interval }
 import ./roster { Duty, Roster }
 

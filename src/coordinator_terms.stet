@@ -52,6 +52,31 @@ spec fn spares_reserves(ledger: Ledger, draft: DraftId, chosen: VolunteerId, now
     })
 }
 
+// A draft that has a test finished or under way never spoils the only fresh person who has hours
+// for an untried draft. This doesn't depend on who counts as reserved.
+spec fn spares_untried_drafts(
+  ledger: Ledger,
+  draft: DraftId,
+  chosen: VolunteerId,
+  now: Minute,
+) -> Bool {
+  ledger.tests_in_hand(Int(draft)) == 0 or every number, untried in ledger.hunt.drafts {
+    if reveals(ledger.hunt, draft, Int(untried.puzzle))
+        and ledger.tests_in_hand(number) == 0
+        and not is_replaced(ledger.hunt, number, now)
+        and could_test(ledger, chosen, number, now) {
+      any other: VolunteerId { other != chosen and could_test(ledger, other, number, now) }
+    }
+  }
+}
+
+spec fn could_test(ledger: Ledger, volunteer: VolunteerId, number: Int, now: Minute) -> Bool {
+  draft = ledger.hunt.drafts.get(number) else return false
+  Int(volunteer) < ledger.hunt.volunteers.size
+    and ledger.is_unspoiled(volunteer, Int(draft.puzzle))
+    and has_hours(ledger.hunt, Int(volunteer), number, now)
+}
+
 // The draft is ready and not replaced, and wants more tests than are finished or under way.
 spec fn is_short_of_tests(ledger: Ledger, id: DraftId, now: Minute) -> Bool {
   draft = ledger.hunt.drafts.get(Int(id)) else return false
@@ -71,6 +96,7 @@ spec fn is_fair_pick(
     and is_candidate(ledger, contacts, draft, chosen, now)
     and spares_last_solvers(ledger, draft, chosen, now)
     and spares_reserves(ledger, draft, chosen, now)
+    and spares_untried_drafts(ledger, draft, chosen, now)
 }
 
 spec fn has_no_stale_check_in(contacts: [Contact], now: Minute) -> Bool {

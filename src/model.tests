@@ -7,7 +7,7 @@ import ./samples { is_within_hours }
 
 pub data Model { hunt: Hunt, tests: List<Test> = [] }
 
-fn Model.reveals(self, draft: DraftId, puzzle: PuzzleId) -> Bool {
+pub fn Model.reveals(self, draft: DraftId, puzzle: PuzzleId) -> Bool {
   seen = @hunt.drafts[draft].puzzle
   seen == puzzle or @hunt.puzzles[seen].gives_away.has(puzzle)
 }
@@ -80,20 +80,32 @@ fn Model.price(self, draft: DraftId, volunteer: VolunteerId, now: Minute) -> Int
     .sum(puzzle => 840 * (@tests_needed(puzzle, now) + 1) / @fresh(puzzle).size)
 }
 
-fn Model.has_hours(
+// The first minute at which the volunteer could start the draft, and finish it within the horizon.
+fn Model.first_start(
   self,
   draft: DraftId,
   volunteer: VolunteerId,
-  now: Minute,
+  from: Minute,
   horizon: Int,
-) -> Bool {
+) -> Minute? {
   var stretch = 0
-  for minute in now..min(now + horizon, Int(@hunt.days) * 1440) {
+  for minute in from..min(from + horizon, Int(@hunt.days) * 1440) {
     stretch = if is_within_hours(@hunt.volunteers[volunteer], minute) { stretch + 1 } else { 0 }
-    if stretch == @hunt.drafts[draft].minutes { return true }
+    if stretch == @hunt.drafts[draft].minutes { return minute + 1 - stretch }
   }
 
-  false
+  none
+}
+
+pub fn Model.has_hours(self, draft: DraftId, volunteer: VolunteerId, now: Minute) -> Bool {
+  (ready_at, length) = (@hunt.drafts[draft].ready_at, Int(@hunt.days) * 1440)
+  if ready_at >= length { return true }
+  start = @first_start(draft, volunteer, max(now, ready_at), horizon: length) else return false
+  not @is_replaced(draft, start)
+}
+
+pub fn Model.fresh_with_hours(self, draft: DraftId, now: Minute) -> List<VolunteerId> {
+  @fresh(@hunt.drafts[draft].puzzle).filter(volunteer => @has_hours(draft, volunteer, now))
 }
 
 pub fn Model.choose(self, draft: DraftId, available: [VolunteerId], now: Minute) -> VolunteerId? {
@@ -108,7 +120,7 @@ pub fn Model.choose(self, draft: DraftId, available: [VolunteerId], now: Minute)
   )
 
   others = @fresh(@hunt.drafts[draft].puzzle).filter(other => {
-    is_on_duty = @has_hours(draft, other, now, horizon: @hunt.drafts[draft].minutes)
+    is_on_duty = @first_start(draft, other, now, horizon: @hunt.drafts[draft].minutes) is not none
     other != best and (is_on_duty or available.has(other))
   })
 
@@ -121,7 +133,7 @@ pub fn Model.choose(self, draft: DraftId, available: [VolunteerId], now: Minute)
   has_stand_in = @fresh(@hunt.drafts[draft].puzzle)
     .filter(other => not @is_reserved(draft, other, now))
     .filter(other => not (is_one_passed_over and @is_last(draft, other)))
-    .any(other => @has_hours(draft, other, now, horizon: 7 * 1440))
+    .any(other => @first_start(draft, other, now, horizon: 7 * 1440) is not none)
 
   if has_stand_in { none } else { best }
 }

@@ -69,6 +69,29 @@ pub fn random_hunt(edit rng: Rng, max_days: Int) -> Hunt {
   hunt
 }
 
+// Each puzzle is revised in the course of the hunt, and most people are only there for a few hours
+// of one day. Times are on the half hour, so that many tests only just fit.
+pub fn random_sparse_hunt(edit rng: Rng) -> Hunt {
+  var hunt = Hunt { ..small_hunt(0), drafts: [] }
+  for id: PuzzleId, edit puzzle in hunt.puzzles {
+    puzzle.gives_away = [maze, rebus, meta].filter(other => other != id and rng.below(3) == 0)
+    dates = List.filled_by(rng.between(1, 3), _ => rng.below(110) * 30).sorted()
+    for earlier, ready_at in dates {
+      draft = draft_of(id, earlier + 1, ready_at, Positive(rng.between(1, 3)))
+      hunt.drafts.push(Draft { ..draft, minutes: Positive(rng.between(1, 4) * 30) })
+    }
+  }
+
+  for number in 0..rng.between(2, 8) {
+    start = rng.below(40) * 30
+    var shift = daily(start, start + rng.between(1, 8) * 30)
+    if rng.below(3) > 0 { shift.days = [Day(rng.between(1, 2))] }
+    hunt.volunteers.push(Volunteer { name: "V{number}", hours: [shift] })
+  }
+
+  hunt
+}
+
 // Its days, if it lists any, may be out of order or repeated.
 fn random_shift(edit rng: Rng, last_day: Int) -> Shift {
   shift = daily(rng.below(25) * 60, rng.below(25) * 60)

@@ -6,7 +6,8 @@ import ./hunt { Draft, DraftId, Positive, PuzzleId }
 import ./ledger { Ledger, Status }
 import ./model { Model }
 import ./samples {
-  ana, bo, daily, draft_of, is_within_hours, maze, meta, random_hunt, rebus, small_hunt,
+  ana, bo, daily, draft_of, is_within_hours, maze, meta, random_hunt, random_sparse_hunt, rebus,
+  small_hunt,
 }
 
 data Entry { at: Minute, volunteer: VolunteerId, offer: Offer }
@@ -109,6 +110,16 @@ test "the rules hold for a small panel that's always there, under any conditions
     volunteers = small_hunt(rng.between(2, 4)).volunteers
     hunt = Hunt { ..random_hunt(edit rng, max_days: 1), volunteers }
     _ = audited_run(hunt, random_conditions(edit rng), seed)
+  }
+}
+
+test "the rules hold when few people have hours for each revision, under any conditions" (
+  seed: u32,
+) {
+  set_time_limit(120s)
+  var rng = random.new(seed)
+  for conditions in [Conditions {}, Conditions { abandonment: 30 }, random_conditions(edit rng)] {
+    _ = audited_run(random_sparse_hunt(edit rng), conditions, seed)
   }
 }
 
