@@ -1,10 +1,6 @@
 # Notes
 
 ## Open questions
-- **Should someone who has no hours for a revision count as saved for it?** Here they do. Say that
-  Maze is revised on day 3, Ana is there every day, and three others only on day 1. The first draft
-  can go to Ana, and then the revision is never tested, and Maze isn't reported as running out. The
-  alternative is to count only those who have hours for a draft, so that more early tests would wait.
 - **Should a test wait for someone's later hours, to keep a last fresh solver?** Here it only does
   if that solver is also reserved for an untried draft. So at 17:00 Meta can use up the only person
   who could give Maze its second test, though someone else could take Meta at 18:00. Nor does a
@@ -38,6 +34,10 @@
    replaced.
 6. Nobody is asked to test outside their hours, or works on two tests at once.
 7. Nobody new is given a draft once its revision is ready.
+8. A draft with a test finished or under way never spoils the only fresh person who has hours for an
+   untried draft.
+9. No draft that's ready and not replaced stays short of tests while someone spare is available for
+   it.
 
 ## Other rules
 - Eligible means fresh for the puzzle. Available means that the device has checked in as free in

@@ -56,6 +56,10 @@ A draft is *replaced* from the minute that a later draft of its puzzle is ready,
 ready together. It then needs no more tests and goes to nobody new, but a test that's already out
 carries on and counts. The report marks it `(replaced)` if it got fewer tests than it wanted.
 
+Someone *has hours for* a draft if they could still start it, once it's ready and before it's
+replaced, and fit its minutes in their hours and the hunt. A draft that's dated after the last day
+replaces nothing, and everyone has hours for it.
+
 ## How it works
 Devices (src/device.stet) check in every five minutes, and repeat a result until they get a receipt.
 The coordinator (src/coordinator.stet) enters each offer in its ledger (src/ledger.stet) before
@@ -64,10 +68,15 @@ sending it, and reassigns a test that's handed back or unheard of for 30 minutes
 To save unspoiled people, it offers puzzles before those that give them away, and chooses like this
 (src/choice.stet):
 - A puzzle's last fresh solver is the last choice for any test that would spoil it. The test waits
-  while someone else has hours for it, even if they're busy or out of touch.
-- One fresh solver is reserved for each untried draft, even one that isn't ready yet. Another draft
-  can only have them for its first test, and only if no unreserved solver has hours for it in the
-  coming week. It stops waiting for last fresh solvers once one is there and has been passed over.
+  while someone else has time for it now, even if they're busy or out of touch. The last fresh
+  solver is found among all who are fresh, whatever their hours.
+- Solvers are reserved for untried drafts, even those that aren't ready yet. Take a puzzle that the
+  test would spoil for a volunteer, and its untried drafts, leaving out the one on offer and any
+  that are replaced. The volunteer is reserved if they have hours for one of those drafts, and the
+  fresh solvers who have hours for that one number no more than those drafts.
+- A draft can only have a reserved solver for its first test, and only if no unreserved one has
+  hours for it in the coming week. It stops waiting for last fresh solvers once one is there and has
+  been passed over.
 - Otherwise it picks whoever loses the least freshness that's in demand, and then whoever has seen
   most already.
 

@@ -42,8 +42,13 @@ pub fn audit_assignments(hunt: Hunt, events: [(Minute, VolunteerId, Event)]) -> 
       audit.check_offer(volunteer, offer, now)
     }
 
-    // One draft's offer can end another's reason to wait, so that one gets another minute.
-    if offers.is_empty() { audit.check_waiting_drafts(now) }
+    // One draft's offer can end another's reason to wait, so that one gets another minute,
+    // unless someone spare is available for it.
+    if offers.is_empty() {
+      audit.check_waiting_drafts(now)
+    } else {
+      audit.check_nobody_is_spare(now)
+    }
   }
 
   audit.model.tests
@@ -137,6 +142,15 @@ fn Audit.check_offer(edit self, volunteer: VolunteerId, offer: Offer, now: Minut
   @last_word.push(now)
   @checked_in_at[volunteer] = none
   @excused.clear()
+}
+
+fn Audit.check_nobody_is_spare(self, now: Minute) {
+  for draft: DraftId, _ in @model.hunt.drafts {
+    if not @wants_solver(draft, now) { continue }
+    for volunteer in @candidates(draft, now) {
+      expect @model.is_last(draft, volunteer) or @model.is_reserved(draft, volunteer, now)
+    }
+  }
 }
 
 // A test that's new, handed back or unanswered waits only if everyone who could take it is being

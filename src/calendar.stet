@@ -135,6 +135,38 @@ pub fn next_possible_start(shifts: [Shift], now: Minute) -> Minute {
   soonest
 }
 
+pub data Stretch { from: Minute, until: Minute }
+
+// Each unbroken stretch of the shifts, from the start of day 1 up to `limit`.
+pub fn stretches(shifts: [Shift], limit: Minute) -> List<Stretch> {
+  claim are_stretches_of(result, shifts, limit)
+
+  var found = List<Stretch>(), from = 0
+  while from < limit {
+    until = available_until(shifts, from, limit)
+    if from < until { found.push(Stretch { from, until }) }
+    from = next_possible_start(shifts, until)
+  }
+
+  found
+}
+
+pub spec fn are_stretches_of(found: [Stretch], shifts: [Shift], limit: Int) -> Bool {
+  every stretch in found {
+    0 <= stretch.from
+      and stretch.until <= limit
+      and is_on_duty_throughout(shifts, stretch.from, stretch.until)
+  }
+    and every minute in 0..limit {
+      if is_on_duty(shifts, minute) {
+        any stretch in found {
+          stretch.from <= minute < stretch.until
+            and (stretch.until == limit or not is_on_duty(shifts, stretch.until))
+        }
+      }
+    }
+}
+
 // A stretch can be moved back to the start of the shift that it begins in, so only those are tried.
 spec fn fits_from(
   shifts: [Shift],

@@ -55,6 +55,12 @@ test "there's room only for a stretch that's unbroken and ends in time" {
   expect has_room(shifts, 30, 2 * 1440 + 30, 2 * 1440 + 60)
 }
 
+test "stretches join the shifts that touch, and are cut off at both ends of the hunt" {
+  found = stretches([hours(12, 14, [2]), hours(9, 12, [2]), hours(23, 1)], 2 * 1440)
+  expect found.map(stretch => (stretch.from / 60, stretch.until / 60))
+    == [(0, 1), (23, 25), (33, 38), (47, 48)]
+}
+
 test "every time on the clock reads back, and nothing else is a time" {
   for minutes in 0..=1440 {
     expect ClockTime.read("{ClockTime { minutes }}")?.minutes == minutes

@@ -1,7 +1,7 @@
 // Chooses whose ignorance to spend on a test.
 import ./calendar { Minute }
-import ./hunt { DraftId, PuzzleId, VolunteerId, has_time, is_replaced }
-import ./ledger { Ledger, Test, reveals }
+import ./hunt { DraftId, PuzzleId, VolunteerId, has_hours, has_time, is_replaced }
+import ./ledger { Ledger, reveals }
 
 // How far ahead to look for someone who could stand in for a volunteer who's being saved.
 const lookahead = 7 * calendar.minutes_per_day
@@ -100,8 +100,8 @@ pub spec fn strands_a_draft(
   }
 }
 
-// The test would use up someone who's fresh for a puzzle, and leave it with fewer fresh solvers
-// than it has other drafts that are untried and not replaced.
+// The test would use up someone who's fresh for a puzzle and has hours for one of its waiting
+// drafts, and no more fresh solvers have hours for that one than there are such drafts.
 pub spec fn takes_a_reserve(
   ledger: Ledger,
   draft: DraftId,
@@ -111,7 +111,11 @@ pub spec fn takes_a_reserve(
   any puzzle in 0..ledger.hunt.puzzles.size {
     reveals(ledger.hunt, draft, puzzle)
       and ledger.is_unspoiled(volunteer, puzzle)
-      and ledger.supply(puzzle) - 1 < reserve(ledger, puzzle, draft, now)
+      and any other in 0..ledger.hunt.drafts.size {
+        is_waiting(ledger, other, puzzle, draft, now)
+          and has_hours(ledger.hunt, Int(volunteer), other, now)
+          and ledger.supply(other, now) <= reserve(ledger, puzzle, draft, now)
+      }
   }
 }
 
@@ -120,6 +124,7 @@ spec fn reserve(ledger: Ledger, puzzle: Int, besides: DraftId, now: Minute) -> I
     .count(other => is_waiting(ledger, other, puzzle, besides, now))
 }
 
+// The draft is one of the puzzle's, and is neither tried, replaced nor the one on offer.
 spec fn is_waiting(
   ledger: Ledger,
   number: Int,
@@ -151,7 +156,8 @@ pub spec fn is_fresh_with_time(
     and has_time(ledger.hunt, Int(volunteer), now, now + draft.minutes)
 }
 
-// The volunteer is eligible, isn't reserved, and has hours for the test in the next seven days.
+// The volunteer is eligible, isn't reserved, and has hours for the test in the next seven days and
+// before its draft is replaced.
 pub spec fn could_stand_in(
   ledger: Ledger,
   id: DraftId,
@@ -163,6 +169,7 @@ pub spec fn could_stand_in(
   until = min(now + 7 * 1440, Int(ledger.hunt.days) * 1440)
   ledger.is_unspoiled(volunteer, Int(draft.puzzle))
     and not takes_a_reserve(ledger, id, volunteer, now)
+    and has_hours(ledger.hunt, Int(volunteer), Int(id), now)
     and calendar.has_stretch(person.hours, draft.minutes, now, until)
 }
 
@@ -175,6 +182,10 @@ spec fn is_protected(ledger: Ledger, draft: DraftId, volunteer: VolunteerId, now
       and (strands_a_draft(ledger, draft, volunteer, now)
         or not empties_a_puzzle(ledger, draft, other))
   }
+}
+
+pub fn can_spare(ledger: Ledger, draft: DraftId, volunteer: VolunteerId, now: Minute) -> Bool {
+  scarcity(ledger, draft, volunteer, now) is :spare
 }
 
 fn scarcity(ledger: Ledger, draft: DraftId, volunteer: VolunteerId, now: Minute) -> Scarcity {
@@ -221,29 +232,40 @@ fn losses(ledger: Ledger, draft: DraftId, volunteer: VolunteerId) -> List<Puzzle
   ledger.hunt.revealed_by(draft).filter(puzzle => ledger.is_fresh(volunteer, puzzle))
 }
 
-// Whether the test would leave a puzzle without one fresh solver for each of its untried drafts.
+// Whether the test would take someone from an untried draft that few others have hours for.
 fn is_reserved(ledger: Ledger, draft: DraftId, volunteer: VolunteerId, now: Minute) -> Bool {
   claim result == takes_a_reserve(ledger, draft, volunteer, now)
 
   losses(ledger, draft, volunteer).any(puzzle => {
-    ledger.fresh_count(puzzle) <= untried_drafts(ledger, puzzle, draft, now)
+    untried = untried_drafts(ledger, puzzle, draft, now)
+    untried.any(other => {
+      ledger.has_hours(volunteer, other, now) and ledger.solvers_left(other, now) <= untried.size
+    })
   })
 }
 
-fn untried_drafts(ledger: Ledger, puzzle: PuzzleId, besides: DraftId, now: Minute) -> Int {
-  claim result == reserve(ledger, Int(puzzle), besides, now)
+fn untried_drafts(
+  ledger: Ledger,
+  puzzle: PuzzleId,
+  besides: DraftId,
+  now: Minute,
+) -> List<DraftId> {
+  claim result.size == reserve(ledger, Int(puzzle), besides, now)
+  claim every id: DraftId {
+    result.has(id) == is_waiting(ledger, Int(id), Int(puzzle), besides, now)
+  }
 
-  var count = 0
+  var untried = List<DraftId>()
   for id: DraftId, draft in ledger.hunt.drafts {
     if draft.puzzle == puzzle
         and id != besides
         and not ledger.is_tried(id)
         and not ledger.is_replaced(id, now) {
-      count += 1
+      untried.push(id)
     }
   }
 
-  count
+  untried
 }
 
 // Whether the volunteer is a last fresh solver whom the draft can do without. This goes by the
@@ -280,7 +302,8 @@ fn can_wait(ledger: Ledger, id: DraftId, available: [VolunteerId], now: Minute) 
   draft = hunt.drafts[id]
   until = min(now + lookahead, hunt.end())
   ledger.fresh_solvers(draft.puzzle).any(other => {
-    not is_reserved(ledger, id, other, now)
+    ledger.has_hours(other, id, now)
+      and not is_reserved(ledger, id, other, now)
       and (not needs_spare or scarcity(ledger, id, other, now) is :spare)
       and calendar.has_room(hunt.volunteers[other].hours, draft.minutes, now, until)
   })
@@ -298,46 +321,4 @@ fn price(ledger: Ledger, draft: DraftId, volunteer: VolunteerId, now: Minute) ->
 
 fn fresh_puzzle_count(ledger: Ledger, volunteer: VolunteerId) -> Int {
   ledger.spoiled.items.count(spoiled => not spoiled.has(volunteer))
-}
-
-// Giving someone a test never turns anyone else from saved to spare.
-pub proof fn a_test_frees_nobody(
-  before: Ledger,
-  after: Ledger,
-  given: DraftId,
-  taker: VolunteerId,
-  draft: DraftId,
-  now: Minute,
-) {
-  require after.hunt == before.hunt
-    and after.tests == before.tests + [Test { draft: given, volunteer: taker, status: :under_way }]
-  require Int(taker) < before.hunt.volunteers.size
-  require before.hunt.drafts.get(Int(given)) is some(sent)
-    and before.is_unspoiled(taker, Int(sent.puzzle))
-  claim every other: VolunteerId {
-    if other != taker and is_spare(after, draft, other, now) { is_spare(before, draft, other, now) }
-  }
-
-  prove every puzzle in 0..before.hunt.puzzles.size {
-    after.supply(puzzle) - reserve(after, puzzle, draft, now)
-      <= before.supply(puzzle) - reserve(before, puzzle, draft, now)
-  } by {
-    prove after.supply(puzzle)
-          + Int(before.is_unspoiled(taker, puzzle) and reveals(before.hunt, given, puzzle))
-        == before.supply(puzzle) by {
-      ledger.spoiling_counts_once(
-        before.spoiled.items[puzzle],
-        after.spoiled.items[puzzle],
-        taker,
-        before.hunt.volunteers.size,
-      )
-    }
-
-    count_differs_at(
-      range_list(0, before.hunt.drafts.size),
-      Int(given),
-      other => is_waiting(before, other, puzzle, draft, now),
-      other => is_waiting(after, other, puzzle, draft, now),
-    )
-  }
 }

@@ -4,8 +4,8 @@ import ./hunt { Hunt, Positive, Puzzle }
 import ./ledger { Status }
 import ./model { Model }
 import ./samples {
-  ana, bo, cy, daily, di, draft_of, maze, maze_v1, meta, meta_v1, random_hunt, rebus, rebus_v1,
-  small_hunt,
+  ana, bo, cy, daily, di, draft_of, maze, maze_v1, meta, meta_v1, random_hunt, random_sparse_hunt,
+  rebus, rebus_v1, small_hunt,
 }
 
 fn Ledger.waste(edit self, draft: DraftId, volunteer: VolunteerId) {
@@ -115,6 +115,25 @@ test "a first test waits for a stand-in who could finish it within a week, and n
   expect choose(ledger, meta_v1, [ana, bo], 659) == ana
 }
 
+test "a first test doesn't wait for a stand-in who could only start after its draft is replaced" {
+  var hunt = Hunt { ..small_hunt(2), drafts: [draft_of(maze), draft_of(maze, 2, ready_at: 660)] }
+  hunt.drafts[1].minutes = 120
+  hunt.volunteers[bo].hours = [daily(659, 719)]
+  expect choose(Ledger(hunt), maze_v1, [ana], 0) is none
+  hunt.volunteers[bo].hours = [daily(660, 720)]
+  expect choose(Ledger(hunt), maze_v1, [ana], 0) == ana
+}
+
+test "a solver is reserved from the minute that nobody else could still start the draft" {
+  var hunt = small_hunt(3)
+  hunt.drafts[meta_v1].tests_wanted = 2
+  hunt.volunteers[bo].hours = [Shift { ..daily(600, 720), days: [1] }]
+  var ledger = Ledger(hunt)
+  ledger.finish(meta_v1, cy)
+  expect choose(ledger, meta_v1, [ana], 660) == ana
+  expect choose(ledger, meta_v1, [ana], 661) is none
+}
+
 // Meta gives away Maze and Rebus. Ana would lose only Maze by it, and Bo only Rebus.
 fn maze_or_rebus(maze_tests: Positive, rebus_tests: Positive) -> Ledger {
   var hunt = small_hunt(4)
@@ -211,6 +230,17 @@ test "the choice agrees with a plain model, as a panel is used up" (seed: u32) {
   var rng = random.new(seed)
   for _ in 0..10 {
     var ledger = Ledger(as_read_from_file(random_hunt(edit rng, max_days: 12)))
+    for _ in 0..ledger.hunt.drafts.size * 3 { compare_and_send(edit ledger, edit rng) }
+  }
+}
+
+test "the choice agrees with a plain model, when few people have hours for each revision" (
+  seed: u32,
+) {
+  set_time_limit(120s)
+  var rng = random.new(seed)
+  for _ in 0..10 {
+    var ledger = Ledger(random_sparse_hunt(edit rng))
     for _ in 0..ledger.hunt.drafts.size * 3 { compare_and_send(edit ledger, edit rng) }
   }
 }

@@ -6,7 +6,7 @@ import ./calendar { Minute }
 import ./choice {
   could_stand_in, empties_a_puzzle, is_fresh_with_time, is_spare, strands_a_draft, takes_a_reserve,
 }
-import ./hunt { DraftId, Hunt, VolunteerId, has_hours, has_time, is_replaced }
+import ./hunt { DraftId, Hunt, VolunteerId, has_time, is_replaced }
 import ./ledger { Ledger, Test, TestId, reveals }
 import ./protocol { Offer, ToCoordinator, ToDevice, repeat_interval }
 import ./roster { Duty, Roster }
@@ -246,41 +246,55 @@ fn Coordinator.assign_tests(edit self, now: Minute) {
   claim @has_only_added_tests(old @ledger.tests)
   claim @has_only_made_offers(old @contacts.items, now)
 
-  for at, draft in copy @draft_order {
+  loop {
     invariant @has_only_made_offers(old @contacts.items, now)
 
-    // One pass is enough, since a later offer never makes anyone spare for an earlier draft.
-    invariant every earlier in @draft_order[..at] { @is_served(earlier, now) }
+    if not @offer_each_draft(now) { return }
+
+    // A draft's first test can free people who were reserved, for a draft that came before it.
+    if not @draft_order.any(draft => @has_spare_solver(draft, now)) { return }
+  }
+}
+
+// Goes through the drafts once, and returns whether it gave out any test.
+fn Coordinator.offer_each_draft(edit self, now: Minute) -> Bool {
+  proved require has_no_stale_check_in(@contacts.items, now) and @roster.covers(now)
+  claim result or every draft: DraftId { @is_served(draft, now) }
+  claim @has_only_added_tests(old @ledger.tests)
+  claim @has_only_made_offers(old @contacts.items, now)
+
+  var has_offered = false
+  for at, draft in copy @draft_order {
+    invariant @has_only_made_offers(old @contacts.items, now)
+    invariant has_offered or every earlier in @draft_order[..at] { @is_served(earlier, now) }
 
     while @wants_solver(draft, now) {
       invariant @has_only_made_offers(old @contacts.items, now)
-      invariant every earlier in @draft_order[..at] { @is_served(earlier, now) }
+      invariant has_offered or every earlier in @draft_order[..at] { @is_served(earlier, now) }
 
       volunteer = @pick_solver(draft, now) else break
       @offer(draft, volunteer, now)
+      has_offered = true
     }
   }
+
+  has_offered
+}
+
+fn Coordinator.has_spare_solver(self, draft: DraftId, now: Minute) -> Bool {
+  proved require has_no_stale_check_in(@contacts.items, now) and @roster.covers(now)
+  claim result == not @is_served(draft, now)
+
+  @wants_solver(draft, now)
+    and @candidates(draft, now).any(volunteer => choice.can_spare(@ledger, draft, volunteer, now))
 }
 
 fn Coordinator.offer(edit self, draft: DraftId, volunteer: VolunteerId, now: Minute) {
   proved require is_candidate(@ledger, @contacts.items, draft, volunteer, now)
-  claim every other: DraftId {
-    if (old self).is_served(other, now) { @is_served(other, now) }
-  }
 
-  spec before = @ledger
   due = @deadline(draft, volunteer, now)
   id = @ledger.open(draft, volunteer)
   @contacts[volunteer] = :offered(Offer { id, draft, due }, now)
-  prove every other: DraftId {
-    every person: VolunteerId {
-      if person != volunteer and is_spare(@ledger, other, person, now) {
-        is_spare(before, other, person, now)
-      }
-    }
-  } by {
-    choice.a_test_frees_nobody(before, @ledger, draft, volunteer, other, now)
-  }
 }
 
 fn Coordinator.wants_solver(self, id: DraftId, now: Minute) -> Bool {

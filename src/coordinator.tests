@@ -1,4 +1,5 @@
-import ./samples { ana, bo, cy, daily, draft_of, maze, maze_v1, meta, small_hunt }
+import ./hunt { Draft }
+import ./samples { ana, bo, cy, daily, di, draft_of, maze, maze_v1, meta, small_hunt }
 
 // Ana and Bo, with just Maze to test.
 fn maze_hunt() -> Hunt { Hunt { ..small_hunt(2), drafts: [draft_of(maze)] } }
@@ -117,6 +118,28 @@ test "a result for someone else's test, or an unknown one, is ignored" {
   var coordinator = after_offer_to_ana()
   expect coordinator.receive(bo, :ended(TestId(each(0, 9)), :finished), 5) is none
   expect coordinator.ledger.finished[maze_v1] == 0
+}
+
+// Maze and Meta give each other away, so Maze can come first. Bo and Cy are reserved, as the only
+// two with hours for Meta v2, until Ana takes Meta v1. Ana's hours are too short for Maze.
+test "someone who's freed by a later draft's offer gets an earlier draft in the same minute" {
+  var hunt = small_hunt(4)
+  hunt.puzzles[maze].gives_away = [meta]
+  hunt.drafts = [
+    draft_of(maze, tests_wanted: 2),
+    Draft { ..draft_of(meta, ready_at: 10), minutes: 20 },
+    draft_of(meta, 2, ready_at: 1440),
+  ]
+
+  hunt.volunteers[ana].hours = [daily(0, 30)]
+  var coordinator = Coordinator(hunt)
+  coordinator.hear(di, :free, 0)
+  expect coordinator.tick(0).size == 1
+  coordinator.hear(di, :working(TestId(0)), 1)
+  for volunteer in [ana, bo] { coordinator.hear(volunteer, :free, 9) }
+  expect coordinator.tick(9).is_empty()
+  expect coordinator.tick(10).map(sent => (sent.0, sent.1.draft))
+    == [(ana, DraftId(1)), (bo, maze_v1)]
 }
 
 test "a volunteer gets a puzzle before the one that gives it away" {

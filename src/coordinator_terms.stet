@@ -64,17 +64,12 @@ spec fn spares_untried_drafts(
     if reveals(ledger.hunt, draft, Int(untried.puzzle))
         and ledger.tests_in_hand(number) == 0
         and not is_replaced(ledger.hunt, number, now)
-        and could_test(ledger, chosen, number, now) {
-      any other: VolunteerId { other != chosen and could_test(ledger, other, number, now) }
+        and ledger.could_test(Int(chosen), number, now) {
+      any other in 0..ledger.hunt.volunteers.size {
+        other != Int(chosen) and ledger.could_test(other, number, now)
+      }
     }
   }
-}
-
-spec fn could_test(ledger: Ledger, volunteer: VolunteerId, number: Int, now: Minute) -> Bool {
-  draft = ledger.hunt.drafts.get(number) else return false
-  Int(volunteer) < ledger.hunt.volunteers.size
-    and ledger.is_unspoiled(volunteer, Int(draft.puzzle))
-    and has_hours(ledger.hunt, Int(volunteer), number, now)
 }
 
 // The draft is ready and not replaced, and wants more tests than are finished or under way.

@@ -48,15 +48,20 @@ pub spec fn has_time(hunt: Hunt, volunteer: Int, from: Int, until: Int) -> Bool 
   until <= Int(hunt.days) * 1440 and calendar.is_on_duty_throughout(person.hours, from, until)
 }
 
-// The volunteer could still start the draft, once it's ready and before it's replaced, and fit it
-// in their hours and the hunt. Everyone has hours for a draft that's dated after the last day.
+// At this minute the draft is ready and not replaced, and it fits in the volunteer's hours.
+pub spec fn can_start(hunt: Hunt, volunteer: Int, number: Int, start: Int) -> Bool {
+  draft = hunt.drafts.get(number) else return false
+  start >= max(0, draft.ready_at)
+    and not is_replaced(hunt, number, start)
+    and has_time(hunt, volunteer, start, start + draft.minutes)
+}
+
+// The volunteer could still start the draft. Everyone has hours for one that's dated after the last
+// day.
 pub spec fn has_hours(hunt: Hunt, volunteer: Int, number: Int, now: Int) -> Bool {
   draft = hunt.drafts.get(number) else return false
-  draft.ready_at >= Int(hunt.days) * 1440 or any start: Int {
-    start >= max(max(0, now), draft.ready_at)
-      and not is_replaced(hunt, number, start)
-      and has_time(hunt, volunteer, start, start + draft.minutes)
-  }
+  draft.ready_at >= Int(hunt.days) * 1440
+    or any start: Int { start >= now and can_start(hunt, volunteer, number, start) }
 }
 
 // Whether a test that began now would fit in the volunteer's hours, and in the hunt.

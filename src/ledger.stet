@@ -1,7 +1,7 @@
 // The record of every test that has been sent out. Who is fresh, and how many tests a draft has
 // had, both follow from it.
 import ./calendar { Minute }
-import ./hunt { DraftId, Hunt, PuzzleId, VolunteerId, is_replaced }
+import ./hunt { DraftId, Hunt, PuzzleId, VolunteerId, has_hours, is_replaced }
 import ./window { Window, windows }
 
 // Ids rise in the order that tests are opened.
@@ -102,6 +102,13 @@ pub fn Ledger.is_replaced(self, draft: DraftId, now: Minute) -> Bool {
   @windows[draft].is_closed(now)
 }
 
+pub fn Ledger.has_hours(self, volunteer: VolunteerId, draft: DraftId, now: Minute) -> Bool {
+  claim result == has_hours(@hunt, Int(volunteer), Int(draft), now)
+
+  @hunt.drafts[draft].ready_at >= @hunt.end()
+    or (@windows[draft].last_starts[volunteer] is some(last) and now <= last)
+}
+
 pub fn Ledger.is_fresh(self, volunteer: VolunteerId, puzzle: PuzzleId) -> Bool {
   claim result == every sent in @tests {
     not (sent.volunteer == volunteer and reveals(@hunt, sent.draft, Int(puzzle)))
@@ -116,15 +123,32 @@ pub spec fn Ledger.is_unspoiled(self, volunteer: VolunteerId, puzzle: Int) -> Bo
 }
 
 pub fn Ledger.fresh_count(self, puzzle: PuzzleId) -> Int {
-  claim result == @supply(Int(puzzle))
+  claim result == count_outside(@spoiled[puzzle], @hunt.volunteers.size)
 
   @hunt.volunteers.size - @spoiled[puzzle].size
 }
 
-// How many people on the panel are fresh for the puzzle.
-pub spec fn Ledger.supply(self, puzzle: Int) -> Int {
-  spoiled = @spoiled.items.get(puzzle) else return 0
-  count_outside(spoiled, @hunt.volunteers.size)
+// How many people are fresh for the draft, and still have hours for it.
+pub fn Ledger.solvers_left(self, draft: DraftId, now: Minute) -> Int {
+  claim result == @supply(Int(draft), now)
+
+  puzzle = @hunt.drafts[draft].puzzle
+  var count = 0
+  for volunteer: VolunteerId, _ in @hunt.volunteers {
+    if @has_hours(volunteer, draft, now) and @is_fresh(volunteer, puzzle) { count += 1 }
+  }
+
+  count
+}
+
+pub spec fn Ledger.supply(self, draft: Int, now: Minute) -> Int {
+  range_list(0, @hunt.volunteers.size).count(volunteer => @could_test(volunteer, draft, now))
+}
+
+pub spec fn Ledger.could_test(self, volunteer: Int, number: Int, now: Minute) -> Bool {
+  draft = @hunt.drafts.get(number) else return false
+  spoiled = @spoiled.items.get(Int(draft.puzzle)) else return false
+  is_outside(spoiled, volunteer) and has_hours(@hunt, volunteer, number, now)
 }
 
 pub fn Ledger.fresh_solvers(self, puzzle: PuzzleId) -> List<VolunteerId> {

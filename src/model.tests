@@ -66,11 +66,14 @@ pub fn Model.is_last_needed(self, draft: DraftId, volunteer: VolunteerId, now: M
     .any(puzzle => @fresh(puzzle).size == 1 and @tests_needed(puzzle, now) > 0)
 }
 
-fn Model.is_reserved(self, draft: DraftId, volunteer: VolunteerId, now: Minute) -> Bool {
+pub fn Model.is_reserved(self, draft: DraftId, volunteer: VolunteerId, now: Minute) -> Bool {
   @losses(draft, volunteer).any(puzzle => {
     untried = @current_drafts(puzzle, now)
-      .count(other => other != draft and @finished_or_under_way(other) == 0)
-    @fresh(puzzle).size - 1 < untried
+      .filter(other => other != draft and @finished_or_under_way(other) == 0)
+    untried.any(other => {
+      solvers = @fresh_with_hours(other, now)
+      solvers.has(volunteer) and solvers.size <= untried.size
+    })
   })
 }
 
@@ -130,7 +133,7 @@ pub fn Model.choose(self, draft: DraftId, available: [VolunteerId], now: Minute)
   if @finished_or_under_way(draft) > 0 { return none }
 
   is_one_passed_over = available.any(other => not @is_reserved(draft, other, now))
-  has_stand_in = @fresh(@hunt.drafts[draft].puzzle)
+  has_stand_in = @fresh_with_hours(draft, now)
     .filter(other => not @is_reserved(draft, other, now))
     .filter(other => not (is_one_passed_over and @is_last(draft, other)))
     .any(other => @first_start(draft, other, now, horizon: 7 * 1440) is not none)
