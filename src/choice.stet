@@ -68,15 +68,17 @@ pub fn choose(
   least = scarcity(ledger, draft, least_scarce, now)
   if least is :last_for_unfinished_draft and available.size > 1 { return none }
 
-  chosen = try available
+  // A test that waits is asked about every minute, so that's settled before anyone is priced.
+  if has_alternative(ledger, draft, least_scarce, now) { return none }
+  if is_reserved(ledger, draft, least_scarce, now) and can_wait(ledger, draft, available, now) {
+    return none
+  }
+
+  available
     .filter(volunteer => scarcity(ledger, draft, volunteer, now) == least)
     .min_by(
       volunteer => (price(ledger, draft, volunteer, now), fresh_puzzle_count(ledger, volunteer))
     )
-
-  if has_alternative(ledger, draft, chosen, now) { return none }
-  is_saved = is_reserved(ledger, draft, chosen, now) and can_wait(ledger, draft, available, now)
-  if is_saved { none } else { chosen }
 }
 
 // The test would use up the last fresh solver of some puzzle.
@@ -239,7 +241,7 @@ fn is_reserved(ledger: Ledger, draft: DraftId, volunteer: VolunteerId, now: Minu
   losses(ledger, draft, volunteer).any(puzzle => {
     untried = untried_drafts(ledger, puzzle, draft, now)
     untried.any(other => {
-      ledger.has_hours(volunteer, other, now) and ledger.solvers_left(other, now) <= untried.size
+      ledger.has_hours(volunteer, other, now) and ledger.has_few_solvers(other, untried.size, now)
     })
   })
 }
@@ -255,17 +257,9 @@ fn untried_drafts(
     result.has(id) == is_waiting(ledger, Int(id), Int(puzzle), besides, now)
   }
 
-  var untried = List<DraftId>()
-  for id: DraftId, draft in ledger.hunt.drafts {
-    if draft.puzzle == puzzle
-        and id != besides
-        and not ledger.is_tried(id)
-        and not ledger.is_replaced(id, now) {
-      untried.push(id)
-    }
-  }
-
-  untried
+  ledger.drafts_of[puzzle].filter(
+    id => id != besides and not ledger.is_tried(id) and not ledger.is_replaced(id, now)
+  )
 }
 
 // Whether the volunteer is a last fresh solver whom the draft can do without. This goes by the
@@ -301,8 +295,8 @@ fn can_wait(ledger: Ledger, id: DraftId, available: [VolunteerId], now: Minute) 
   hunt = ledger.hunt
   draft = hunt.drafts[id]
   until = min(now + lookahead, hunt.end())
-  ledger.fresh_solvers(draft.puzzle).any(other => {
-    ledger.has_hours(other, id, now)
+  ledger.windows[id].solvers.any(other => {
+    ledger.is_fresh_with_hours(other, id, now)
       and not is_reserved(ledger, id, other, now)
       and (not needs_spare or scarcity(ledger, id, other, now) is :spare)
       and calendar.has_room(hunt.volunteers[other].hours, draft.minutes, now, until)

@@ -28,6 +28,10 @@ pub fn Hunt.revealed_by(self, draft: DraftId) -> List<PuzzleId> {
   @puzzles[puzzle].gives_away + [puzzle]
 }
 
+pub fn Hunt.drafts_of(self, puzzle: PuzzleId) -> List<DraftId> {
+  List.filled_by(@drafts.size, number => DraftId(number)).filter(id => @drafts[id].puzzle == puzzle)
+}
+
 // The midnight that ends the last day.
 pub fn Hunt.end(self) -> Minute { calendar.start_of_day(Int(@days) + 1) }
 

@@ -22,7 +22,8 @@ pub type Ledger {
   pub readonly spoiled: SideTable<PuzzleId, Set<VolunteerId>>,
   pub readonly finished: SideTable<DraftId, Int>,
   pub readonly under_way: SideTable<DraftId, Int>,
-  windows: SideTable<DraftId, Window>,
+  pub readonly drafts_of: SideTable<PuzzleId, List<DraftId>>,
+  pub readonly windows: SideTable<DraftId, Window>,
 }
   claim @spoiled.items.size == @hunt.puzzles.size
   claim @finished.items.size == @hunt.drafts.size and @under_way.items.size == @hunt.drafts.size
@@ -91,6 +92,9 @@ pub fn Ledger.new(take hunt: Hunt) -> Ledger {
     spoiled: SideTable.filled(hunt.puzzles, Set<VolunteerId>()),
     finished: SideTable.filled(hunt.drafts, 0),
     under_way: SideTable.filled(hunt.drafts, 0),
+    drafts_of: SideTable {
+      items: List.filled_by(hunt.puzzles.size, number => hunt.drafts_of(PuzzleId(number))),
+    },
     windows: windows(hunt),
     hunt,
   }
@@ -105,8 +109,7 @@ pub fn Ledger.is_replaced(self, draft: DraftId, now: Minute) -> Bool {
 pub fn Ledger.has_hours(self, volunteer: VolunteerId, draft: DraftId, now: Minute) -> Bool {
   claim result == has_hours(@hunt, Int(volunteer), Int(draft), now)
 
-  @hunt.drafts[draft].ready_at >= @hunt.end()
-    or (@windows[draft].last_starts[volunteer] is some(last) and now <= last)
+  @windows[draft].is_open_to(volunteer, now)
 }
 
 pub fn Ledger.is_fresh(self, volunteer: VolunteerId, puzzle: PuzzleId) -> Bool {
@@ -128,17 +131,28 @@ pub fn Ledger.fresh_count(self, puzzle: PuzzleId) -> Int {
   @hunt.volunteers.size - @spoiled[puzzle].size
 }
 
-// How many people are fresh for the draft, and still have hours for it.
-pub fn Ledger.solvers_left(self, draft: DraftId, now: Minute) -> Int {
-  claim result == @supply(Int(draft), now)
+// Whether no more than `limit` people are fresh for the draft, and still have hours for it.
+pub fn Ledger.has_few_solvers(self, draft: DraftId, limit: Size, now: Minute) -> Bool {
+  claim result == (@supply(Int(draft), now) <= limit)
 
-  puzzle = @hunt.drafts[draft].puzzle
   var count = 0
-  for volunteer: VolunteerId, _ in @hunt.volunteers {
-    if @has_hours(volunteer, draft, now) and @is_fresh(volunteer, puzzle) { count += 1 }
+  for volunteer in @windows[draft].solvers {
+    if @is_fresh_with_hours(volunteer, draft, now) { count += 1 }
+    if count > limit { return false }
   }
 
-  count
+  true
+}
+
+pub fn Ledger.is_fresh_with_hours(
+  self,
+  volunteer: VolunteerId,
+  draft: DraftId,
+  now: Minute,
+) -> Bool {
+  claim result == @could_test(Int(volunteer), Int(draft), now)
+
+  @has_hours(volunteer, draft, now) and @is_fresh(volunteer, @hunt.drafts[draft].puzzle)
 }
 
 pub spec fn Ledger.supply(self, draft: Int, now: Minute) -> Int {

@@ -1,6 +1,6 @@
 #!/usr/bin/env python3
 """Runs the built program on 60-day hunts whose drafts have to wait. Listing the same hours day by
-day mustn't change the report, or take much longer."""
+day mustn't change the report, or take much longer. Nor must saving someone for every puzzle."""
 import json
 import os
 import random
@@ -67,3 +67,13 @@ metas = [
 weekly = {"from": "13:00", "to": "17:00", "days": list(range(7, DAYS, 7))}
 all_day = {"from": "09:00", "to": "21:00"}
 compare([maze, *metas], [[{"from": "06:00", "to": "07:00"}, weekly], [all_day], [all_day]])
+
+# Only the last volunteer has time for each puzzle's long last draft, so the earlier drafts wait for
+# the others, who come once a week. That mustn't take much longer than if nobody had to be saved.
+puzzles = [puzzle(number, 0.1) for number in range(300)]
+for entry in puzzles:
+    entry["drafts"][2]["minutes"] = 300
+panel = [[{**shift(), "days": weekly["days"]}] for _ in range(299)]
+_, usual = run(puzzles, panel)
+_, seconds = run(puzzles, [*panel, [{"from": "00:00", "to": "24:00"}]])
+assert seconds < 5 * usual + 1, f"saving one volunteer took {seconds:.1f} s, not {usual:.1f}"
