@@ -307,3 +307,38 @@ test "a second test doesn't take the only solver who has hours for the revision"
     """
   expect_calm_report(hunt, stdout)
 }
+
+test "a puzzle is running out if its fresh solvers never had hours for its latest draft"
+    with scenarios {
+  hunt = `
+    {
+      "days": 2,
+      "puzzles": [
+        {"name": "Maze", "drafts": [{"day": 2, "minutes": 60, "tests": 2}]},
+        {"name": "Rebus", "drafts": [{"minutes": 30}]}
+      ],
+      "volunteers": [
+        {"name": "Ana", "hours": [{"from": "18:00", "to": "20:00"}]},
+        {"name": "Bo", "hours": [{"from": "09:00", "to": "11:00", "days": [1]}]},
+        {"name": "Cy", "hours": [{"from": "12:00", "to": "12:45"}]},
+        {"name": "Di", "hours": [{"from": "09:00", "to": "11:00", "days": [1]}]},
+        {"name": "Eli", "hours": [{"from": "10:00", "to": "11:00", "days": [1]}]}
+      ]
+    }
+    `
+  stdout = """
+    Completed tests
+      Draft     Finished  Wanted  Tested by
+      Maze v1          1       2  Ana
+      Rebus v1         1       1  Bo
+
+    Running out of fresh solvers
+      Puzzle  Fresh  Tests needed  Still fresh
+      Maze        4             1  Bo (no hours), Cy (no hours), Di (no hours), Eli (no hours)
+
+    2 tests sent out: 2 finished, 0 handed back, 0 unanswered
+    2,888 messages sent: 0 lost, 0 duplicated
+
+    """
+  expect_calm_report(hunt, stdout)
+}
