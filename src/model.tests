@@ -46,7 +46,7 @@ pub fn Model.finished_or_under_way(self, draft: DraftId) -> Int {
   @tests.count(sent => sent.draft == draft and sent.status is :finished | :under_way)
 }
 
-fn Model.tests_needed(self, puzzle: PuzzleId, now: Minute) -> Int {
+pub fn Model.tests_needed(self, puzzle: PuzzleId, now: Minute) -> Int {
   @current_drafts(puzzle, now).sum(draft => {
     finished = @tests.count(sent => sent.draft == draft and sent.status is :finished)
     max(@hunt.drafts[draft].tests_wanted - finished, 0)
