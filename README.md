@@ -81,7 +81,9 @@ To save unspoiled people, it offers puzzles before those that give them away, an
   most already.
 
 A puzzle is reported as running out if nobody would be left after the tests that it still needs and
-one more revision like its latest.
+one more revision like its latest. While its latest draft needs tests, fresh solvers who never had
+hours for that draft don't count toward this. They stay in the Fresh number, and are listed as
+`Bo (no hours)`.
 
 ## What's proved
 These hold unless the program panics. They start from the hunt as it was read, and end at the

@@ -12,13 +12,13 @@ fn completed_tests(ledger: Ledger) -> Text {
   for id: DraftId, draft in ledger.hunt.drafts {
     testers = ledger.tests
       .filter(sent => sent.draft == id and sent.status is :finished)
-      .map(sent => sent.volunteer)
+      .map(sent => ledger.hunt.volunteers[sent.volunteer].name)
     is_cut_short = ledger.is_replaced(id, ledger.hunt.end()) and testers.size < draft.tests_wanted
     rows.push([
       ledger.hunt.draft_name(id),
       "{ledger.finished[id]}",
       "{draft.tests_wanted}",
-      names(ledger, testers) + if is_cut_short { " (replaced)" } else { "" },
+      listed(testers) + if is_cut_short { " (replaced)" } else { "" },
     ])
   }
 
@@ -29,9 +29,13 @@ fn running_out(ledger: Ledger) -> Text {
   var rows: List<List<Text>> = [["Puzzle", "Fresh", "Tests needed", "Still fresh"]]
   for id: PuzzleId, puzzle in ledger.hunt.puzzles {
     if not is_running_out(ledger, id) { continue }
-    fresh = ledger.fresh_solvers(id)
+    fresh = ledger.fresh_solvers(id).map(volunteer => {
+      ledger.hunt.volunteers[volunteer].name
+        + if counts_for(ledger, volunteer, id) { "" } else { " (no hours)" }
+    })
+
     needed = ledger.tests_needed(id, ledger.hunt.end())
-    rows.push([puzzle.name, "{fresh.size}", "{needed}", names(ledger, fresh)])
+    rows.push([puzzle.name, "{fresh.size}", "{needed}", listed(fresh)])
   }
 
   section("Running out of fresh solvers", rows)
@@ -40,9 +44,18 @@ fn running_out(ledger: Ledger) -> Text {
 // Whether nobody would be left after the tests that the puzzle still needs, and one more revision
 // that wants as many as its latest draft.
 fn is_running_out(ledger: Ledger, puzzle: PuzzleId) -> Bool {
-  latest = ledger.hunt.drafts.last_where(draft => draft.puzzle == puzzle)
-  next_revision = if latest is some(draft) { Int(draft.tests_wanted) } else { 1 }
-  ledger.fresh_count(puzzle) <= ledger.tests_needed(puzzle, ledger.hunt.end()) + next_revision
+  latest = ledger.drafts_of[puzzle].last()
+  next_revision = if latest is some(id) { Int(ledger.hunt.drafts[id].tests_wanted) } else { 1 }
+  solvers = ledger.fresh_solvers(puzzle).count(volunteer => counts_for(ledger, volunteer, puzzle))
+  solvers <= ledger.tests_needed(puzzle, ledger.hunt.end()) + next_revision
+}
+
+// While a puzzle's latest draft needs tests, a fresh solver only counts if they ever had hours for
+// it.
+fn counts_for(ledger: Ledger, volunteer: VolunteerId, puzzle: PuzzleId) -> Bool {
+  latest = ledger.drafts_of[puzzle].last() else return true
+  ledger.finished[latest] >= ledger.hunt.drafts[latest].tests_wanted
+    or ledger.has_hours(volunteer, latest, now: 0)
 }
 
 fn totals(ledger: Ledger) -> Text {
@@ -57,9 +70,8 @@ fn count(ledger: Ledger, status: Status) -> Int {
   ledger.tests.count(sent => sent.status == status)
 }
 
-fn names(ledger: Ledger, volunteers: [VolunteerId]) -> Text {
-  if volunteers.is_empty() { return "nobody" }
-  volunteers.map(id => ledger.hunt.volunteers[id].name).join(", ")
+fn listed(names: [Text]) -> Text {
+  if names.is_empty() { "nobody" } else { names.join(", ") }
 }
 
 // The first row has the headings.
