@@ -139,10 +139,31 @@ pub data Stretch { from: Minute, until: Minute }
 
 // Each unbroken stretch of the shifts, from the start of day 1 up to `limit`.
 pub fn stretches(shifts: [Shift], limit: Minute) -> List<Stretch> {
-  claim are_stretches_of(result, shifts, limit)
+  claim every start: Int {
+    every end: Int {
+      if start < end {
+        fits_in(result, start, end)
+          == (0 <= start and end <= limit and is_on_duty_throughout(shifts, start, end))
+      }
+    }
+  }
 
   var found = List<Stretch>(), from = 0
   while from < limit {
+    invariant from >= 0 and every stretch in found {
+      0 <= stretch.from
+        and stretch.until <= limit
+        and is_on_duty_throughout(shifts, stretch.from, stretch.until)
+    }
+
+    invariant every start in 0..from {
+      every end: Int {
+        if start < end <= limit and is_on_duty_throughout(shifts, start, end) {
+          fits_in(found, start, end)
+        }
+      }
+    }
+
     until = available_until(shifts, from, limit)
     if from < until { found.push(Stretch { from, until }) }
     from = next_possible_start(shifts, until)
@@ -151,20 +172,8 @@ pub fn stretches(shifts: [Shift], limit: Minute) -> List<Stretch> {
   found
 }
 
-pub spec fn are_stretches_of(found: [Stretch], shifts: [Shift], limit: Int) -> Bool {
-  every stretch in found {
-    0 <= stretch.from
-      and stretch.until <= limit
-      and is_on_duty_throughout(shifts, stretch.from, stretch.until)
-  }
-    and every minute in 0..limit {
-      if is_on_duty(shifts, minute) {
-        any stretch in found {
-          stretch.from <= minute < stretch.until
-            and (stretch.until == limit or not is_on_duty(shifts, stretch.until))
-        }
-      }
-    }
+pub spec fn fits_in(found: [Stretch], from: Int, until: Int) -> Bool {
+  any stretch in found { stretch.from <= from and until <= stretch.until }
 }
 
 // A stretch can be moved back to the start of the shift that it begins in, so only those are tried.

@@ -1,7 +1,7 @@
 // Chooses whose ignorance to spend on a test.
 import ./calendar { Minute }
-import ./hunt { DraftId, PuzzleId, VolunteerId, has_hours, has_time, is_replaced }
-import ./ledger { Ledger, reveals }
+import ./hunt { DraftId, PuzzleId, VolunteerId, has_hours, has_time, is_draft_of, is_replaced }
+import ./ledger { Ledger, reveals, shortlist_counts_the_same }
 
 // How far ahead to look for someone who could stand in for a volunteer who's being saved.
 const lookahead = 7 * calendar.minutes_per_day
@@ -253,13 +253,31 @@ fn untried_drafts(
   now: Minute,
 ) -> List<DraftId> {
   claim result.size == reserve(ledger, Int(puzzle), besides, now)
-  claim every id: DraftId {
-    result.has(id) == is_waiting(ledger, Int(id), Int(puzzle), besides, now)
+  claim every id in result { is_waiting(ledger, Int(id), Int(puzzle), besides, now) }
+  claim every number in 0..ledger.hunt.drafts.size {
+    if is_waiting(ledger, number, Int(puzzle), besides, now) {
+      any id in result { Int(id) == number }
+    }
   }
 
-  ledger.drafts_of[puzzle].filter(
-    id => id != besides and not ledger.is_tried(id) and not ledger.is_replaced(id, now)
-  )
+  drafts = ledger.drafts_of[puzzle]
+  prove every number in 0..ledger.hunt.drafts.size {
+    if is_draft_of(ledger.hunt, number, Int(puzzle)) { drafts.map(id => Int(id)).has(number) }
+  }
+
+  prove every id in drafts { is_draft_of(ledger.hunt, Int(id), Int(puzzle)) }
+  prove drafts.count(id => is_waiting(ledger, Int(id), Int(puzzle), besides, now))
+      == reserve(ledger, Int(puzzle), besides, now) by {
+    shortlist_counts_the_same(
+      drafts,
+      id => Int(id),
+      range_list(0, ledger.hunt.drafts.size),
+      number => is_draft_of(ledger.hunt, number, Int(puzzle)),
+      number => is_waiting(ledger, number, Int(puzzle), besides, now),
+    )
+  }
+
+  drafts.filter(id => id != besides and not ledger.is_tried(id) and not ledger.is_replaced(id, now))
 }
 
 // Whether the volunteer is a last fresh solver whom the draft can do without. This goes by the
@@ -315,4 +333,29 @@ fn price(ledger: Ledger, draft: DraftId, volunteer: VolunteerId, now: Minute) ->
 
 fn fresh_puzzle_count(ledger: Ledger, volunteer: VolunteerId) -> Int {
   ledger.spoiled.items.count(spoiled => not spoiled.has(volunteer))
+}
+
+// If someone isn't reserved, another fresh person has hours for each untried draft that they'd
+// lose.
+pub proof fn only_solver_is_reserved(
+  ledger: Ledger,
+  draft: DraftId,
+  volunteer: VolunteerId,
+  now: Minute,
+) {
+  claim every number, untried in ledger.hunt.drafts {
+    if reveals(ledger.hunt, draft, Int(untried.puzzle))
+        and is_waiting(ledger, number, Int(untried.puzzle), draft, now)
+        and ledger.could_test(Int(volunteer), number, now)
+        and not takes_a_reserve(ledger, draft, volunteer, now) {
+      any other in 0..ledger.hunt.volunteers.size {
+        other != Int(volunteer) and ledger.could_test(other, number, now)
+      }
+    }
+  } by {
+    prove reserve(ledger, Int(untried.puzzle), draft, now) >= 1
+    prove ledger.is_unspoiled(volunteer, Int(untried.puzzle))
+    prove ledger.supply(number, now) > 1
+    ledger.only_solver_is_counted_alone(Int(volunteer), number, now)
+  }
 }

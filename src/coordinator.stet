@@ -310,7 +310,9 @@ fn Coordinator.pick_solver(self, draft: DraftId, now: Minute) -> VolunteerId? {
   claim if result is some(chosen) { is_fair_pick(@ledger, @contacts.items, draft, chosen, now) }
   claim if result is none { @is_served(draft, now) }
 
-  choice.choose(@ledger, draft, @candidates(draft, now), now)
+  chosen = try choice.choose(@ledger, draft, @candidates(draft, now), now)
+  proof choice.only_solver_is_reserved(@ledger, draft, chosen, now)
+  chosen
 }
 
 // Those who are eligible for the draft, and available for as long as it takes.

@@ -28,7 +28,17 @@ pub fn Hunt.revealed_by(self, draft: DraftId) -> List<PuzzleId> {
   @puzzles[puzzle].gives_away + [puzzle]
 }
 
+pub spec fn draft_numbers(hunt: Hunt, puzzle: Int) -> [Int] {
+  range_list(0, hunt.drafts.size).filter(number => is_draft_of(hunt, number, puzzle))
+}
+
+pub spec fn is_draft_of(hunt: Hunt, number: Int, puzzle: Int) -> Bool {
+  hunt.drafts.get(number) is some(draft) and Int(draft.puzzle) == puzzle
+}
+
 pub fn Hunt.drafts_of(self, puzzle: PuzzleId) -> List<DraftId> {
+  claim result.map(id => Int(id)) == draft_numbers(self, Int(puzzle))
+
   List.filled_by(@drafts.size, number => DraftId(number)).filter(id => @drafts[id].puzzle == puzzle)
 }
 

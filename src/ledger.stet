@@ -1,7 +1,7 @@
 // The record of every test that has been sent out. Who is fresh, and how many tests a draft has
 // had, both follow from it.
 import ./calendar { Minute }
-import ./hunt { DraftId, Hunt, PuzzleId, VolunteerId, has_hours, is_replaced }
+import ./hunt { DraftId, Hunt, PuzzleId, VolunteerId, draft_numbers, has_hours, is_replaced }
 import ./window { Window, windows }
 
 // Ids rise in the order that tests are opened.
@@ -27,7 +27,10 @@ pub type Ledger {
 }
   claim @spoiled.items.size == @hunt.puzzles.size
   claim @finished.items.size == @hunt.drafts.size and @under_way.items.size == @hunt.drafts.size
-  claim @windows.items.size == @hunt.drafts.size
+  claim @windows.items.size == @hunt.drafts.size and @drafts_of.items.size == @hunt.puzzles.size
+  claim every puzzle, drafts in @drafts_of.items {
+    drafts.map(id => Int(id)) == draft_numbers(@hunt, puzzle)
+  }
   claim every draft, window in @windows.items { window.matches(@hunt, draft) }
 
   // A volunteer is spoiled for a puzzle exactly if they were sent a test that reveals it, whatever
@@ -135,13 +138,44 @@ pub fn Ledger.fresh_count(self, puzzle: PuzzleId) -> Int {
 pub fn Ledger.has_few_solvers(self, draft: DraftId, limit: Size, now: Minute) -> Bool {
   claim result == (@supply(Int(draft), now) <= limit)
 
+  solvers = @windows[draft].solvers
+  prove solvers.count(volunteer => @could_test(Int(volunteer), Int(draft), now))
+      == @supply(Int(draft), now) by {
+    shortlist_counts_the_same(
+      solvers,
+      id => Int(id),
+      range_list(0, @hunt.volunteers.size),
+      volunteer => has_hours(@hunt, volunteer, Int(draft), 0),
+      volunteer => @could_test(volunteer, Int(draft), now),
+    )
+  }
+
   var count = 0
-  for volunteer in @windows[draft].solvers {
+  for at, volunteer in solvers {
+    invariant count <= limit
+    invariant count == solvers[..at].count(seen => @could_test(Int(seen), Int(draft), now))
+
     if @is_fresh_with_hours(volunteer, draft, now) { count += 1 }
     if count > limit { return false }
   }
 
   true
+}
+
+// A count can be taken over a shortlist of ids, if that has every number that passes the test.
+pub proof fn shortlist_counts_the_same<T: Exact>(
+  ids: [T],
+  number_of: fn(T) -> Int,
+  numbers: [Int],
+  is_listed: fn(Int) -> Bool,
+  test: fn(Int) -> Bool,
+) {
+  require ids.map(number_of) == numbers.filter(is_listed)
+  require every number in numbers { is_listed(number) or not test(number) }
+  claim ids.count(id => test(number_of(id))) == numbers.count(test)
+
+  prove ids.count(id => test(number_of(id))) == ids.map(number_of).count(test)
+  prove numbers.filter(is_listed).count(test) == numbers.count(test)
 }
 
 pub fn Ledger.is_fresh_with_hours(
@@ -157,6 +191,12 @@ pub fn Ledger.is_fresh_with_hours(
 
 pub spec fn Ledger.supply(self, draft: Int, now: Minute) -> Int {
   range_list(0, @hunt.volunteers.size).count(volunteer => @could_test(volunteer, draft, now))
+}
+
+pub proof fn Ledger.only_solver_is_counted_alone(self, volunteer: Int, draft: Int, now: Minute) {
+  claim @supply(draft, now) <= 1 or any other in 0..@hunt.volunteers.size {
+    other != volunteer and @could_test(other, draft, now)
+  }
 }
 
 pub spec fn Ledger.could_test(self, volunteer: Int, number: Int, now: Minute) -> Bool {

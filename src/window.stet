@@ -1,7 +1,7 @@
 // The time in which a draft can be given out, and to whom. Every choice asks about it, and it
 // follows from the hunt alone, so it's worked out once.
 import ./calendar { Minute, Stretch }
-import ./hunt { Draft, DraftId, Hunt, VolunteerId, can_start, has_hours, is_replaced }
+import ./hunt { Draft, DraftId, Hunt, VolunteerId, can_start, has_hours, has_time, is_replaced }
 
 pub data Window {
   replaced_at: Minute?,
@@ -16,18 +16,29 @@ pub fn Window.is_open_to(self, volunteer: VolunteerId, now: Minute) -> Bool {
   @is_after_hunt or (@last_starts[volunteer] is some(last) and now <= last)
 }
 
-pub spec fn Window.matches(self, hunt: Hunt, draft: Int) -> Bool {
-  every now: Int { @is_closed(now) == is_replaced(hunt, draft, now) }
+pub spec fn Window.matches(self, hunt: Hunt, number: Int) -> Bool {
+  draft = hunt.drafts.get(number) else return false
+  is_replacement_time(hunt, number, @replaced_at)
+    and @is_after_hunt == (draft.ready_at >= Int(hunt.days) * 1440)
     and @last_starts.items.size == hunt.volunteers.size
-    and every volunteer: VolunteerId {
-      every now: Int {
-        if Int(volunteer) < hunt.volunteers.size {
-          @is_open_to(volunteer, now) == has_hours(hunt, Int(volunteer), draft, now)
-        }
-      }
-    }
-    and @solvers.map(id => Int(id)) == range_list(0, hunt.volunteers.size)
-      .filter(volunteer => has_hours(hunt, volunteer, draft, 0))
+    and every volunteer, last in @last_starts.items { is_last_start(hunt, volunteer, number, last) }
+    and @solvers.map(id => Int(id)) == solvers_among(hunt, number, hunt.volunteers.size)
+}
+
+spec fn is_replacement_time(hunt: Hunt, draft: Int, time: Minute?) -> Bool {
+  every now: Int {
+    is_replaced(hunt, draft, now) == (time is some(at) and at <= now)
+  }
+}
+
+spec fn is_last_start(hunt: Hunt, volunteer: Int, draft: Int, last: Minute?) -> Bool {
+  (if last is some(at) { can_start(hunt, volunteer, draft, at) }) and every start: Int {
+    if can_start(hunt, volunteer, draft, start) { last is some(at) and start <= at }
+  }
+}
+
+pub spec fn solvers_among(hunt: Hunt, draft: Int, panel_size: Int) -> [Int] {
+  range_list(0, panel_size).filter(volunteer => has_hours(hunt, volunteer, draft, 0))
 }
 
 pub fn windows(hunt: Hunt) -> SideTable<DraftId, Window> {
@@ -40,24 +51,52 @@ pub fn windows(hunt: Hunt) -> SideTable<DraftId, Window> {
   }
 }
 
-// `panel` has each volunteer's hours.
 fn Window.new(hunt: Hunt, id: DraftId, panel: [List<Stretch>]) -> Window {
-  draft = hunt.drafts[id]
-  replaced_at = next_revision_at(hunt, draft)
+  proved require panel.size == hunt.volunteers.size
+  proved require every volunteer, hours in panel { are_hours_of(hours, hunt, volunteer) }
+  claim result.matches(hunt, Int(id))
+
+  replaced_at = next_revision_at(hunt, id)
   var window = Window {
     replaced_at,
-    is_after_hunt: draft.ready_at >= hunt.end(),
-    last_starts: SideTable.filled_by(panel, hours => last_start(hours, draft, replaced_at)),
+    is_after_hunt: hunt.drafts[id].ready_at >= hunt.end(),
+    last_starts: SideTable(),
   }
 
   for volunteer: VolunteerId, _ in hunt.volunteers {
+    invariant window.last_starts.items.size == Int(volunteer)
+    invariant every earlier, last in window.last_starts.items {
+      is_last_start(hunt, earlier, Int(id), last)
+    }
+
+    invariant window.solvers.map(solver => Int(solver))
+      == solvers_among(hunt, Int(id), Int(volunteer))
+
+    last = last_start(panel[Int(volunteer)], hunt.drafts[id], replaced_at)
+    prove is_last_start(hunt, Int(volunteer), Int(id), last)
+    window.last_starts.push(last)
+    prove window.is_open_to(volunteer, 0) == has_hours(hunt, Int(volunteer), Int(id), 0)
     if window.is_open_to(volunteer, 0) { window.solvers.push(volunteer) }
   }
 
   window
 }
 
-fn next_revision_at(hunt: Hunt, draft: Draft) -> Minute? {
+spec fn are_hours_of(hours: [Stretch], hunt: Hunt, volunteer: Int) -> Bool {
+  every from: Int {
+    every until: Int {
+      if from < until {
+        (from >= 0 and has_time(hunt, volunteer, from, until))
+          == calendar.fits_in(hours, from, until)
+      }
+    }
+  }
+}
+
+fn next_revision_at(hunt: Hunt, id: DraftId) -> Minute? {
+  claim is_replacement_time(hunt, Int(id), result)
+
+  draft = hunt.drafts[id]
   hunt.drafts
     .filter(later => later.puzzle == draft.puzzle and later.revision > draft.revision)
     .filter(later => later.ready_at < hunt.end())
@@ -66,12 +105,28 @@ fn next_revision_at(hunt: Hunt, draft: Draft) -> Minute? {
 
 // A test has to start before its draft is replaced, but may end after.
 fn last_start(hours: [Stretch], draft: Draft, replaced_at: Minute?) -> Minute? {
+  claim if result is some(start) { is_start_in(hours, draft, replaced_at, start) }
+  claim every start: Int {
+    if is_start_in(hours, draft, replaced_at, start) { result is some(last) and start <= last }
+  }
+
   var last: Minute? = none
-  for stretch in hours {
+  for done, stretch in hours {
+    invariant if last is some(start) { is_start_in(hours, draft, replaced_at, start) }
+    invariant every start: Int {
+      if is_start_in(hours[..done], draft, replaced_at, start) { last is some(at) and start <= at }
+    }
+
     var start = stretch.until - draft.minutes
     if replaced_at is some(at) { start = min(start, at - 1) }
     if start >= max(stretch.from, draft.ready_at) { last = max(start, last else start) }
   }
 
   last
+}
+
+spec fn is_start_in(hours: [Stretch], draft: Draft, replaced_at: Minute?, start: Int) -> Bool {
+  start >= draft.ready_at
+    and not (replaced_at is some(at) and at <= start)
+    and calendar.fits_in(hours, start, start + draft.minutes)
 }
