@@ -1,28 +1,7 @@
 # Notes
 
 ## Open questions
-- **Should a test wait for someone's later hours, to keep a last fresh solver?** Here it only does
-  if that solver is also reserved for an untried draft. So at 17:00 Meta can use up the only person
-  who could give Maze its second test, though someone else could take Meta at 18:00. Nor does a
-  spoiler that nobody else can take wait for the puzzle that it gives away to be ready. Waiting
-  would often get both tested, but can leave the spoiler untested.
-- **Do spoiler links chain?** Here they don't, and they go one way. If A gives away B, and B gives
-  away C, someone who got A knows B's answer but hasn't seen B, so they're still fresh for C.
-  Editors who disagree can list C under A too.
-- **What if several volunteers are available, and each is the last fresh solver of some draft?**
-  Read to the letter, the spec lets none of them be used. The test does wait while those drafts
-  still need tests. A puzzle that has had all its tests would make it wait forever, so such a
-  puzzle's last fresh solver is used in that tie. If the drafts are dated after the last day, the
-  test waits for as long as those volunteers' hours coincide, which can be the whole hunt.
-- **What if a draft's first test can only go to a last fresh solver, or to someone who's reserved
-  for an untried draft?** If both are available, the spec protects the last fresh solver, even of a
-  puzzle that has had all its tests. So the reserved one is used, unless someone who's neither has
-  hours in the coming week. Protecting both would leave the draft untested for good.
-- **Should the coordinator allow for a slow network?** Here a 60-minute test can go to someone with
-  exactly an hour left, even if another has more. With the default delay, about one in eight of
-  those runs out of time and wastes its solver. And tests lapse after 30 minutes whatever the delay,
-  so at `--delay 600` one test can use up eight people. Margins would turn away those whose hours
-  only just fit, and reassign work later.
+None.
 
 ## Rules that must always hold
 1. Anyone who may have received a puzzle, or one that gives it away, never counts as fresh for it
@@ -44,6 +23,22 @@
   the last 15 minutes, and since its last test ended or lapsed, and that the draft's minutes fit in
   the volunteer's hours and in the hunt. In rule 3 the hours are enough, so a last fresh solver
   isn't used just because someone else is busy or out of touch.
+- A test doesn't wait for someone's later hours just to keep a last fresh solver who isn't reserved.
+  So at 17:00 Meta can use up the only person who could give Maze its second test, though someone
+  else could take Meta at 18:00.
+- A spoiler doesn't wait for the puzzle that it gives away to be ready.
+- Spoiler links go one way and don't chain. If A gives away B, and B gives away C, someone who got A
+  is still fresh for C, unless C is listed under A too.
+- If several volunteers have time for a test, and each is the last fresh solver of a draft that
+  still needs tests, it waits, even for the whole hunt. The last fresh solver of a puzzle that needs
+  no more tests is used in such a tie.
+- A reserved solver is used before a last fresh solver, even that of a puzzle that needs no more
+  tests. That's only for a draft's first test, and it waits if someone who's neither has hours for
+  it in the coming week.
+- There's no margin for a slow network, in the hours that a test needs or in the time before it
+  lapses.
+- A draft counts among its puzzle's untried drafts until the minute that it's replaced, even if its
+  revision will be ready at the same time as it is.
 - A test that's handed back or has lapsed is given out again like any other, so it waits if everyone
   who could take it is being saved.
 - A test is due 30 minutes after it would end if it began at once, or when the volunteer's hours or

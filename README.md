@@ -85,6 +85,11 @@ one more revision like its latest. While its latest draft needs tests, fresh sol
 hours for that draft don't count toward this. They stay in the Fresh number, and are listed as
 `Bo (no hours)`.
 
+There's no margin for a slow network. A 60-minute test can go to someone with exactly an hour left,
+even if another has more, and at the default delay about one in eight of those runs out of time and
+wastes its solver. Tests lapse after 30 minutes whatever the delay, so at `--delay 600` one test can
+use up eight people.
+
 ## What's proved
 These hold unless the program panics. They start from the hunt as it was read, and end at the
 coordinator's ledger.

@@ -49,6 +49,21 @@ test "a spoiler takes a draft's last fresh solver only once nobody else has hour
   expect choose(ledger, meta_v1, [ana], 1440 + 601) == ana
 }
 
+test "a spoiler doesn't wait for later hours to keep a last fresh solver who isn't reserved" {
+  var hunt = small_hunt(2)
+  hunt.drafts[maze_v1].tests_wanted = 2
+  hunt.volunteers[bo].hours = [daily(18 * 60, 20 * 60)]
+  var ledger = Ledger(hunt)
+  ledger.finish(maze_v1, bo)
+  expect choose(ledger, meta_v1, [ana], 17 * 60) == ana
+}
+
+test "a spoiler doesn't wait for its puzzle to be ready" {
+  var hunt = small_hunt(1)
+  hunt.drafts[maze_v1].ready_at = 1
+  expect choose(Ledger(hunt), meta_v1, [ana], 0) == ana
+}
+
 test "a spoiler waits if it has to choose between the last solvers of two unfinished drafts" {
   var hunt = small_hunt(2)
   hunt.puzzles[meta].gives_away = [maze, rebus]
