@@ -106,31 +106,34 @@ For the coordinator, whatever messages it gets, in any order (src/coordinator.st
 - Every offer is in its ledger. A volunteer counts as fresh for a puzzle exactly if the ledger has
   no test of it, or of one that gives it away, for them.
 - A draft's count is the number of its finished tests, and no later message undoes or repeats one.
-- A test is only given out if its draft is ready, and wants more than are finished or under way.
-- A test only goes to someone who's fresh for it and available. Available means that they have hours
-  for it and no test under way, and that a check-in arrived in the last 15 minutes, and since they
-  last had one under way. No offer is sent outside those hours.
+- A test is only given out if its draft is ready and not replaced, and wants more than are finished
+  or under way.
+- A test only goes to someone who's fresh for it and available. Available means that it fits in
+  their hours now, that they have no test under way, and that a check-in arrived in the last 15
+  minutes, and since they last had one under way. No offer is sent outside those hours.
 - A test uses up the last fresh solver of a draft that still needs tests only if nobody else who's
-  fresh for the test has hours for it at that minute. It uses up any puzzle's last fresh solver only
+  fresh for the test has time for it at that minute. It uses up any puzzle's last fresh solver only
   if each such person is one too. Being busy or out of touch makes no difference.
 - A reserved solver is only used for a draft that has no test finished or under way, and only if
   nobody spare has hours for it in the coming week. Spare means fresh for it, and neither reserved
   nor a last fresh solver.
+- A draft with a test finished or under way never spoils the only fresh person who has hours for an
+  untried draft that isn't replaced.
 - A test lapses when there has been no word of it for 30 minutes. After each minute, no draft that's
-  ready is short of tests, even by one that lapsed or was handed back, while someone spare is
-  available for it.
+  ready and not replaced is short of tests, even by one that lapsed or was handed back, while
+  someone spare is available for it.
 
 For one choice among the candidates that it's given (src/choice.stet):
 - Someone spare is chosen if there is one.
-- A draft's first test waits only for an unreserved solver who isn't there yet and has hours in the
-  coming week, or because every candidate is a last fresh solver whom the rule above protects.
+- A draft's first test waits only for an unreserved solver who isn't there yet and has hours for it in
+  the coming week, or because every candidate is a last fresh solver whom the rule above protects.
 
 A device (src/device.stet) works only on the newest offer that it has seen, starts none twice, hands
 a test back when it's due, and keeps each outcome until its receipt comes.
 
 ## What's only tested
 - **That work gets done.** The proofs stop at entering a test in the ledger. That its offer is sent,
-  that devices check in and repeat their results, and that a run ends are only tested. So is giving
+  that devices check in and repeat their results, and that a minute or a run ends are only tested. So is giving
   out a test when everyone who could take it is being saved.
 - **Who is chosen among equals.** The price of a volunteer's freshness, and the tie after it, are
   compared with a plain model (src/model.tests) on generated hunts of up to 12 days.
@@ -138,6 +141,7 @@ a test back when it's due, and keeps each outcome until its receipt comes.
   of what really happened. An audit (src/audit.tests) goes over each offer and each wait, by the
   messages that reached the coordinator.
 - **The order in which drafts are offered** is checked on generated spoiler links.
-- **Reading the file, the report and the timeline** are tested by examples. Scripts run the built
-  program on 900 drafts, 300 volunteers and 60 days, which takes a few seconds, even if hours are
-  listed day by day.
+- **Reading the file, the report and the timeline** are tested by examples, and the puzzles that are
+  running out are compared with the plain model. Scripts run the built program on 900 drafts, 300
+  volunteers and 60 days, which takes a few seconds, even if hours are listed day by day or one
+  volunteer is reserved for every puzzle.

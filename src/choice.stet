@@ -146,7 +146,7 @@ pub spec fn is_spare(ledger: Ledger, draft: DraftId, volunteer: VolunteerId, now
     and not takes_a_reserve(ledger, draft, volunteer, now)
 }
 
-// The volunteer is eligible, and has hours for the test now. They may be busy or out of touch.
+// The volunteer is eligible, and has time for the test now. They may be busy or out of touch.
 pub spec fn is_fresh_with_time(
   ledger: Ledger,
   id: DraftId,
@@ -175,8 +175,8 @@ pub spec fn could_stand_in(
     and calendar.has_stretch(person.hours, draft.minutes, now, until)
 }
 
-// The volunteer is a last fresh solver, and someone who has to be used first has hours for the
-// test.
+// The volunteer is a last fresh solver, and someone who has to be used first has time for the
+// test now.
 spec fn is_protected(ledger: Ledger, draft: DraftId, volunteer: VolunteerId, now: Minute) -> Bool {
   empties_a_puzzle(ledger, draft, volunteer) and any other: VolunteerId {
     other != volunteer

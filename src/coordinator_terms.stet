@@ -26,7 +26,7 @@ spec fn is_busy(ledger: Ledger, volunteer: VolunteerId) -> Bool {
   any sent in ledger.tests { sent.volunteer == volunteer and sent.status is :under_way }
 }
 
-// A draft's last fresh solver is used only when no other eligible volunteer has hours for the test,
+// A draft's last fresh solver is used only when no other eligible volunteer has time for the test,
 // whatever they're doing and whatever has been heard from them. If the puzzle has had all its
 // tests, there may be others, but each of them is a last fresh solver too.
 spec fn spares_last_solvers(
