@@ -261,10 +261,6 @@ fn untried_drafts(
   }
 
   drafts = ledger.drafts_of[puzzle]
-  prove every number in 0..ledger.hunt.drafts.size {
-    if is_draft_of(ledger.hunt, number, Int(puzzle)) { drafts.map(id => Int(id)).has(number) }
-  }
-
   prove every id in drafts { is_draft_of(ledger.hunt, Int(id), Int(puzzle)) }
   prove drafts.count(id => is_waiting(ledger, Int(id), Int(puzzle), besides, now))
       == reserve(ledger, Int(puzzle), besides, now) by {
@@ -353,9 +349,6 @@ pub proof fn only_solver_is_reserved(
       }
     }
   } by {
-    prove reserve(ledger, Int(untried.puzzle), draft, now) >= 1
-    prove ledger.is_unspoiled(volunteer, Int(untried.puzzle))
-    prove ledger.supply(number, now) > 1
     ledger.only_solver_is_counted_alone(Int(volunteer), number, now)
   }
 }

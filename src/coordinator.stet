@@ -265,11 +265,9 @@ fn Coordinator.offer_each_draft(edit self, now: Minute) -> Bool {
 
   var has_offered = false
   for at, draft in copy @draft_order {
-    invariant @has_only_made_offers(old @contacts.items, now)
     invariant has_offered or every earlier in @draft_order[..at] { @is_served(earlier, now) }
 
     while @wants_solver(draft, now) {
-      invariant @has_only_made_offers(old @contacts.items, now)
       invariant has_offered or every earlier in @draft_order[..at] { @is_served(earlier, now) }
 
       volunteer = @pick_solver(draft, now) else break

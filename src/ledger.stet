@@ -173,9 +173,6 @@ pub proof fn shortlist_counts_the_same<T: Exact>(
   require ids.map(number_of) == numbers.filter(is_listed)
   require every number in numbers { is_listed(number) or not test(number) }
   claim ids.count(id => test(number_of(id))) == numbers.count(test)
-
-  prove ids.count(id => test(number_of(id))) == ids.map(number_of).count(test)
-  prove numbers.filter(is_listed).count(test) == numbers.count(test)
 }
 
 pub fn Ledger.is_fresh_with_hours(

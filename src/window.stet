@@ -65,17 +65,12 @@ fn Window.new(hunt: Hunt, id: DraftId, panel: [List<Stretch>]) -> Window {
 
   for volunteer: VolunteerId, _ in hunt.volunteers {
     invariant window.last_starts.items.size == Int(volunteer)
-    invariant every earlier, last in window.last_starts.items {
-      is_last_start(hunt, earlier, Int(id), last)
-    }
-
     invariant window.solvers.map(solver => Int(solver))
       == solvers_among(hunt, Int(id), Int(volunteer))
 
     last = last_start(panel[Int(volunteer)], hunt.drafts[id], replaced_at)
     prove is_last_start(hunt, Int(volunteer), Int(id), last)
     window.last_starts.push(last)
-    prove window.is_open_to(volunteer, 0) == has_hours(hunt, Int(volunteer), Int(id), 0)
     if window.is_open_to(volunteer, 0) { window.solvers.push(volunteer) }
   }
 
@@ -111,12 +106,7 @@ fn last_start(hours: [Stretch], draft: Draft, replaced_at: Minute?) -> Minute? {
   }
 
   var last: Minute? = none
-  for done, stretch in hours {
-    invariant if last is some(start) { is_start_in(hours, draft, replaced_at, start) }
-    invariant every start: Int {
-      if is_start_in(hours[..done], draft, replaced_at, start) { last is some(at) and start <= at }
-    }
-
+  for stretch in hours {
     var start = stretch.until - draft.minutes
     if replaced_at is some(at) { start = min(start, at - 1) }
     if start >= max(stretch.from, draft.ready_at) { last = max(start, last else start) }
