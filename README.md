@@ -63,7 +63,8 @@ replaces nothing, and everyone has hours for it.
 ## How it works
 Devices (src/device.stet) check in every five minutes, and repeat a result until they get a receipt.
 The coordinator (src/coordinator.stet) enters each offer in its ledger (src/ledger.stet) before
-sending it, and reassigns a test that's handed back or unheard of for 30 minutes.
+sending it, and reassigns a test that's handed back or unheard of for 30 minutes, unless its draft
+is replaced.
 
 To save unspoiled people, it offers puzzles before those that give them away, and chooses like this
 (src/choice.stet):
@@ -125,16 +126,17 @@ For the coordinator, whatever messages it gets, in any order (src/coordinator.st
 
 For one choice among the candidates that it's given (src/choice.stet):
 - Someone spare is chosen if there is one.
-- A draft's first test waits only for an unreserved solver who isn't there yet and has hours for it in
-  the coming week, or because every candidate is a last fresh solver whom the rule above protects.
+- A draft's first test waits only for an unreserved solver who isn't there yet and has hours for it
+  in the coming week, or because every candidate is a last fresh solver whom the rule above
+  protects.
 
 A device (src/device.stet) works only on the newest offer that it has seen, starts none twice, hands
 a test back when it's due, and keeps each outcome until its receipt comes.
 
 ## What's only tested
 - **That work gets done.** The proofs stop at entering a test in the ledger. That its offer is sent,
-  that devices check in and repeat their results, and that a minute or a run ends are only tested. So is giving
-  out a test when everyone who could take it is being saved.
+  that devices check in and repeat their results, and that a run ends are only tested.
+  So is giving out a test when everyone who could take it is being saved.
 - **Who is chosen among equals.** The price of a volunteer's freshness, and the tie after it, are
   compared with a plain model (src/model.tests) on generated hunts of up to 12 days.
 - **Whole hunts** of up to three days, with generated hours and faults, are checked against a record

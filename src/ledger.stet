@@ -22,6 +22,8 @@ pub type Ledger {
   pub readonly spoiled: SideTable<PuzzleId, Set<VolunteerId>>,
   pub readonly finished: SideTable<DraftId, Int>,
   pub readonly under_way: SideTable<DraftId, Int>,
+
+  // These two follow from the hunt. They're kept since every waiting draft needs them every minute.
   pub readonly drafts_of: SideTable<PuzzleId, List<DraftId>>,
   pub readonly windows: SideTable<DraftId, Window>,
 }
@@ -186,6 +188,7 @@ pub fn Ledger.is_fresh_with_hours(
   @has_hours(volunteer, draft, now) and @is_fresh(volunteer, @hunt.drafts[draft].puzzle)
 }
 
+// How many people on the panel are fresh for the draft, and still have hours for it.
 pub spec fn Ledger.supply(self, draft: Int, now: Minute) -> Int {
   range_list(0, @hunt.volunteers.size).count(volunteer => @could_test(volunteer, draft, now))
 }
@@ -300,7 +303,7 @@ fn spoil(
   for puzzle in puzzles { spoiled[puzzle].add(volunteer) }
 }
 
-pub proof fn spoiling_counts_once(
+proof fn spoiling_counts_once(
   before: Set<VolunteerId>,
   after: Set<VolunteerId>,
   volunteer: VolunteerId,

@@ -37,7 +37,7 @@ spec fn is_last_start(hunt: Hunt, volunteer: Int, draft: Int, last: Minute?) -> 
   }
 }
 
-pub spec fn solvers_among(hunt: Hunt, draft: Int, panel_size: Int) -> [Int] {
+spec fn solvers_among(hunt: Hunt, draft: Int, panel_size: Int) -> [Int] {
   range_list(0, panel_size).filter(volunteer => has_hours(hunt, volunteer, draft, 0))
 }
 
@@ -51,6 +51,7 @@ pub fn windows(hunt: Hunt) -> SideTable<DraftId, Window> {
   }
 }
 
+// `panel` has each volunteer's hours.
 fn Window.new(hunt: Hunt, id: DraftId, panel: [List<Stretch>]) -> Window {
   proved require panel.size == hunt.volunteers.size
   proved require every volunteer, hours in panel { are_hours_of(hours, hunt, volunteer) }
