@@ -17,18 +17,24 @@ None.
    untried draft.
 9. No draft that's ready and not replaced stays short of tests while someone spare is available for
    it.
+10. No test that counts was finished after its solver was told the answer, however late its offer
+    arrived.
+11. From the minute that someone is told an answer, they're never offered that puzzle or counted as
+    fresh for it.
+12. `--spoilers` lists exactly those who aren't fresh, even if a delivery was never confirmed.
 
 ## Other rules
 - Eligible means fresh for the puzzle. Available means that the device has checked in as free in
   the last 15 minutes, and since its last test ended or lapsed, and that the draft's minutes fit in
-  the volunteer's hours and in the hunt. In rule 3 the hours are enough, so a last fresh solver
-  isn't used just because someone else is busy or out of touch.
+  the volunteer's hours and in the hunt, and end by the minute that they're told its answer. In
+  rule 3 the time is enough, so a last fresh solver isn't used just because someone else is busy or
+  out of touch.
 - A test doesn't wait for someone's later hours just to keep a last fresh solver who isn't reserved.
   So at 17:00 Meta can use up the only person who could give Maze its second test, though someone
   else could take Meta at 18:00.
 - A spoiler doesn't wait for the puzzle that it gives away to be ready.
 - Spoiler links go one way and don't chain. If A gives away B, and B gives away C, someone who got A
-  is still fresh for C, unless C is listed under A too.
+  or was told it is still fresh for C, unless C is listed under A too.
 - If several volunteers have time for a test, and each is the last fresh solver of a draft that
   still needs tests, it waits, even for the whole hunt. The last fresh solver of a puzzle that needs
   no more tests is used in such a tie.
@@ -42,8 +48,10 @@ None.
 - A test that's handed back or has lapsed is given out again like any other, so it waits if everyone
   who could take it is being saved.
 - A test is due 30 minutes after it would end if it began at once, or when the volunteer's hours or
-  the hunt end, if that's sooner. A device hands back what isn't finished by then. An offer isn't
-  repeated once it's due, and one that arrives after that is handed back at once.
+  the hunt end or they're told its answer, if that's sooner. Being told another answer doesn't
+  shorten it, even one that the test gives away. A test that's finished in the minute that it's due
+  counts, and a device hands back what isn't finished by then. An offer isn't repeated once it's
+  due, and one that arrives after that is handed back at once.
 - A device that gets a newer offer hands back its current test, and never starts an older one.
 - A result that comes after its test was reassigned still counts, so a draft can get more tests than
   it wanted.
@@ -51,6 +59,15 @@ None.
   They're offered in no promised order.
 - A draft may be dated after the last day. It's never offered and replaces nothing, but a solver is
   saved for it. One that's ready at 24:00 on the last day counts as such a draft.
+- A `told` entry that's dated after the last day, or at 24:00 on it, has no effect, but its name
+  still has to be on the panel. Of several that tell someone the same answer, the earliest counts.
+- Someone who's yet to be told an answer is fresh for it: as a last fresh solver, in the supply that
+  sets its price for others, and when a tie goes to whoever has seen most. Only its price to them
+  is nothing.
+- `--timeline` shows each `told` entry that has an effect, repeats included, after its minute's
+  other lines and in the file's order.
+- `--spoilers` gives each row's earliest cause. Within one minute `told` comes before `sent`, and
+  then the puzzle that's first in the file. `sent` dates from the offer's first sending.
 - An unconfirmed offer is still repeated after its draft is replaced, since its solver is used up.
 - Names that differ only in case or outer spaces are the same name.
 - A simulated solver takes from half to all of a draft's minutes. A silence lasts from 10 minutes to
