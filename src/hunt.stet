@@ -1,4 +1,5 @@
-// What the editors enter: puzzles, their drafts, spoiler links and the volunteer panel.
+// What the editors enter: puzzles, their drafts, spoiler links, the volunteer panel and who is told
+// which answers.
 import graph
 import ./calendar { Day, Minute, Shift }
 
@@ -7,7 +8,13 @@ pub type DraftId = index of Hunt.drafts
 pub type VolunteerId = index of Hunt.volunteers
 pub type Positive = u32 where it >= 1
 
-pub data Hunt { days: Day, puzzles: List<Puzzle>, drafts: List<Draft>, volunteers: List<Volunteer> }
+pub data Hunt {
+  days: Day,
+  puzzles: List<Puzzle>,
+  drafts: List<Draft>,
+  volunteers: List<Volunteer>,
+  tellings: List<Telling> = [],
+}
 
 pub data Puzzle { name: Text, gives_away: List<PuzzleId> }
 
@@ -21,6 +28,9 @@ pub data Draft {
 }
 
 pub data Volunteer { name: Text, hours: List<Shift> }
+
+// One of a puzzle's `told` entries. It has no effect unless it comes before the hunt ends.
+pub data Telling { puzzle: PuzzleId, volunteer: VolunteerId, at: Minute }
 
 // The puzzles whose answers someone may know once they have received this draft.
 pub fn Hunt.revealed_by(self, draft: DraftId) -> List<PuzzleId> {

@@ -2,7 +2,7 @@
 import json { Json }
 import unicode
 import ./calendar { ClockTime, Day, Shift }
-import ./hunt { Draft, Hunt, Positive, Puzzle, PuzzleId, Volunteer }
+import ./hunt { Draft, Hunt, Positive, Puzzle, PuzzleId, Telling, Volunteer, VolunteerId }
 
 type Name = Text where is_name(it), "can't be blank or hold control characters"
 
@@ -11,8 +11,16 @@ fn is_name(text: Str) -> Bool {
 }
 
 data HuntEntry is Json { days: Day, puzzles: List<PuzzleEntry>, volunteers: List<VolunteerEntry> }
-data PuzzleEntry { name: Name, gives_away: List<Name> = [], drafts: List<DraftEntry> }
+
+data PuzzleEntry {
+  name: Name,
+  gives_away: List<Name> = [],
+  told: List<ToldEntry> = [],
+  drafts: List<DraftEntry>,
+}
+
 data VolunteerEntry { name: Name, hours: List<Shift> }
+data ToldEntry { who: Name, day: Day = 1, at: ClockTime = ClockTime { minutes: 0 } }
 
 data DraftEntry {
   day: Day = 1,
@@ -24,6 +32,7 @@ data DraftEntry {
 pub type Mistake =
   | repeated_name(Text)
   | unknown_puzzle(spoiler: Text, target: Text)
+  | unknown_volunteer(puzzle: Text, who: Text)
   | draft_out_of_order(puzzle: Text, revision: Int)
 
 Mistake is Shown {
@@ -32,6 +41,7 @@ Mistake is Shown {
       :repeated_name(name) => "\"{name}\" is listed twice"
       :unknown_puzzle(spoiler, target) =>
         "\"{spoiler}\" gives away \"{target}\", which isn't a puzzle"
+      :unknown_volunteer(puzzle, who) => "\"{puzzle}\" is told to \"{who}\", who isn't on the panel"
       :draft_out_of_order(puzzle, revision) =>
         "draft {revision} of \"{puzzle}\" is ready before the one that it revises"
     }
@@ -41,10 +51,13 @@ Mistake is Shown {
 pub fn parse(bytes: [u8]) -> Hunt {
   entry = json.decode_strict<HuntEntry>(bytes)
   puzzle_numbers = number_names(entry.puzzles.map(puzzle => puzzle.name))
-  _ = number_names(entry.volunteers.map(volunteer => volunteer.name))
+  volunteer_numbers = number_names(entry.volunteers.map(volunteer => volunteer.name))
 
-  var drafts = List<Draft>()
-  for number, puzzle in entry.puzzles { drafts.append(puzzle.to_drafts(PuzzleId(number))) }
+  var drafts = List<Draft>(), tellings = List<Telling>()
+  for number, puzzle in entry.puzzles {
+    drafts.append(puzzle.to_drafts(PuzzleId(number)))
+    tellings.append(puzzle.to_tellings(PuzzleId(number), volunteer_numbers))
+  }
 
   Hunt {
     days: entry.days,
@@ -54,6 +67,7 @@ pub fn parse(bytes: [u8]) -> Hunt {
       name: volunteer.name,
       hours: volunteer.hours,
     }),
+    tellings,
   }
 }
 
@@ -100,4 +114,13 @@ fn PuzzleEntry.to_drafts(self, puzzle: PuzzleId) -> List<Draft> {
   }
 
   drafts
+}
+
+fn PuzzleEntry.to_tellings(self, puzzle: PuzzleId, panel: Map<Text, Int>) -> List<Telling> {
+  @told.map(entry => {
+    key = unicode.name_key(entry.who)
+    number = panel.get(key) else fail Mistake.unknown_volunteer(@name, entry.who)
+    at = calendar.start_of_day(entry.day) + entry.at.minutes
+    Telling { puzzle, volunteer: VolunteerId(number), at }
+  })
 }

@@ -1,4 +1,4 @@
-import ./samples { daily, draft_of }
+import ./samples { ana, bo, daily, draft_of }
 
 const sample = `
   {
@@ -42,6 +42,26 @@ test "a hunt is read with its defaults" {
 
 test "a link that's repeated, or leads back to its own puzzle, adds nothing" {
   expect parse(sample.replace(`["Maze"]`, `["Maze", "maze", "Meta"]`)) == parse(sample)
+}
+
+test "told entries are read in the file's order, with a draft's defaults" {
+  told =
+    `"told": [{"who": "BO ", "day": 2, "at": "12:00"}, {"who": "Ana"}, {"who": "Bo", "day": 3}]`
+  expect parse(sample.replace(`"name": "Maze"`, `"name": "Maze", ` + told)).tellings == [
+    Telling { puzzle: PuzzleId(1), volunteer: bo, at: 2160 },
+    Telling { puzzle: PuzzleId(1), volunteer: ana, at: 0 },
+    Telling { puzzle: PuzzleId(1), volunteer: bo, at: 2880 },
+  ]
+}
+
+fn told_complaint(entry: Str) -> Text {
+  complaint(`"gives_away": ["Maze"]`, `"told": [` + entry + "]")
+}
+
+test told_complaint {
+  `{"who": "Zed"}`               => `"Meta" is told to "Zed", who isn't on the panel`
+  `{"who": "Bo", "day": 0}`      => `"puzzles[0].told[0].day": must be at least 1`
+  `{"who": "Bo", "at": "24:01"}` => `"puzzles[0].told[0].at": must be a time from 00:00 to 24:00`
 }
 
 test complaint {

@@ -342,3 +342,21 @@ test "a puzzle is running out if its fresh solvers never had hours for its lates
     """
   expect_calm_report(hunt, stdout)
 }
+
+test "telling someone who isn't on the panel is a mistake, even after the last day" with scenarios {
+  hunt = `
+    {
+      "days": 1,
+      "puzzles": [
+        {"name": "Maze", "told": [{"who": "Zed", "day": 5}], "drafts": [{"minutes": 30}]}
+      ],
+      "volunteers": [
+        {"name": "Ana", "hours": [{"from": "18:00", "to": "20:00"}]}
+      ]
+    }
+    `
+  stderr = "fresh-eyes: \"Maze\" is told to \"Zed\", who isn't on the panel\n"
+  with_tool(() => {
+    expect run_command("-", input: hunt) == CommandResult { exit_code: 1, stderr }
+  })
+}
