@@ -109,7 +109,9 @@ fn Audit.candidates(self, id: DraftId, now: Minute) -> List<VolunteerId> {
   for volunteer: VolunteerId, _ in @model.hunt.volunteers {
     has_time = @time_left[volunteer].get(now) is some(left) and left >= draft.minutes
     is_free = @checked_in_at[volunteer] is some(at) and now - at < 15
-    if has_time and is_free and @model.is_fresh(volunteer, draft.puzzle) { found.push(volunteer) }
+    if has_time and is_free and @model.is_fresh(volunteer, draft.puzzle, now) {
+      found.push(volunteer)
+    }
   }
 
   found
@@ -124,8 +126,8 @@ fn Audit.check_offer(edit self, volunteer: VolunteerId, offer: Offer, now: Minut
 
   // A last fresh solver is used only when there's nobody else.
   if @model.is_last_needed(draft, volunteer, now) { expect candidates == [volunteer] }
-  if @model.is_last(draft, volunteer) {
-    expect candidates.all(other => @model.is_last(draft, other))
+  if @model.is_last(draft, volunteer, now) {
+    expect candidates.all(other => @model.is_last(draft, other, now))
   }
 
   // A further test never spoils the only fresh person who has hours for an untried draft.
@@ -148,7 +150,7 @@ fn Audit.check_nobody_is_spare(self, now: Minute) {
   for draft: DraftId, _ in @model.hunt.drafts {
     if not @wants_solver(draft, now) { continue }
     for volunteer in @candidates(draft, now) {
-      expect @model.is_last(draft, volunteer) or @model.is_reserved(draft, volunteer, now)
+      expect @model.is_last(draft, volunteer, now) or @model.is_reserved(draft, volunteer, now)
     }
   }
 }

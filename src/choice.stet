@@ -28,10 +28,10 @@ pub fn choose(
     }
   }
 
-  claim if result is some(chosen) and empties_a_puzzle(ledger, draft, chosen) {
+  claim if result is some(chosen) and empties_a_puzzle(ledger, draft, chosen, now) {
     every other: VolunteerId {
       if available.has(other) or is_fresh_with_time(ledger, draft, other, now) {
-        empties_a_puzzle(ledger, draft, other)
+        empties_a_puzzle(ledger, draft, other, now)
       }
     }
   }
@@ -47,7 +47,7 @@ pub fn choose(
   claim if result is some(chosen) and takes_a_reserve(ledger, draft, chosen, now) {
     ledger.tests_in_hand(Int(draft)) == 0 and every other: VolunteerId {
       if could_stand_in(ledger, draft, other, now) {
-        empties_a_puzzle(ledger, draft, other)
+        empties_a_puzzle(ledger, draft, other, now)
           and any present in available { not takes_a_reserve(ledger, draft, present, now) }
       }
     }
@@ -77,14 +77,22 @@ pub fn choose(
   available
     .filter(volunteer => scarcity(ledger, draft, volunteer, now) == least)
     .min_by(
-      volunteer => (price(ledger, draft, volunteer, now), fresh_puzzle_count(ledger, volunteer))
+      volunteer => (
+        price(ledger, draft, volunteer, now),
+        fresh_puzzle_count(ledger, volunteer, now),
+      )
     )
 }
 
 // The test would use up the last fresh solver of some puzzle.
-pub spec fn empties_a_puzzle(ledger: Ledger, draft: DraftId, volunteer: VolunteerId) -> Bool {
+pub spec fn empties_a_puzzle(
+  ledger: Ledger,
+  draft: DraftId,
+  volunteer: VolunteerId,
+  now: Minute,
+) -> Bool {
   any puzzle in 0..ledger.hunt.puzzles.size {
-    reveals(ledger.hunt, draft, puzzle) and ledger.is_alone_fresh(volunteer, puzzle)
+    reveals(ledger.hunt, draft, puzzle) and ledger.is_alone_fresh(volunteer, puzzle, now)
   }
 }
 
@@ -97,7 +105,7 @@ pub spec fn strands_a_draft(
 ) -> Bool {
   any puzzle in 0..ledger.hunt.puzzles.size {
     reveals(ledger.hunt, draft, puzzle)
-      and ledger.is_alone_fresh(volunteer, puzzle)
+      and ledger.is_alone_fresh(volunteer, puzzle, now)
       and ledger.needs_tests(puzzle, now)
   }
 }
@@ -112,7 +120,7 @@ pub spec fn takes_a_reserve(
 ) -> Bool {
   any puzzle in 0..ledger.hunt.puzzles.size {
     reveals(ledger.hunt, draft, puzzle)
-      and ledger.is_unspoiled(volunteer, puzzle)
+      and ledger.is_unspoiled(volunteer, puzzle, now)
       and any other in 0..ledger.hunt.drafts.size {
         is_waiting(ledger, other, puzzle, draft, now)
           and has_hours(ledger.hunt, Int(volunteer), other, now)
@@ -142,7 +150,7 @@ spec fn is_waiting(
 }
 
 pub spec fn is_spare(ledger: Ledger, draft: DraftId, volunteer: VolunteerId, now: Minute) -> Bool {
-  not empties_a_puzzle(ledger, draft, volunteer)
+  not empties_a_puzzle(ledger, draft, volunteer, now)
     and not takes_a_reserve(ledger, draft, volunteer, now)
 }
 
@@ -154,7 +162,7 @@ pub spec fn is_fresh_with_time(
   now: Minute,
 ) -> Bool {
   draft = ledger.hunt.drafts.get(Int(id)) else return false
-  ledger.is_unspoiled(volunteer, Int(draft.puzzle))
+  ledger.is_unspoiled(volunteer, Int(draft.puzzle), now)
     and has_time(ledger.hunt, Int(volunteer), now, now + draft.minutes)
 }
 
@@ -169,7 +177,7 @@ pub spec fn could_stand_in(
   draft = ledger.hunt.drafts.get(Int(id)) else return false
   person = ledger.hunt.volunteers.get(Int(volunteer)) else return false
   until = min(now + 7 * 1440, Int(ledger.hunt.days) * 1440)
-  ledger.is_unspoiled(volunteer, Int(draft.puzzle))
+  ledger.is_unspoiled(volunteer, Int(draft.puzzle), now)
     and not takes_a_reserve(ledger, id, volunteer, now)
     and has_hours(ledger.hunt, Int(volunteer), Int(id), now)
     and calendar.has_stretch(person.hours, draft.minutes, now, until)
@@ -178,11 +186,11 @@ pub spec fn could_stand_in(
 // The volunteer is a last fresh solver, and someone who has to be used first has time for the
 // test now.
 spec fn is_protected(ledger: Ledger, draft: DraftId, volunteer: VolunteerId, now: Minute) -> Bool {
-  empties_a_puzzle(ledger, draft, volunteer) and any other: VolunteerId {
+  empties_a_puzzle(ledger, draft, volunteer, now) and any other: VolunteerId {
     other != volunteer
       and is_fresh_with_time(ledger, draft, other, now)
       and (strands_a_draft(ledger, draft, volunteer, now)
-        or not empties_a_puzzle(ledger, draft, other))
+        or not empties_a_puzzle(ledger, draft, other, now))
   }
 }
 
@@ -198,14 +206,15 @@ fn scarcity(ledger: Ledger, draft: DraftId, volunteer: VolunteerId, now: Minute)
 
   claim (result is :last_for_unfinished_draft) == strands_a_draft(ledger, draft, volunteer, now)
   claim (result is :last_for_unfinished_draft | :last_and_reserved | :last_for_tested_puzzle)
-    == empties_a_puzzle(ledger, draft, volunteer)
+    == empties_a_puzzle(ledger, draft, volunteer, now)
 
   revealed = ledger.hunt.revealed_by(draft)
   var is_last = false
   for at, puzzle in revealed {
-    invariant is_last == any seen in revealed[..at] { ledger.is_alone_fresh(volunteer, Int(seen)) }
+    invariant is_last
+      == any seen in revealed[..at] { ledger.is_alone_fresh(volunteer, Int(seen), now) }
 
-    if ledger.is_last_solver(volunteer, puzzle) {
+    if ledger.is_last_solver(volunteer, puzzle, now) {
       if ledger.tests_needed(puzzle, now) > 0 { return :last_for_unfinished_draft }
       is_last = true
     }
@@ -220,25 +229,25 @@ fn scarcity(ledger: Ledger, draft: DraftId, volunteer: VolunteerId, now: Minute)
 }
 
 // The puzzles that the volunteer is fresh for now, and wouldn't be after this test.
-fn losses(ledger: Ledger, draft: DraftId, volunteer: VolunteerId) -> List<PuzzleId> {
+fn losses(ledger: Ledger, draft: DraftId, volunteer: VolunteerId, now: Minute) -> List<PuzzleId> {
   claim every puzzle in result {
-    reveals(ledger.hunt, draft, Int(puzzle)) and ledger.is_unspoiled(volunteer, Int(puzzle))
+    reveals(ledger.hunt, draft, Int(puzzle)) and ledger.is_unspoiled(volunteer, Int(puzzle), now)
   }
 
   claim every number in 0..ledger.hunt.puzzles.size {
-    if reveals(ledger.hunt, draft, number) and ledger.is_unspoiled(volunteer, number) {
+    if reveals(ledger.hunt, draft, number) and ledger.is_unspoiled(volunteer, number, now) {
       any puzzle in result { Int(puzzle) == number }
     }
   }
 
-  ledger.hunt.revealed_by(draft).filter(puzzle => ledger.is_fresh(volunteer, puzzle))
+  ledger.hunt.revealed_by(draft).filter(puzzle => ledger.is_fresh(volunteer, puzzle, now))
 }
 
 // Whether the test would take someone from an untried draft that few others have hours for.
 fn is_reserved(ledger: Ledger, draft: DraftId, volunteer: VolunteerId, now: Minute) -> Bool {
   claim result == takes_a_reserve(ledger, draft, volunteer, now)
 
-  losses(ledger, draft, volunteer).any(puzzle => {
+  losses(ledger, draft, volunteer, now).any(puzzle => {
     untried = untried_drafts(ledger, puzzle, draft, now)
     untried.any(other => {
       ledger.has_hours(volunteer, other, now) and ledger.has_few_solvers(other, untried.size, now)
@@ -283,7 +292,7 @@ fn has_alternative(ledger: Ledger, id: DraftId, volunteer: VolunteerId, now: Min
 
   own = scarcity(ledger, id, volunteer, now)
   if own is :spare | :reserved { return false }
-  ledger.fresh_solvers(ledger.hunt.drafts[id].puzzle).any(other => {
+  ledger.fresh_solvers(ledger.hunt.drafts[id].puzzle, now).any(other => {
     other != volunteer
       and ledger.hunt.has_time_for(other, id, now)
       and (own is :last_for_unfinished_draft
@@ -320,15 +329,20 @@ fn can_wait(ledger: Ledger, id: DraftId, available: [VolunteerId], now: Minute) 
 // Each puzzle that the test would spoil costs its demand divided by its supply. Demand is one more
 // than the tests that it needs, since editors may yet revise a puzzle that seems done.
 fn price(ledger: Ledger, draft: DraftId, volunteer: VolunteerId, now: Minute) -> F64 {
-  total = losses(ledger, draft, volunteer)
-    .sum(puzzle => F64(ledger.tests_needed(puzzle, now) + 1) / F64(ledger.fresh_count(puzzle)))
+  total = losses(ledger, draft, volunteer, now)
+    .sum(puzzle => F64(ledger.tests_needed(puzzle, now) + 1) / F64(ledger.fresh_count(puzzle, now)))
 
   // Whole billionths, so that rounding in the sum doesn't decide a tie.
   (total * 1e9).round()
 }
 
-fn fresh_puzzle_count(ledger: Ledger, volunteer: VolunteerId) -> Int {
-  ledger.spoiled.items.count(spoiled => not spoiled.has(volunteer))
+fn fresh_puzzle_count(ledger: Ledger, volunteer: VolunteerId, now: Minute) -> Int {
+  var count = 0
+  for puzzle: PuzzleId, _ in ledger.hunt.puzzles {
+    if ledger.is_fresh(volunteer, puzzle, now) { count += 1 }
+  }
+
+  count
 }
 
 // If someone isn't reserved, another fresh person has hours for each untried draft that they'd

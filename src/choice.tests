@@ -1,19 +1,19 @@
 import random { Rng }
 import ./calendar { Shift }
-import ./hunt { Hunt, Positive, Puzzle }
+import ./hunt { Hunt, Positive, Puzzle, Telling }
 import ./ledger { Status }
 import ./model { Model }
 import ./samples {
   ana, bo, cy, daily, di, draft_of, maze, maze_v1, meta, meta_v1, random_hunt, random_sparse_hunt,
-  rebus, rebus_v1, small_hunt,
+  rebus, rebus_v1, small_hunt, with_tellings,
 }
 
 fn Ledger.waste(edit self, draft: DraftId, volunteer: VolunteerId) {
-  @update(@open(draft, volunteer), :handed_back)
+  @update(@open(draft, volunteer, 0), :handed_back)
 }
 
 fn Ledger.finish(edit self, draft: DraftId, volunteer: VolunteerId) {
-  @update(@open(draft, volunteer), :finished)
+  @update(@open(draft, volunteer, 0), :finished)
 }
 
 test "nobody is chosen if nobody is available" {
@@ -56,6 +56,14 @@ test "a spoiler doesn't wait for later hours to keep a last fresh solver who isn
   var ledger = Ledger(hunt)
   ledger.finish(maze_v1, bo)
   expect choose(ledger, meta_v1, [ana], 17 * 60) == ana
+}
+
+test "someone is a last fresh solver from the minute that the only other is told the answer" {
+  var hunt = small_hunt(2)
+  hunt.drafts = [draft_of(meta)]
+  hunt.tellings = [Telling { puzzle: maze, volunteer: bo, at: 600 }]
+  expect choose(Ledger(hunt), DraftId(0), [ana], 599) == ana
+  expect choose(Ledger(hunt), DraftId(0), [ana], 600) is none
 }
 
 test "a spoiler doesn't wait for its puzzle to be ready" {
@@ -260,6 +268,20 @@ test "the choice agrees with a plain model, when few people have hours for each 
   }
 }
 
+test "the choice agrees with a plain model, when people are told answers" (seed: u32) {
+  set_time_limit(120s)
+  var rng = random.new(seed)
+  for _ in 0..5 {
+    for hunt in [
+      as_read_from_file(random_hunt(edit rng, max_days: 12)),
+      random_sparse_hunt(edit rng),
+    ] {
+      var ledger = Ledger(with_tellings(hunt, edit rng))
+      for _ in 0..ledger.hunt.drafts.size * 3 { compare_and_send(edit ledger, edit rng) }
+    }
+  }
+}
+
 // Reading a hunt drops the links that repeat or lead back to their own puzzle, and prices rely on
 // it.
 fn as_read_from_file(take hunt: Hunt) -> Hunt {
@@ -274,9 +296,9 @@ fn compare_and_send(edit ledger: Ledger, edit rng: Rng) {
   model = Model { hunt: ledger.hunt, tests: ledger.tests }
   draft = DraftId(rng.below(model.hunt.drafts.size))
   now = rng.below(model.hunt.end())
-  available = model.fresh(model.hunt.drafts[draft].puzzle).filter(_ => rng.below(3) > 0)
+  available = model.fresh(model.hunt.drafts[draft].puzzle, now).filter(_ => rng.below(3) > 0)
   expect choose(ledger, draft, available, now) == model.choose(draft, available, now)
 
   volunteer = rng.choice(available) else return
-  ledger.update(ledger.open(draft, volunteer), Status.all[rng.below(Status.all.size)])
+  ledger.update(ledger.open(draft, volunteer, now), Status.all[rng.below(Status.all.size)])
 }

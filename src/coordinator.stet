@@ -179,8 +179,8 @@ pub fn Coordinator.tick(edit self, now: Minute) -> List<(VolunteerId, Offer)> {
 
   // Each new test is judged by the ledger just before it, and the check-ins that the minute began
   // with.
-  claim before Ledger.open(ledger, draft, chosen) {
-    is_fair_pick(ledger, old @contacts.items, draft, chosen, now)
+  claim before Ledger.open(ledger, draft, chosen, opened_at) {
+    opened_at == now and is_fair_pick(ledger, old @contacts.items, draft, chosen, now)
   }
 
   // A test lapses exactly when there has been no word of it for 30 minutes.
@@ -238,8 +238,8 @@ fn Coordinator.notice_silence(edit self, volunteer: VolunteerId, now: Minute) {
 
 fn Coordinator.assign_tests(edit self, now: Minute) {
   proved require has_no_stale_check_in(@contacts.items, now) and @roster.covers(now)
-  claim before Ledger.open(ledger, draft, chosen) {
-    is_fair_pick(ledger, old @contacts.items, draft, chosen, now)
+  claim before Ledger.open(ledger, draft, chosen, opened_at) {
+    opened_at == now and is_fair_pick(ledger, old @contacts.items, draft, chosen, now)
   }
 
   claim every draft: DraftId { @is_served(draft, now) }
@@ -291,7 +291,7 @@ fn Coordinator.offer(edit self, draft: DraftId, volunteer: VolunteerId, now: Min
   proved require is_candidate(@ledger, @contacts.items, draft, volunteer, now)
 
   due = @deadline(draft, volunteer, now)
-  id = @ledger.open(draft, volunteer)
+  id = @ledger.open(draft, volunteer, now)
   @contacts[volunteer] = :offered(Offer { id, draft, due }, now)
 }
 
@@ -331,7 +331,7 @@ fn Coordinator.candidates(self, id: DraftId, now: Minute) -> List<VolunteerId> {
     }
 
     is_available = now + draft.minutes <= ends_at and @contacts[volunteer] is :free(_)
-    if is_available and @ledger.is_fresh(volunteer, draft.puzzle) { found.push(volunteer) }
+    if is_available and @ledger.is_fresh(volunteer, draft.puzzle, now) { found.push(volunteer) }
   }
 
   found

@@ -1,4 +1,4 @@
-import ./hunt { Draft }
+import ./hunt { Draft, PuzzleId, Telling }
 import ./samples { ana, bo, cy, daily, di, draft_of, maze, maze_v1, meta, small_hunt }
 
 // Ana and Bo, with just Maze to test.
@@ -35,6 +35,14 @@ test "a test waits until its draft is ready, and it fits in someone's hours" {
   expect coordinator.tick(600) == [(bo, Offer { id: TestId(0), draft: maze_v1, due: 660 })]
 }
 
+fn ana_is_told(puzzle: PuzzleId, at: Minute) -> Hunt {
+  Hunt { ..maze_hunt(), tellings: [Telling { puzzle, volunteer: ana, at }] }
+}
+
+test "nobody is offered a puzzle once they're told it, or one that gives it away" {
+  expect first_offer(ana_is_told(each(maze, meta), 600), each(600, 601)) is none
+}
+
 test "an unconfirmed offer is repeated, then goes to someone else, and its volunteer stays spoiled" {
   var coordinator = after_offer_to_ana()
   expect coordinator.tick(24).is_empty()
@@ -62,7 +70,7 @@ test "an accepted test lapses after half an hour of silence, and resumes when it
   expect coordinator.tick(50).is_empty() and coordinator.ledger.under_way[maze_v1] == 0
   coordinator.hear(ana, :working(anas_offer.id), 55)
   coordinator.hear(bo, :free, 55)
-  expect coordinator.tick(55).is_empty() and coordinator.ledger.is_fresh(bo, maze)
+  expect coordinator.tick(55).is_empty() and coordinator.ledger.is_fresh(bo, maze, 55)
 }
 
 test "a test that's handed back goes to someone else, despite stale news of it" {

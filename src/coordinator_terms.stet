@@ -38,7 +38,8 @@ spec fn spares_last_solvers(
   every other: VolunteerId {
     if other != chosen and is_fresh_with_time(ledger, draft, other, now) {
       not strands_a_draft(ledger, draft, chosen, now)
-        and (not empties_a_puzzle(ledger, draft, chosen) or empties_a_puzzle(ledger, draft, other))
+        and (not empties_a_puzzle(ledger, draft, chosen, now)
+          or empties_a_puzzle(ledger, draft, other, now))
     }
   }
 }
@@ -48,7 +49,7 @@ spec fn spares_last_solvers(
 spec fn spares_reserves(ledger: Ledger, draft: DraftId, chosen: VolunteerId, now: Minute) -> Bool {
   not takes_a_reserve(ledger, draft, chosen, now)
     or (ledger.tests_in_hand(Int(draft)) == 0 and every other: VolunteerId {
-      if could_stand_in(ledger, draft, other, now) { empties_a_puzzle(ledger, draft, other) }
+      if could_stand_in(ledger, draft, other, now) { empties_a_puzzle(ledger, draft, other, now) }
     })
 }
 

@@ -38,6 +38,34 @@ pub fn Hunt.revealed_by(self, draft: DraftId) -> List<PuzzleId> {
   @puzzles[puzzle].gives_away + [puzzle]
 }
 
+// Whether knowing the source's answer means knowing that of the puzzle with this number.
+pub spec fn gives_answer(hunt: Hunt, source: PuzzleId, puzzle: Int) -> Bool {
+  known = hunt.puzzles.get(Int(source)) else return false
+  Int(source) == puzzle or any other in known.gives_away { Int(other) == puzzle }
+}
+
+// By now the volunteer has been told the puzzle, or one that gives it away, in an entry that isn't
+// dated after the last day.
+pub spec fn is_told(hunt: Hunt, volunteer: Int, puzzle: Int, now: Int) -> Bool {
+  any telling in hunt.tellings {
+    Int(telling.volunteer) == volunteer
+      and gives_answer(hunt, telling.puzzle, puzzle)
+      and telling.at <= now
+      and telling.at < Int(hunt.days) * 1440
+  }
+}
+
+// The entries that tell someone this puzzle's answer, and have an effect.
+pub fn Hunt.tellings_of(self, puzzle: PuzzleId) -> List<Telling> {
+  @tellings.filter(telling => telling.at < @end() and @gives_answer(telling.puzzle, puzzle))
+}
+
+fn Hunt.gives_answer(self, source: PuzzleId, puzzle: PuzzleId) -> Bool {
+  claim result == gives_answer(self, source, Int(puzzle))
+
+  source == puzzle or @puzzles[source].gives_away.has(puzzle)
+}
+
 pub spec fn draft_numbers(hunt: Hunt, puzzle: Int) -> [Int] {
   range_list(0, hunt.drafts.size).filter(number => is_draft_of(hunt, number, puzzle))
 }

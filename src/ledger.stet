@@ -1,7 +1,11 @@
 // The record of every test that has been sent out. Who is fresh, and how many tests a draft has
-// had, both follow from it.
+// had, both follow from it and the hunt.
 import ./calendar { Minute }
-import ./hunt { DraftId, Hunt, PuzzleId, VolunteerId, draft_numbers, has_hours, is_replaced }
+import ./hunt {
+  DraftId, Hunt, PuzzleId, VolunteerId, draft_numbers, gives_answer, has_hours, is_replaced,
+  is_told,
+}
+import ./told { Told }
 import ./window { Window, windows }
 
 // Ids rise in the order that tests are opened.
@@ -18,14 +22,15 @@ pub data Test { draft: DraftId, volunteer: VolunteerId, status: Status }
 pub type Ledger {
   pub readonly hunt: Hunt,
   pub readonly tests: List<Test>,
-  pub readonly changes: List<(TestId, Status)> = [],  // each change of status, in order
-  pub readonly spoiled: SideTable<PuzzleId, Set<VolunteerId>>,
+  pub readonly changes: List<(TestId, Status)> = [],            // each change of status, in order
+  pub readonly spoiled: SideTable<PuzzleId, Set<VolunteerId>>,  // by a test, and not by being told
   pub readonly finished: SideTable<DraftId, Int>,
   pub readonly under_way: SideTable<DraftId, Int>,
 
-  // These two follow from the hunt. They're kept since every waiting draft needs them every minute.
+  // These follow from the hunt. They're kept since every waiting draft needs them every minute.
   pub readonly drafts_of: SideTable<PuzzleId, List<DraftId>>,
   pub readonly windows: SideTable<DraftId, Window>,
+  pub readonly told: SideTable<PuzzleId, Told>,
 }
   claim @spoiled.items.size == @hunt.puzzles.size
   claim @finished.items.size == @hunt.drafts.size and @under_way.items.size == @hunt.drafts.size
@@ -34,6 +39,8 @@ pub type Ledger {
     drafts.map(id => Int(id)) == draft_numbers(@hunt, puzzle)
   }
   claim every draft, window in @windows.items { window.matches(@hunt, draft) }
+  claim @told.items.size == @hunt.puzzles.size
+  claim every puzzle, told in @told.items { told.matches(@hunt, puzzle) }
 
   // A volunteer is spoiled for a puzzle exactly if they were sent a test that reveals it, whatever
   // became of that test.
@@ -45,7 +52,7 @@ pub type Ledger {
     }
   }
 
-  // Everyone on the panel is either fresh or spoiled, and nobody else is counted.
+  // Nobody is counted as spoiled who isn't on the panel.
   claim every spoiled in @spoiled.items {
     spoiled.size + count_outside(spoiled, @hunt.volunteers.size) == @hunt.volunteers.size
   }
@@ -66,8 +73,7 @@ pub type Ledger {
 // Whether the draft is of the puzzle with this number, or of one that gives that puzzle away.
 pub spec fn reveals(hunt: Hunt, draft: DraftId, puzzle: Int) -> Bool {
   sent = hunt.drafts.get(Int(draft)) else return false
-  source = hunt.puzzles.get(Int(sent.puzzle)) else return false
-  Int(sent.puzzle) == puzzle or any other in source.gives_away { Int(other) == puzzle }
+  gives_answer(hunt, sent.puzzle, puzzle)
 }
 
 spec fn spoils_test(hunt: Hunt, earlier: Test, later: Test) -> Bool {
@@ -101,6 +107,9 @@ pub fn Ledger.new(take hunt: Hunt) -> Ledger {
       items: List.filled_by(hunt.puzzles.size, number => hunt.drafts_of(PuzzleId(number))),
     },
     windows: windows(hunt),
+    told: SideTable {
+      items: List.filled_by(hunt.puzzles.size, number => Told(hunt, PuzzleId(number))),
+    },
     hunt,
   }
 }
@@ -117,23 +126,35 @@ pub fn Ledger.has_hours(self, volunteer: VolunteerId, draft: DraftId, now: Minut
   @windows[draft].is_open_to(volunteer, now)
 }
 
-pub fn Ledger.is_fresh(self, volunteer: VolunteerId, puzzle: PuzzleId) -> Bool {
-  claim result == every sent in @tests {
-    not (sent.volunteer == volunteer and reveals(@hunt, sent.draft, Int(puzzle)))
+pub fn Ledger.is_fresh(self, volunteer: VolunteerId, puzzle: PuzzleId, now: Minute) -> Bool {
+  claim result
+    == (not is_told(@hunt, Int(volunteer), Int(puzzle), now) and every sent in @tests {
+      not (sent.volunteer == volunteer and reveals(@hunt, sent.draft, Int(puzzle)))
+    })
+
+  not @spoiled[puzzle].has(volunteer) and not @told[puzzle].knows(volunteer, now)
+}
+
+pub spec fn Ledger.is_unspoiled(self, volunteer: VolunteerId, puzzle: Int, now: Minute) -> Bool {
+  spoiled = @spoiled.items.get(puzzle) else return false
+  not spoiled.has(volunteer) and not is_told(@hunt, Int(volunteer), puzzle, now)
+}
+
+pub fn Ledger.fresh_count(self, puzzle: PuzzleId, now: Minute) -> Int {
+  claim result == @fresh_among(@hunt.volunteers.size, Int(puzzle), now)
+
+  var count = @hunt.volunteers.size - @spoiled[puzzle].size
+  for volunteer: VolunteerId, _ in @hunt.volunteers {
+    if @told[puzzle].knows(volunteer, now) and not @spoiled[puzzle].has(volunteer) { count -= 1 }
   }
 
-  not @spoiled[puzzle].has(volunteer)
+  count
 }
 
-pub spec fn Ledger.is_unspoiled(self, volunteer: VolunteerId, puzzle: Int) -> Bool {
-  spoiled = @spoiled.items.get(puzzle) else return false
-  not spoiled.has(volunteer)
-}
-
-pub fn Ledger.fresh_count(self, puzzle: PuzzleId) -> Int {
-  claim result == count_outside(@spoiled[puzzle], @hunt.volunteers.size)
-
-  @hunt.volunteers.size - @spoiled[puzzle].size
+spec fn Ledger.fresh_among(self, panel_size: Size, puzzle: Int, now: Minute) -> Int {
+  spoiled = @spoiled.items.get(puzzle) else return 0
+  range_list(0, panel_size)
+    .count(number => is_outside(spoiled, number) and not is_told(@hunt, number, puzzle, now))
 }
 
 // Whether no more than `limit` people are fresh for the draft, and still have hours for it.
@@ -185,7 +206,7 @@ pub fn Ledger.is_fresh_with_hours(
 ) -> Bool {
   claim result == @could_test(Int(volunteer), Int(draft), now)
 
-  @has_hours(volunteer, draft, now) and @is_fresh(volunteer, @hunt.drafts[draft].puzzle)
+  @has_hours(volunteer, draft, now) and @is_fresh(volunteer, @hunt.drafts[draft].puzzle, now)
 }
 
 // How many people on the panel are fresh for the draft, and still have hours for it.
@@ -202,39 +223,42 @@ pub proof fn Ledger.only_solver_is_counted_alone(self, volunteer: Int, draft: In
 pub spec fn Ledger.could_test(self, volunteer: Int, number: Int, now: Minute) -> Bool {
   draft = @hunt.drafts.get(number) else return false
   spoiled = @spoiled.items.get(Int(draft.puzzle)) else return false
-  is_outside(spoiled, volunteer) and has_hours(@hunt, volunteer, number, now)
+  is_outside(spoiled, volunteer)
+    and not is_told(@hunt, volunteer, Int(draft.puzzle), now)
+    and has_hours(@hunt, volunteer, number, now)
 }
 
-pub fn Ledger.fresh_solvers(self, puzzle: PuzzleId) -> List<VolunteerId> {
+pub fn Ledger.fresh_solvers(self, puzzle: PuzzleId, now: Minute) -> List<VolunteerId> {
   claim every volunteer: VolunteerId {
     result.has(volunteer)
-      == (Int(volunteer) < @hunt.volunteers.size and @is_unspoiled(volunteer, Int(puzzle)))
+      == (Int(volunteer) < @hunt.volunteers.size and @is_unspoiled(volunteer, Int(puzzle), now))
   }
 
   var fresh = List<VolunteerId>()
   for volunteer: VolunteerId, _ in @hunt.volunteers {
-    if @is_fresh(volunteer, puzzle) { fresh.push(volunteer) }
+    if @is_fresh(volunteer, puzzle, now) { fresh.push(volunteer) }
   }
 
   fresh
 }
 
-pub fn Ledger.is_last_solver(self, volunteer: VolunteerId, puzzle: PuzzleId) -> Bool {
-  claim result == @is_alone_fresh(volunteer, Int(puzzle))
+pub fn Ledger.is_last_solver(self, volunteer: VolunteerId, puzzle: PuzzleId, now: Minute) -> Bool {
+  claim result == @is_alone_fresh(volunteer, Int(puzzle), now)
 
-  if not @is_fresh(volunteer, puzzle) { return false }
+  if not @is_fresh(volunteer, puzzle, now) { return false }
   for other: VolunteerId, _ in @hunt.volunteers {
-    if other != volunteer and @is_fresh(other, puzzle) { return false }
+    if other != volunteer and @is_fresh(other, puzzle, now) { return false }
   }
 
   true
 }
 
 // Everyone on the panel is spoiled for the puzzle, except this volunteer.
-pub spec fn Ledger.is_alone_fresh(self, volunteer: VolunteerId, puzzle: Int) -> Bool {
-  spoiled = @spoiled.items.get(puzzle) else return false
-  not spoiled.has(volunteer) and every other: VolunteerId {
-    if Int(other) < @hunt.volunteers.size and other != volunteer { spoiled.has(other) }
+pub spec fn Ledger.is_alone_fresh(self, volunteer: VolunteerId, puzzle: Int, now: Minute) -> Bool {
+  @is_unspoiled(volunteer, puzzle, now) and every other: VolunteerId {
+    if Int(other) < @hunt.volunteers.size and other != volunteer {
+      not @is_unspoiled(other, puzzle, now)
+    }
   }
 }
 
@@ -317,18 +341,18 @@ proof fn spoiling_counts_once(
 
 // Records a test that's about to be sent. It uses up the volunteer's freshness at once, since a
 // delivery that's never confirmed may still have arrived.
-pub fn Ledger.open(edit self, draft: DraftId, volunteer: VolunteerId) -> TestId {
+pub fn Ledger.open(edit self, draft: DraftId, volunteer: VolunteerId, now: Minute) -> TestId {
   proved require Int(volunteer) < @hunt.volunteers.size
-  proved require @is_fresh(volunteer, @hunt.drafts[draft].puzzle)
+  proved require @is_fresh(volunteer, @hunt.drafts[draft].puzzle, now)
   claim @tests == old @tests + [Test { draft, volunteer, status: :under_way }]
   claim Int(result) == (old @tests).size and @hunt == old @hunt
 
   spec before = @spoiled.items
   spoil(edit @spoiled, @hunt.revealed_by(draft), volunteer)
-  prove every number, now in @spoiled.items {
-    now.size + count_outside(now, @hunt.volunteers.size) == @hunt.volunteers.size
+  prove every number, after in @spoiled.items {
+    after.size + count_outside(after, @hunt.volunteers.size) == @hunt.volunteers.size
   } by {
-    spoiling_counts_once(before[number], now, volunteer, @hunt.volunteers.size)
+    spoiling_counts_once(before[number], after, volunteer, @hunt.volunteers.size)
   }
 
   id = TestId(@tests.size)

@@ -1,5 +1,6 @@
 // A slow, plain version of the rules for choosing a solver, as README.md and NOTES.md give them.
-// It works everything out from the list of tests, and calls none of the code that it checks.
+// It works everything out from the hunt and the list of tests, and calls none of the code that it
+// checks.
 import ./calendar { Minute }
 import ./hunt { DraftId, Hunt, PuzzleId, VolunteerId }
 import ./ledger { Test }
@@ -12,20 +13,30 @@ pub fn Model.reveals(self, draft: DraftId, puzzle: PuzzleId) -> Bool {
   seen == puzzle or @hunt.puzzles[seen].gives_away.has(puzzle)
 }
 
-pub fn Model.is_fresh(self, volunteer: VolunteerId, puzzle: PuzzleId) -> Bool {
+// The first minute at which the volunteer is told the puzzle's answer, if that's in the hunt.
+pub fn Model.told_at(self, volunteer: VolunteerId, puzzle: PuzzleId) -> Minute? {
+  @hunt.tellings
+    .filter(entry => entry.volunteer == volunteer and entry.at / 1440 < @hunt.days)
+    .filter(entry => entry.puzzle == puzzle or @hunt.puzzles[entry.puzzle].gives_away.has(puzzle))
+    .map(entry => entry.at)
+    .min()
+}
+
+pub fn Model.is_fresh(self, volunteer: VolunteerId, puzzle: PuzzleId, now: Minute) -> Bool {
+  if @told_at(volunteer, puzzle) is some(told) and now >= told { return false }
   not @tests.any(sent => sent.volunteer == volunteer and @reveals(sent.draft, puzzle))
 }
 
-pub fn Model.fresh(self, puzzle: PuzzleId) -> List<VolunteerId> {
+pub fn Model.fresh(self, puzzle: PuzzleId, now: Minute) -> List<VolunteerId> {
   List
     .filled_by(@hunt.volunteers.size, number => VolunteerId(number))
-    .filter(volunteer => @is_fresh(volunteer, puzzle))
+    .filter(volunteer => @is_fresh(volunteer, puzzle, now))
 }
 
-fn Model.fresh_puzzles(self, volunteer: VolunteerId) -> List<PuzzleId> {
+fn Model.fresh_puzzles(self, volunteer: VolunteerId, now: Minute) -> List<PuzzleId> {
   List
     .filled_by(@hunt.puzzles.size, number => PuzzleId(number))
-    .filter(puzzle => @is_fresh(volunteer, puzzle))
+    .filter(puzzle => @is_fresh(volunteer, puzzle, now))
 }
 
 fn Model.current_drafts(self, puzzle: PuzzleId, now: Minute) -> List<DraftId> {
@@ -53,21 +64,21 @@ pub fn Model.tests_needed(self, puzzle: PuzzleId, now: Minute) -> Int {
   })
 }
 
-fn Model.losses(self, draft: DraftId, volunteer: VolunteerId) -> List<PuzzleId> {
-  @fresh_puzzles(volunteer).filter(puzzle => @reveals(draft, puzzle))
+fn Model.losses(self, draft: DraftId, volunteer: VolunteerId, now: Minute) -> List<PuzzleId> {
+  @fresh_puzzles(volunteer, now).filter(puzzle => @reveals(draft, puzzle))
 }
 
-pub fn Model.is_last(self, draft: DraftId, volunteer: VolunteerId) -> Bool {
-  @losses(draft, volunteer).any(puzzle => @fresh(puzzle).size == 1)
+pub fn Model.is_last(self, draft: DraftId, volunteer: VolunteerId, now: Minute) -> Bool {
+  @losses(draft, volunteer, now).any(puzzle => @fresh(puzzle, now).size == 1)
 }
 
 pub fn Model.is_last_needed(self, draft: DraftId, volunteer: VolunteerId, now: Minute) -> Bool {
-  @losses(draft, volunteer)
-    .any(puzzle => @fresh(puzzle).size == 1 and @tests_needed(puzzle, now) > 0)
+  @losses(draft, volunteer, now)
+    .any(puzzle => @fresh(puzzle, now).size == 1 and @tests_needed(puzzle, now) > 0)
 }
 
 pub fn Model.is_reserved(self, draft: DraftId, volunteer: VolunteerId, now: Minute) -> Bool {
-  @losses(draft, volunteer).any(puzzle => {
+  @losses(draft, volunteer, now).any(puzzle => {
     untried = @current_drafts(puzzle, now)
       .filter(other => other != draft and @finished_or_under_way(other) == 0)
     untried.any(other => {
@@ -79,8 +90,8 @@ pub fn Model.is_reserved(self, draft: DraftId, volunteer: VolunteerId, now: Minu
 
 // In 840ths, which is exact for a panel of up to eight.
 fn Model.price(self, draft: DraftId, volunteer: VolunteerId, now: Minute) -> Int {
-  @losses(draft, volunteer)
-    .sum(puzzle => 840 * (@tests_needed(puzzle, now) + 1) / @fresh(puzzle).size)
+  @losses(draft, volunteer, now)
+    .sum(puzzle => 840 * (@tests_needed(puzzle, now) + 1) / @fresh(puzzle, now).size)
 }
 
 // The first minute at which the volunteer could start the draft, and finish it within the horizon.
@@ -108,34 +119,37 @@ pub fn Model.has_hours(self, draft: DraftId, volunteer: VolunteerId, now: Minute
 }
 
 pub fn Model.fresh_with_hours(self, draft: DraftId, now: Minute) -> List<VolunteerId> {
-  @fresh(@hunt.drafts[draft].puzzle).filter(volunteer => @has_hours(draft, volunteer, now))
+  @fresh(@hunt.drafts[draft].puzzle, now).filter(volunteer => @has_hours(draft, volunteer, now))
 }
 
 pub fn Model.choose(self, draft: DraftId, available: [VolunteerId], now: Minute) -> VolunteerId? {
   best = try available.min_by(
     volunteer => (
       @is_last_needed(draft, volunteer, now),
-      @is_last(draft, volunteer),
+      @is_last(draft, volunteer, now),
       @is_reserved(draft, volunteer, now),
       @price(draft, volunteer, now),
-      @fresh_puzzles(volunteer).size,
+      @fresh_puzzles(volunteer, now).size,
     )
   )
 
-  others = @fresh(@hunt.drafts[draft].puzzle).filter(other => {
+  others = @fresh(@hunt.drafts[draft].puzzle, now).filter(other => {
     is_on_duty = @first_start(draft, other, now, horizon: @hunt.drafts[draft].minutes) is not none
     other != best and (is_on_duty or available.has(other))
   })
 
   if @is_last_needed(draft, best, now) and not others.is_empty() { return none }
-  if @is_last(draft, best) and others.any(other => not @is_last(draft, other)) { return none }
+  if @is_last(draft, best, now) and others.any(other => not @is_last(draft, other, now)) {
+    return none
+  }
+
   if not @is_reserved(draft, best, now) { return best }
   if @finished_or_under_way(draft) > 0 { return none }
 
   is_one_passed_over = available.any(other => not @is_reserved(draft, other, now))
   has_stand_in = @fresh_with_hours(draft, now)
     .filter(other => not @is_reserved(draft, other, now))
-    .filter(other => not (is_one_passed_over and @is_last(draft, other)))
+    .filter(other => not (is_one_passed_over and @is_last(draft, other, now)))
     .any(other => @first_start(draft, other, now, horizon: 7 * 1440) is not none)
 
   if has_stand_in { none } else { best }

@@ -29,7 +29,7 @@ fn running_out(ledger: Ledger) -> Text {
   var rows: List<List<Text>> = [["Puzzle", "Fresh", "Tests needed", "Still fresh"]]
   for id: PuzzleId, puzzle in ledger.hunt.puzzles {
     if not is_running_out(ledger, id) { continue }
-    fresh = ledger.fresh_solvers(id).map(volunteer => {
+    fresh = ledger.fresh_solvers(id, ledger.hunt.end()).map(volunteer => {
       ledger.hunt.volunteers[volunteer].name
         + if counts_for(ledger, volunteer, id) { "" } else { " (no hours)" }
     })
@@ -46,7 +46,8 @@ fn running_out(ledger: Ledger) -> Text {
 fn is_running_out(ledger: Ledger, puzzle: PuzzleId) -> Bool {
   latest = ledger.drafts_of[puzzle].last()
   next_revision = if latest is some(id) { Int(ledger.hunt.drafts[id].tests_wanted) } else { 1 }
-  solvers = ledger.fresh_solvers(puzzle).count(volunteer => counts_for(ledger, volunteer, puzzle))
+  solvers = ledger.fresh_solvers(puzzle, ledger.hunt.end())
+    .count(volunteer => counts_for(ledger, volunteer, puzzle))
   solvers <= ledger.tests_needed(puzzle, ledger.hunt.end()) + next_revision
 }
 

@@ -7,9 +7,9 @@ import ./samples {
 
 test "the report has finished tests, scarce puzzles and totals" {
   var ledger = Ledger(small_hunt(4))
-  ledger.update(ledger.open(maze_v1, ana), :lapsed)
-  ledger.update(ledger.open(maze_v1, bo), :handed_back)
-  ledger.update(ledger.open(meta_v1, cy), :finished)
+  ledger.update(ledger.open(maze_v1, ana, 0), :lapsed)
+  ledger.update(ledger.open(maze_v1, bo, 0), :handed_back)
+  ledger.update(ledger.open(meta_v1, cy, 0), :finished)
   expect report(ledger) == """
     Completed tests
       Draft     Finished  Wanted  Tested by
@@ -34,7 +34,7 @@ test "a draft is marked as replaced if it's short of tests, and a revision was r
   hunt.drafts[1].ready_at -= 1
   var ledger = Ledger(hunt)
   expect report(ledger).contains("Maze v1         0       1  nobody (replaced)\n")
-  ledger.update(ledger.open(maze_v1, ana), :finished)
+  ledger.update(ledger.open(maze_v1, ana, 0), :finished)
   expect not report(ledger).contains("(replaced)")
 }
 
@@ -52,7 +52,7 @@ test "a puzzle with no draft yet is running out when one fresh solver is left" {
 fn expected_row(model: Model, puzzle: PuzzleId) -> Text? {
   latest = model.hunt.drafts.find_last_where(draft => draft.puzzle == puzzle) else panic("no draft")
   wanted = model.hunt.drafts[latest].tests_wanted
-  fresh = model.fresh(puzzle)
+  fresh = model.fresh(puzzle, model.hunt.end())
   is_done =
     model.tests.count(sent => Int(sent.draft) == latest and sent.status is :finished) >= wanted
   counted = if is_done { fresh } else { model.fresh_with_hours(DraftId(latest), 0) }
@@ -76,7 +76,11 @@ test "the puzzles that are running out agree with a plain model, as a panel is u
       == [maze, rebus, meta].filter_map(puzzle => expected_row(model, puzzle))
 
     draft = DraftId(rng.below(model.hunt.drafts.size))
-    volunteer = rng.choice(model.fresh(model.hunt.drafts[draft].puzzle)) else continue
-    ledger.update(ledger.open(draft, volunteer), if rng.below(3) > 0 { :finished } else { :lapsed })
+    volunteer =
+      rng.choice(model.fresh(model.hunt.drafts[draft].puzzle, model.hunt.end())) else continue
+    ledger.update(
+      ledger.open(draft, volunteer, 0),
+      if rng.below(3) > 0 { :finished } else { :lapsed },
+    )
   }
 }

@@ -1,7 +1,7 @@
 // Small hunts for the other modules' tests, both fixed and generated.
 import random { Rng }
 import ./calendar { ClockTime, Day, Minute, Shift }
-import ./hunt { Draft, DraftId, Hunt, Positive, Puzzle, PuzzleId, Volunteer, VolunteerId }
+import ./hunt { Draft, DraftId, Hunt, Positive, Puzzle, PuzzleId, Telling, Volunteer, VolunteerId }
 
 pub const ana = VolunteerId(0)
 pub const bo = VolunteerId(1)
@@ -87,6 +87,28 @@ pub fn random_sparse_hunt(edit rng: Rng) -> Hunt {
     var shift = daily(start, start + rng.between(1, 8) * 30)
     if rng.below(3) > 0 { shift.days = [Day(rng.between(1, 2))] }
     hunt.volunteers.push(Volunteer { name: "V{number}", hours: [shift] })
+  }
+
+  hunt
+}
+
+// The entries come in any order of time, and some repeat or are dated after the last day. Most are
+// within a minute of a half hour, as the ends of many shifts and tests are.
+pub fn with_tellings(take hunt: Hunt, edit rng: Rng) -> Hunt {
+  if hunt.volunteers.is_empty() { return hunt }
+  for puzzle: PuzzleId, _ in hunt.puzzles {
+    for _ in 0..rng.below(4) {
+      volunteer = VolunteerId(rng.below(hunt.volunteers.size))
+      half_hour = rng.below(Int(hunt.days) * 48 + 4) * 30
+      at = match rng.below(6) {
+        0 => 0
+        1 => hunt.drafts[rng.below(hunt.drafts.size)].ready_at + rng.below(150)
+        2 => half_hour + 29
+        else => half_hour + rng.below(2)
+      }
+
+      hunt.tellings.push(Telling { puzzle, volunteer, at })
+    }
   }
 
   hunt

@@ -110,10 +110,11 @@ pub proof fn nobody_spoiled_counts_as_fresh(
   simulation: Simulation,
   volunteer: VolunteerId,
   puzzle: Int,
+  now: Minute,
 ) {
   spec ledger = simulation.coordinator.ledger
   claim if simulation.solvers.items.get(Int(volunteer)) is some(solver)
-      and ledger.is_unspoiled(volunteer, puzzle) {
+      and ledger.is_unspoiled(volunteer, puzzle, now) {
     every offer in solver.device.received { not reveals(ledger.hunt, offer.draft, puzzle) }
   }
 }

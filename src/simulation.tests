@@ -79,7 +79,8 @@ fn audited_run(hunt: Hunt, conditions: Conditions, seed: Int) -> Ledger {
 
   for puzzle: PuzzleId, _ in hunt.puzzles {
     fresh = fresh_after(hunt, history.first_sent, puzzle)
-    expect ledger.fresh_solvers(puzzle) == fresh and ledger.fresh_count(puzzle) == fresh.size
+    expect ledger.fresh_solvers(puzzle, hunt.end()) == fresh
+      and ledger.fresh_count(puzzle, hunt.end()) == fresh.size
   }
 
   ledger
@@ -196,7 +197,7 @@ test "work is reassigned until it's done or nobody fresh is left" (seed: u32) {
   hunt = small_hunt(4)
   ledger = audited_run(hunt, Conditions { faults, silence: 20, abandonment: 50 }, seed)
   for id: DraftId, draft in hunt.drafts {
-    expect ledger.finished[id] >= 1 or ledger.fresh_count(draft.puzzle) == 0
+    expect ledger.finished[id] >= 1 or ledger.fresh_count(draft.puzzle, hunt.end()) == 0
   }
 }
 
@@ -221,7 +222,7 @@ test "saving people never leaves a latest draft untested while someone could try
       if model.is_replaced(id, hunt.end()) { continue }
 
       // The spec lets nobody be used if several are left, and each is a draft's last fresh solver.
-      fresh = model.fresh(draft.puzzle)
+      fresh = model.fresh(draft.puzzle, hunt.end())
       expect fresh.size != 1
         and fresh.all(volunteer => model.is_last_needed(id, volunteer, hunt.end()))
     }
@@ -241,7 +242,7 @@ test "a spoiler is tested even if everyone is being saved for something" {
   ]
 
   ledger = audited_run(hunt, Conditions {}, 1)
-  expect ledger.finished.items == [2, 1, 1, 0, 0] and ledger.fresh_count(maze) == 1
+  expect ledger.finished.items == [2, 1, 1, 0, 0] and ledger.fresh_count(maze, hunt.end()) == 1
 }
 
 test "a test that everyone abandons goes round the whole panel once" {
