@@ -109,7 +109,12 @@ fn Audit.candidates(self, id: DraftId, now: Minute) -> List<VolunteerId> {
   for volunteer: VolunteerId, _ in @model.hunt.volunteers {
     has_time = @time_left[volunteer].get(now) is some(left) and left >= draft.minutes
     is_free = @checked_in_at[volunteer] is some(at) and now - at < 15
-    if has_time and is_free and @model.is_fresh(volunteer, draft.puzzle, now) {
+    is_told_too_soon =
+      @model.told_at(volunteer, draft.puzzle) is some(told) and told < now + draft.minutes
+    if has_time
+        and is_free
+        and not is_told_too_soon
+        and @model.is_fresh(volunteer, draft.puzzle, now) {
       found.push(volunteer)
     }
   }

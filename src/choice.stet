@@ -1,6 +1,8 @@
 // Chooses whose ignorance to spend on a test.
 import ./calendar { Minute }
-import ./hunt { DraftId, PuzzleId, VolunteerId, has_hours, has_time, is_draft_of, is_replaced }
+import ./hunt {
+  DraftId, PuzzleId, VolunteerId, ends_untold, has_hours, has_time, is_draft_of, is_replaced,
+}
 import ./ledger { Ledger, reveals, shortlist_counts_the_same }
 
 // How far ahead to look for someone who could stand in for a volunteer who's being saved.
@@ -154,7 +156,8 @@ pub spec fn is_spare(ledger: Ledger, draft: DraftId, volunteer: VolunteerId, now
     and not takes_a_reserve(ledger, draft, volunteer, now)
 }
 
-// The volunteer is eligible, and has time for the test now. They may be busy or out of touch.
+// The volunteer is eligible, and has time for the test now, before they're told its answer. They
+// may be busy or out of touch.
 pub spec fn is_fresh_with_time(
   ledger: Ledger,
   id: DraftId,
@@ -164,6 +167,7 @@ pub spec fn is_fresh_with_time(
   draft = ledger.hunt.drafts.get(Int(id)) else return false
   ledger.is_unspoiled(volunteer, Int(draft.puzzle), now)
     and has_time(ledger.hunt, Int(volunteer), now, now + draft.minutes)
+    and ends_untold(ledger.hunt, Int(volunteer), Int(id), now + draft.minutes)
 }
 
 // The volunteer is eligible, isn't reserved, and has hours for the test in the next seven days and
@@ -295,6 +299,7 @@ fn has_alternative(ledger: Ledger, id: DraftId, volunteer: VolunteerId, now: Min
   ledger.fresh_solvers(ledger.hunt.drafts[id].puzzle, now).any(other => {
     other != volunteer
       and ledger.hunt.has_time_for(other, id, now)
+      and ledger.would_end_untold(other, id, now)
       and (own is :last_for_unfinished_draft
         or scarcity(ledger, id, other, now) is :spare | :reserved)
   })

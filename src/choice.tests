@@ -66,6 +66,27 @@ test "someone is a last fresh solver from the minute that the only other is told
   expect choose(Ledger(hunt), DraftId(0), [ana], 600) is none
 }
 
+test "a last fresh solver isn't kept for the sake of someone who'd be told before finishing" {
+  var hunt = Hunt { ..small_hunt(2), drafts: [draft_of(meta)] }
+  hunt.tellings = [
+    Telling { puzzle: maze, volunteer: bo, at: 0 },
+    Telling { puzzle: meta, volunteer: bo, at: 660 },
+  ]
+
+  expect choose(Ledger(hunt), DraftId(0), [ana], 600) is none
+  expect choose(Ledger(hunt), DraftId(0), [ana], 601) == ana
+}
+
+test "someone who's to be told an answer can't be the one saved for a draft after the last day" {
+  var hunt = small_hunt(3)
+  hunt.drafts = [draft_of(maze, tests_wanted: 3), draft_of(maze, 2, ready_at: hunt.end())]
+  hunt.tellings = [Telling { puzzle: maze, volunteer: cy, at: hunt.end() - 1 }]
+  var ledger = Ledger(hunt)
+  ledger.finish(maze_v1, ana)
+  expect choose(ledger, maze_v1, [bo], 0) is none
+  expect choose(ledger, maze_v1, [bo, cy], 0) == cy
+}
+
 test "a spoiler doesn't wait for its puzzle to be ready" {
   var hunt = small_hunt(1)
   hunt.drafts[maze_v1].ready_at = 1

@@ -6,7 +6,7 @@ import ./calendar { Minute }
 import ./choice {
   could_stand_in, empties_a_puzzle, is_fresh_with_time, is_spare, strands_a_draft, takes_a_reserve,
 }
-import ./hunt { DraftId, Hunt, VolunteerId, has_time, is_replaced }
+import ./hunt { DraftId, Hunt, VolunteerId, ends_untold, has_time, is_replaced }
 import ./ledger { Ledger, Test, TestId, reveals }
 import ./protocol { Offer, ToCoordinator, ToDevice, repeat_interval }
 import ./roster { Duty, Roster }
@@ -45,11 +45,13 @@ pub type Coordinator {
     if Int(draft) < @ledger.hunt.drafts.size { @draft_order.has(draft) }
   }
 
-  // An offer is in the ledger before it can be sent, and its test fits in the volunteer's hours.
+  // An offer is in the ledger before it can be sent, and its test fits in the volunteer's hours and
+  // is due by the minute that they're told its answer.
   claim every volunteer, contact in @contacts.items {
     if contact is :offered(offer, first_sent) {
       is_on_record(@ledger, volunteer, offer)
         and has_time(@ledger.hunt, volunteer, first_sent, offer.due)
+        and ends_untold(@ledger.hunt, volunteer, Int(offer.draft), offer.due)
     }
   }
 
@@ -175,6 +177,11 @@ pub fn Coordinator.tick(edit self, now: Minute) -> List<(VolunteerId, Offer)> {
   // Nobody is asked for a minute outside their hours, even by an offer that's repeated.
   claim every (volunteer, offer) in result {
     now < offer.due and has_time(@ledger.hunt, Int(volunteer), now, offer.due)
+  }
+
+  // Nor for one after they're told the answer. So from that minute, they aren't offered the puzzle.
+  claim every (volunteer, offer) in result {
+    ends_untold(@ledger.hunt, Int(volunteer), Int(offer.draft), offer.due)
   }
 
   // Each new test is judged by the ledger just before it, and the check-ins that the minute began
@@ -330,7 +337,9 @@ fn Coordinator.candidates(self, id: DraftId, now: Minute) -> List<VolunteerId> {
       }
     }
 
-    is_available = now + draft.minutes <= ends_at and @contacts[volunteer] is :free(_)
+    is_available = now + draft.minutes <= ends_at
+      and @contacts[volunteer] is :free(_)
+      and @ledger.would_end_untold(volunteer, id, now)
     if is_available and @ledger.is_fresh(volunteer, draft.puzzle, now) { found.push(volunteer) }
   }
 
@@ -338,21 +347,27 @@ fn Coordinator.candidates(self, id: DraftId, now: Minute) -> List<VolunteerId> {
 }
 
 // When a test that's offered now is due. That allows some time for delivery, but never runs past
-// the volunteer's hours or the end of the hunt.
+// the volunteer's hours, the end of the hunt or the minute that they're told its answer.
 fn Coordinator.deadline(self, draft: DraftId, volunteer: VolunteerId, now: Minute) -> Minute {
   claim has_time(@ledger.hunt, Int(volunteer), now, result)
+  claim ends_untold(@ledger.hunt, Int(volunteer), Int(draft), result)
 
   hunt = @ledger.hunt
   latest = min(now + patience + hunt.drafts[draft].minutes, hunt.end())
-  calendar.available_until(hunt.volunteers[volunteer].hours, now, latest)
+  limit = @ledger.told[hunt.drafts[draft].puzzle].fresh_until(volunteer, latest)
+  calendar.available_until(hunt.volunteers[volunteer].hours, now, limit)
 }
 
 // Repeating an offer costs nothing, since the first copy has used up the volunteer already. It
-// stops when the test is due, since their hours may end then.
+// stops when the test is due, since their hours may end then, or they may be told the answer.
 fn Coordinator.offers_to_send(self, now: Minute) -> List<(VolunteerId, Offer)> {
   claim every (volunteer, offer) in result { is_on_record(@ledger, Int(volunteer), offer) }
   claim every (volunteer, offer) in result {
     now < offer.due and has_time(@ledger.hunt, Int(volunteer), now, offer.due)
+  }
+
+  claim every (volunteer, offer) in result {
+    ends_untold(@ledger.hunt, Int(volunteer), Int(offer.draft), offer.due)
   }
 
   var offers = List<(VolunteerId, Offer)>()

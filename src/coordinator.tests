@@ -43,6 +43,28 @@ test "nobody is offered a puzzle once they're told it, or one that gives it away
   expect first_offer(ana_is_told(each(maze, meta), 600), each(600, 601)) is none
 }
 
+test "a test is only offered if it would end by the minute that its solver is told the answer" {
+  hunt = ana_is_told(each(maze, meta), 600)
+  expect first_offer(hunt, 540) == maze_v1 and first_offer(hunt, 541) is none
+}
+
+test "a test is due when its solver is told its answer, but not one that it gives away" {
+  var hunt = ana_is_told(maze, 70)
+  (puzzle, due) = each((maze, 70), (meta, 90))
+  hunt.drafts = [draft_of(puzzle)]
+  var coordinator = Coordinator(hunt)
+  coordinator.hear(ana, :free, 0)
+  expect coordinator.tick(0).map(sent => sent.1.due) == [due]
+}
+
+test "an unconfirmed offer isn't repeated once its volunteer is told the answer" {
+  var hunt = ana_is_told(maze, 10)
+  hunt.drafts[maze_v1].minutes = 8
+  var coordinator = Coordinator(hunt)
+  coordinator.hear(ana, :free, 0)
+  expect [0, 5, 10, 15].map(now => coordinator.tick(now).size) == [1, 1, 0, 0]
+}
+
 test "an unconfirmed offer is repeated, then goes to someone else, and its volunteer stays spoiled" {
   var coordinator = after_offer_to_ana()
   expect coordinator.tick(24).is_empty()

@@ -100,19 +100,29 @@ pub spec fn has_time(hunt: Hunt, volunteer: Int, from: Int, until: Int) -> Bool 
   until <= Int(hunt.days) * 1440 and calendar.is_on_duty_throughout(person.hours, from, until)
 }
 
-// At this minute the draft is ready and not replaced, and it fits in the volunteer's hours.
+// Work on the draft that ends at this minute ends by the one at which the volunteer is told its
+// answer, if they ever are.
+pub spec fn ends_untold(hunt: Hunt, volunteer: Int, number: Int, end: Int) -> Bool {
+  draft = hunt.drafts.get(number) else return false
+  not is_told(hunt, volunteer, Int(draft.puzzle), end - 1)
+}
+
+// At this minute the draft is ready and not replaced, and it fits in the volunteer's hours and ends
+// by the time that they're told its answer.
 pub spec fn can_start(hunt: Hunt, volunteer: Int, number: Int, start: Int) -> Bool {
   draft = hunt.drafts.get(number) else return false
   start >= max(0, draft.ready_at)
     and not is_replaced(hunt, number, start)
     and has_time(hunt, volunteer, start, start + draft.minutes)
+    and ends_untold(hunt, volunteer, number, start + draft.minutes)
 }
 
 // The volunteer could still start the draft. Everyone has hours for one that's dated after the last
-// day.
+// day, unless they're to be told its answer.
 pub spec fn has_hours(hunt: Hunt, volunteer: Int, number: Int, now: Int) -> Bool {
   draft = hunt.drafts.get(number) else return false
-  draft.ready_at >= Int(hunt.days) * 1440
+  end = Int(hunt.days) * 1440
+  (draft.ready_at >= end and not is_told(hunt, volunteer, Int(draft.puzzle), end))
     or any start: Int { start >= now and can_start(hunt, volunteer, number, start) }
 }
 

@@ -2,8 +2,8 @@
 // had, both follow from it and the hunt.
 import ./calendar { Minute }
 import ./hunt {
-  DraftId, Hunt, PuzzleId, VolunteerId, draft_numbers, gives_answer, has_hours, is_replaced,
-  is_told,
+  DraftId, Hunt, PuzzleId, VolunteerId, draft_numbers, ends_untold, gives_answer, has_hours,
+  is_replaced, is_told,
 }
 import ./told { Told }
 import ./window { Window, windows }
@@ -98,6 +98,10 @@ spec fn is_outside(spoiled: Set<VolunteerId>, number: Int) -> Bool {
 pub fn Ledger.new(take hunt: Hunt) -> Ledger {
   claim result.tests.is_empty() and result.hunt == hunt
 
+  told: SideTable<PuzzleId, Told> = SideTable {
+    items: List.filled_by(hunt.puzzles.size, number => Told(hunt, PuzzleId(number))),
+  }
+
   Ledger {
     tests: [],
     spoiled: SideTable.filled(hunt.puzzles, Set<VolunteerId>()),
@@ -106,10 +110,8 @@ pub fn Ledger.new(take hunt: Hunt) -> Ledger {
     drafts_of: SideTable {
       items: List.filled_by(hunt.puzzles.size, number => hunt.drafts_of(PuzzleId(number))),
     },
-    windows: windows(hunt),
-    told: SideTable {
-      items: List.filled_by(hunt.puzzles.size, number => Told(hunt, PuzzleId(number))),
-    },
+    windows: windows(hunt, told),
+    told,
     hunt,
   }
 }
@@ -123,7 +125,15 @@ pub fn Ledger.is_replaced(self, draft: DraftId, now: Minute) -> Bool {
 pub fn Ledger.has_hours(self, volunteer: VolunteerId, draft: DraftId, now: Minute) -> Bool {
   claim result == has_hours(@hunt, Int(volunteer), Int(draft), now)
 
-  @windows[draft].is_open_to(volunteer, now)
+  @windows[draft].is_open_to(volunteer, @told[@hunt.drafts[draft].puzzle], now)
+}
+
+// Whether a test that began now would end by the minute that the volunteer is told its answer.
+pub fn Ledger.would_end_untold(self, volunteer: VolunteerId, id: DraftId, now: Minute) -> Bool {
+  claim result == ends_untold(@hunt, Int(volunteer), Int(id), now + @hunt.drafts[id].minutes)
+
+  draft = @hunt.drafts[id]
+  not @told[draft.puzzle].knows(volunteer, now + draft.minutes - 1)
 }
 
 pub fn Ledger.is_fresh(self, volunteer: VolunteerId, puzzle: PuzzleId, now: Minute) -> Bool {

@@ -360,3 +360,39 @@ test "telling someone who isn't on the panel is a mistake, even after the last d
     expect run_command("-", input: hunt) == CommandResult { exit_code: 1, stderr }
   })
 }
+
+test "a first draft waits for someone else, if the others will be told before its revision ends"
+    with scenarios {
+  hunt = `
+    {
+      "days": 3,
+      "puzzles": [
+        {
+          "name": "Maze",
+          "told": [{"who": "Bo", "day": 2}, {"who": "Cy", "day": 3, "at": "19:29"}],
+          "drafts": [{"minutes": 30}, {"day": 3, "minutes": 30}]
+        }
+      ],
+      "volunteers": [
+        {"name": "Ana", "hours": [{"from": "18:00", "to": "22:00"}]},
+        {"name": "Bo", "hours": [{"from": "19:00", "to": "22:00"}]},
+        {"name": "Cy", "hours": [{"from": "19:00", "to": "22:00"}]}
+      ]
+    }
+    `
+  stdout = """
+    Completed tests
+      Draft    Finished  Wanted  Tested by
+      Maze v1         1       1  Bo
+      Maze v2         1       1  Ana
+
+    Running out of fresh solvers
+      Puzzle  Fresh  Tests needed  Still fresh
+      Maze        0             0  nobody
+
+    2 tests sent out: 2 finished, 0 handed back, 0 unanswered
+    2,602 messages sent: 0 lost, 0 duplicated
+
+    """
+  expect_calm_report(hunt, stdout)
+}

@@ -94,7 +94,8 @@ fn Model.price(self, draft: DraftId, volunteer: VolunteerId, now: Minute) -> Int
     .sum(puzzle => 840 * (@tests_needed(puzzle, now) + 1) / @fresh(puzzle, now).size)
 }
 
-// The first minute at which the volunteer could start the draft, and finish it within the horizon.
+// The first minute at which the volunteer could start the draft, and finish it within the horizon
+// and by the time that they're told its answer.
 fn Model.first_start(
   self,
   draft: DraftId,
@@ -102,8 +103,10 @@ fn Model.first_start(
   from: Minute,
   horizon: Int,
 ) -> Minute? {
+  told = @told_at(volunteer, @hunt.drafts[draft].puzzle)
   var stretch = 0
   for minute in from..min(from + horizon, Int(@hunt.days) * 1440) {
+    if told is some(at) and minute >= at { return none }
     stretch = if is_within_hours(@hunt.volunteers[volunteer], minute) { stretch + 1 } else { 0 }
     if stretch == @hunt.drafts[draft].minutes { return minute + 1 - stretch }
   }
@@ -113,7 +116,10 @@ fn Model.first_start(
 
 pub fn Model.has_hours(self, draft: DraftId, volunteer: VolunteerId, now: Minute) -> Bool {
   (ready_at, length) = (@hunt.drafts[draft].ready_at, Int(@hunt.days) * 1440)
-  if ready_at >= length { return true }
+  if ready_at >= length {
+    return @told_at(volunteer, @hunt.drafts[draft].puzzle) is none
+  }
+
   start = @first_start(draft, volunteer, max(now, ready_at), horizon: length) else return false
   not @is_replaced(draft, start)
 }

@@ -2,12 +2,12 @@
 // none of the code's own rules.
 import ./audit { audit_assignments }
 import ./calendar { Shift }
-import ./hunt { Draft, DraftId, Positive, PuzzleId }
+import ./hunt { Draft, DraftId, Positive, PuzzleId, Telling }
 import ./ledger { Ledger, Status }
 import ./model { Model }
 import ./samples {
   ana, bo, daily, draft_of, is_within_hours, maze, meta, random_hunt, random_sparse_hunt, rebus,
-  small_hunt,
+  small_hunt, with_tellings,
 }
 
 data Entry { at: Minute, volunteer: VolunteerId, offer: Offer }
@@ -28,6 +28,13 @@ fn gives_answer(hunt: Hunt, entry: Entry, volunteer: VolunteerId, puzzle: Puzzle
 fn History.check_event(edit self, hunt: Hunt, at: Minute, volunteer: VolunteerId, event: Event) {
   // Repeating an offer asks for the test again.
   if event is :sent(_) { expect is_within_hours(hunt.volunteers[volunteer], at) }
+
+  // Nobody is offered or accepts a puzzle from the minute that they're told it, or finishes it
+  // later.
+  if event is :sent(offer) | :started(offer) | :solved(offer)
+      and Model { hunt }.told_at(volunteer, hunt.drafts[offer.draft].puzzle) is some(told) {
+    expect offer.due <= told and (at < told or (at == told and event is :solved(_)))
+  }
 
   match event {
     :sent(offer) => if @first_sent.all(
@@ -79,6 +86,7 @@ fn audited_run(hunt: Hunt, conditions: Conditions, seed: Int) -> Ledger {
 
   for puzzle: PuzzleId, _ in hunt.puzzles {
     fresh = fresh_after(hunt, history.first_sent, puzzle)
+      .filter(volunteer => Model { hunt }.told_at(volunteer, puzzle) is none)
     expect ledger.fresh_solvers(puzzle, hunt.end()) == fresh
       and ledger.fresh_count(puzzle, hunt.end()) == fresh.size
   }
@@ -122,6 +130,39 @@ test "the rules hold when few people have hours for each revision, under any con
   for conditions in [Conditions {}, Conditions { abandonment: 30 }, random_conditions(edit rng)] {
     _ = audited_run(random_sparse_hunt(edit rng), conditions, seed)
   }
+}
+
+test "the rules hold when people are told answers, under any conditions" (seed: u32) {
+  set_time_limit(120s)
+  var rng = random.new(seed)
+  volunteers = small_hunt(rng.between(2, 4)).volunteers
+  always_there = Hunt { ..random_hunt(edit rng, max_days: 1), volunteers }
+  for hunt in [always_there, random_hunt(edit rng, max_days: 2), random_sparse_hunt(edit rng)] {
+    conditions = if rng.below(3) == 0 { Conditions {} } else { random_conditions(edit rng) }
+    _ = audited_run(with_tellings(hunt, edit rng), conditions, seed)
+  }
+}
+
+// Ana's check-in takes up to 20 minutes, and so do her offer and her result.
+test "a test counts if it's finished in the minute that its solver is told, and not a minute later" {
+  var hunt = Hunt {
+    ..small_hunt(1),
+    days: 1,
+    drafts: [Draft { ..draft_of(maze, ready_at: 60), minutes: 1 }],
+  }
+
+  conditions = Conditions { faults: Faults { max_delay: 20 } }
+  seed = each(0..10)
+  var solved_at: Minute? = none
+  _ = run(hunt, conditions, seed, (at, _, event) => {
+    if event is :solved(_) { solved_at = at }
+  })
+
+  at = solved_at else panic("there's time for the test")
+  hunt.tellings = [Telling { puzzle: meta, volunteer: ana, at }]
+  expect audited_run(hunt, conditions, seed).finished.items == [1]
+  hunt.tellings[0].at -= 1
+  expect audited_run(hunt, conditions, seed).tests.map(sent => sent.status) == [Status.handed_back]
 }
 
 fn fresh_after(hunt: Hunt, sent: [Entry], puzzle: PuzzleId) -> List<VolunteerId> {

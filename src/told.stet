@@ -10,6 +10,13 @@ pub fn Told.knows(self, volunteer: VolunteerId, now: Minute) -> Bool {
   @at[volunteer] is some(at) and at <= now
 }
 
+// The minute at which the volunteer is told, or `limit` if that comes sooner.
+pub fn Told.fresh_until(self, volunteer: VolunteerId, limit: Minute) -> Minute {
+  min(@at[volunteer] else limit, limit)
+}
+
+pub fn Told.includes(self, volunteer: VolunteerId) -> Bool { @at[volunteer] is not none }
+
 pub spec fn Told.matches(self, hunt: Hunt, puzzle: Int) -> Bool {
   @at.items.size == hunt.volunteers.size
     and every volunteer, time in @at.items { is_time_told(hunt, volunteer, puzzle, time) }
