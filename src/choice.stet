@@ -332,9 +332,11 @@ fn can_wait(ledger: Ledger, id: DraftId, available: [VolunteerId], now: Minute) 
 }
 
 // Each puzzle that the test would spoil costs its demand divided by its supply. Demand is one more
-// than the tests that it needs, since editors may yet revise a puzzle that seems done.
+// than the tests that it needs, since editors may yet revise a puzzle that seems done. One whose
+// answer the volunteer is to be told anyway costs nothing.
 fn price(ledger: Ledger, draft: DraftId, volunteer: VolunteerId, now: Minute) -> F64 {
   total = losses(ledger, draft, volunteer, now)
+    .filter(puzzle => not ledger.told[puzzle].includes(volunteer))
     .sum(puzzle => F64(ledger.tests_needed(puzzle, now) + 1) / F64(ledger.fresh_count(puzzle, now)))
 
   // Whole billionths, so that rounding in the sum doesn't decide a tie.

@@ -201,6 +201,24 @@ test "a spoiler spends the freshness that more people have" {
   expect choose(ledger, meta_v1, [ana, bo], 0) == bo
 }
 
+test "a spoiler goes to someone who's to be told what it gives away, if that's in the hunt" {
+  var hunt = small_hunt(3)
+  hunt.tellings = [Telling { puzzle: maze, volunteer: bo, at: hunt.end() - 1 }]
+  expect choose(Ledger(hunt), meta_v1, [ana, bo], 0) == bo
+  hunt.tellings[0].at += 1
+  expect choose(Ledger(hunt), meta_v1, [ana, bo], 0) == ana
+}
+
+test "a last fresh solver is saved, even if the test would cost them nothing" {
+  var hunt = small_hunt(2)
+  hunt.tellings = [
+    Telling { puzzle: maze, volunteer: bo, at: 0 },
+    Telling { puzzle: meta, volunteer: ana, at: 600 },
+  ]
+
+  expect choose(Ledger(hunt), meta_v1, [ana, bo], 0) == bo
+}
+
 const knots = PuzzleId(3)
 const knots_v1 = DraftId(3)
 

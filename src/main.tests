@@ -396,3 +396,36 @@ test "a first draft waits for someone else, if the others will be told before it
     """
   expect_calm_report(hunt, stdout)
 }
+
+test "someone who'll soon be told the answer is used first" with scenarios {
+  hunt = `
+    {
+      "days": 2,
+      "puzzles": [
+        {
+          "name": "Maze",
+          "told": [{"who": "Bo", "day": 2, "at": "12:00"}],
+          "drafts": [{"minutes": 30}]
+        }
+      ],
+      "volunteers": [
+        {"name": "Ana", "hours": [{"from": "18:00", "to": "20:00"}]},
+        {"name": "Bo", "hours": [{"from": "18:00", "to": "20:00"}]}
+      ]
+    }
+    `
+  stdout = """
+    Completed tests
+      Draft    Finished  Wanted  Tested by
+      Maze v1         1       1  Bo
+
+    Running out of fresh solvers
+      Puzzle  Fresh  Tests needed  Still fresh
+      Maze        1             0  Ana
+
+    1 test sent out: 1 finished, 0 handed back, 0 unanswered
+    1,157 messages sent: 0 lost, 0 duplicated
+
+    """
+  expect_calm_report(hunt, stdout)
+}

@@ -91,6 +91,7 @@ pub fn Model.is_reserved(self, draft: DraftId, volunteer: VolunteerId, now: Minu
 // In 840ths, which is exact for a panel of up to eight.
 fn Model.price(self, draft: DraftId, volunteer: VolunteerId, now: Minute) -> Int {
   @losses(draft, volunteer, now)
+    .filter(puzzle => @told_at(volunteer, puzzle) is none)
     .sum(puzzle => 840 * (@tests_needed(puzzle, now) + 1) / @fresh(puzzle, now).size)
 }
 
