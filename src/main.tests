@@ -83,9 +83,10 @@ test "the timeline doesn't show anyone accepting an offer that came after their 
   })
 }
 
-fn expect_calm_report(hunt: Str, stdout: Str, abandon: Percent = 0) {
+fn expect_calm_report(hunt: Str, stdout: Str, abandon: Percent = 0, option: Str = "") {
   with_tool(() => {
-    expect run_command("- {calm} --abandon {abandon}", input: hunt) == CommandResult { stdout }
+    expect run_command("- {calm} --abandon {abandon} {option}", input: hunt)
+      == CommandResult { stdout }
   })
 }
 
@@ -428,4 +429,76 @@ test "someone who'll soon be told the answer is used first" with scenarios {
 
     """
   expect_calm_report(hunt, stdout)
+}
+
+test "a test has to end by the time that its solver is told, and is due then" with scenarios {
+  hunt = `
+    {
+      "days": 1,
+      "puzzles": [
+        {"name": "Knots", "told": [{"who": "Ana", "at": "18:40"}], "drafts": [{"minutes": 41}]},
+        {"name": "Maze", "told": [{"who": "Ana", "at": "18:40"}], "drafts": [{"minutes": 30}]}
+      ],
+      "volunteers": [
+        {"name": "Ana", "hours": [{"from": "18:00", "to": "20:00"}]}
+      ]
+    }
+    `
+  stdout = """
+    day 1 18:00  coordinator sends Maze v1 to Ana
+    day 1 18:01  Ana receives Maze v1
+    day 1 18:01  Ana accepts Maze v1, due day 1 18:40
+    day 1 18:21  Ana finishes Maze v1
+    day 1 18:22  coordinator marks Ana's test of Maze v1 as finished
+    day 1 18:40  Ana is told Knots
+    day 1 18:40  Ana is told Maze
+    Completed tests
+      Draft     Finished  Wanted  Tested by
+      Knots v1         0       1  nobody
+      Maze v1          1       1  Ana
+
+    Running out of fresh solvers
+      Puzzle  Fresh  Tests needed  Still fresh
+      Knots       0             1  nobody
+      Maze        0             0  nobody
+
+    1 test sent out: 1 finished, 0 handed back, 0 unanswered
+    292 messages sent: 0 lost, 0 duplicated
+
+    """
+  expect_calm_report(hunt, stdout, option: "--timeline")
+}
+
+test "the timeline has each entry that has an effect, after its minute's other lines"
+    with scenarios {
+  hunt = `
+    {
+      "days": 2,
+      "puzzles": [
+        {"name": "Meta", "drafts": [], "told": [
+          {"who": "Ana", "day": 2, "at": "24:00"}, {"who": "Bo", "at": "24:00"},
+          {"who": "BO", "at": "09:00"}, {"who": "ana ", "at": "09:00"}, {"who": "Bo", "at": "09:00"}
+        ]},
+        {"name": "Maze", "drafts": [{"minutes": 1}], "told": [
+          {"who": "Bo", "day": 2, "at": "23:59"}, {"who": "Bo", "at": "09:00"}, {"who": "Ana", "day": 3}
+        ]}
+      ],
+      "volunteers": [
+        {"name": "Ana", "hours": [{"from": "09:00", "to": "12:00"}]},
+        {"name": "Bo", "hours": []}
+      ]
+    }
+    `
+  with_tool(() => {
+    stdout = run_command("- {calm} --abandon 0 --timeline", input: hunt).stdout
+    expect stdout.lines().filter(line => line.contains("told") or line.contains("sends")) == [
+      "day 1 09:00  coordinator sends Maze v1 to Ana",
+      "day 1 09:00  Bo is told Meta",
+      "day 1 09:00  Ana is told Meta",
+      "day 1 09:00  Bo is told Meta",
+      "day 1 09:00  Bo is told Maze",
+      "day 2 00:00  Bo is told Meta",
+      "day 2 23:59  Bo is told Maze",
+    ]
+  })
 }

@@ -3,7 +3,7 @@ import random { Rng }
 import ./calendar { Minute }
 import ./coordinator { Coordinator, is_on_record }
 import ./device { Device }
-import ./hunt { DraftId, Hunt, VolunteerId, has_time }
+import ./hunt { DraftId, Hunt, PuzzleId, VolunteerId, has_time }
 import ./ledger { Ledger, Status, TestId, reveals }
 import ./network { Faults, Network, Percent }
 import ./protocol { Offer, Outcome, ToCoordinator, ToDevice }
@@ -24,6 +24,7 @@ pub type Event =
   | received(Offer)
   | started(Offer)
   | solved(Offer)
+  | told(PuzzleId)
   | went_silent
   | came_back
   | heard(ToCoordinator)       // The device's message reached the coordinator.
@@ -159,7 +160,14 @@ pub fn run(
     rng: random.stream(seed, 1),
   }
 
-  while simulation.now < hunt.end() { simulation.step(observe) }
+  tellings = hunt.tellings.group_by(telling => telling.at)
+  while simulation.now < hunt.end() {
+    now = simulation.now
+    simulation.step(observe)
+    told_now = tellings.get(now) else continue
+    for telling in told_now { observe(now, telling.volunteer, :told(telling.puzzle)) }
+  }
+
   simulation.conditions = Conditions {}
   while not simulation.is_settled() { simulation.step(observe) }
   simulation

@@ -64,7 +64,7 @@ fn History.check_event(edit self, hunt: Hunt, at: Minute, volunteer: VolunteerId
       expect @started.any(entry => entry.offer == offer)
       @solved.push(Entry { at, volunteer, offer })
     }
-    :went_silent | :came_back | :heard(_) | :recorded(_, _) => {}
+    :told(_) | :went_silent | :came_back | :heard(_) | :recorded(_, _) => {}
   }
 }
 

@@ -13,6 +13,7 @@ pub fn line(hunt: Hunt, now: Minute, volunteer: VolunteerId, event: Event) -> Te
     :started(offer) =>
       "{name} accepts {hunt.draft_name(offer.draft)}, due {calendar.describe(offer.due)}"
     :solved(offer) => "{name} finishes {hunt.draft_name(offer.draft)}"
+    :told(puzzle) => "{name} is told {hunt.puzzles[puzzle].name}"
     :went_silent => "{name} goes silent"
     :came_back => "{name} is back in touch"
     :heard(_) => return none
