@@ -145,7 +145,7 @@ fn Audit.check_offer(edit self, volunteer: VolunteerId, offer: Offer, now: Minut
     }
   }
 
-  @model.tests.push(Test { draft, volunteer, status: :under_way })
+  @model.tests.push(Test { draft, volunteer, sent_at: now, status: :under_way })
   @last_word.push(now)
   @checked_in_at[volunteer] = none
   @excused.clear()

@@ -57,10 +57,10 @@ pub spec fn is_told(hunt: Hunt, volunteer: Int, puzzle: Int, now: Int) -> Bool {
 
 // The entries that tell someone this puzzle's answer, and have an effect.
 pub fn Hunt.tellings_of(self, puzzle: PuzzleId) -> List<Telling> {
-  @tellings.filter(telling => telling.at < @end() and @gives_answer(telling.puzzle, puzzle))
+  @tellings.filter(telling => telling.at < @end() and @reveals(telling.puzzle, puzzle))
 }
 
-fn Hunt.gives_answer(self, source: PuzzleId, puzzle: PuzzleId) -> Bool {
+pub fn Hunt.reveals(self, source: PuzzleId, puzzle: PuzzleId) -> Bool {
   claim result == gives_answer(self, source, Int(puzzle))
 
   source == puzzle or @puzzles[source].gives_away.has(puzzle)

@@ -17,7 +17,7 @@ pub type Status =
   | handed_back
   | finished
 
-pub data Test { draft: DraftId, volunteer: VolunteerId, status: Status }
+pub data Test { draft: DraftId, volunteer: VolunteerId, sent_at: Minute, status: Status }
 
 pub type Ledger {
   pub readonly hunt: Hunt,
@@ -354,7 +354,7 @@ proof fn spoiling_counts_once(
 pub fn Ledger.open(edit self, draft: DraftId, volunteer: VolunteerId, now: Minute) -> TestId {
   proved require Int(volunteer) < @hunt.volunteers.size
   proved require @is_fresh(volunteer, @hunt.drafts[draft].puzzle, now)
-  claim @tests == old @tests + [Test { draft, volunteer, status: :under_way }]
+  claim @tests == old @tests + [Test { draft, volunteer, sent_at: now, status: :under_way }]
   claim Int(result) == (old @tests).size and @hunt == old @hunt
 
   spec before = @spoiled.items
@@ -366,7 +366,7 @@ pub fn Ledger.open(edit self, draft: DraftId, volunteer: VolunteerId, now: Minut
   }
 
   id = TestId(@tests.size)
-  @tests.push(Test { draft, volunteer, status: :under_way })
+  @tests.push(Test { draft, volunteer, sent_at: now, status: :under_way })
   @under_way[draft] += 1
   id
 }

@@ -18,6 +18,7 @@ claim never uses Ledger.open except [Coordinator.tick]
 data Options {
   hunt: cli.FileOrDash,     // the hunt, as JSON
   timeline: Bool,           // print each event before the report
+  spoilers: Bool,           // list who is spoiled for each puzzle, and why
   seed: Int = 1,            // the same seed gives the same run
   loss: Percent = 20,       // percent of messages that are lost
   duplicate: Percent = 10,  // percent of the rest that arrive twice
@@ -54,6 +55,6 @@ fn main() -> u8 {
   network = ended.network
   messages = network.sent.with_noun("message", "messages")
   traffic = "{messages} sent: {network.lost.with_commas()} lost, {network.duplicated.with_commas()} duplicated"
-  Console.print(report(ended.coordinator.ledger) + traffic)
+  Console.print(report(ended.coordinator.ledger, options.spoilers) + traffic)
   0
 }

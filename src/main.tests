@@ -502,3 +502,189 @@ test "the timeline has each entry that has an effect, after its minute's other l
     ]
   })
 }
+
+test "being told spoils a puzzle and those that it gives away, and no more" with scenarios {
+  hunt = `
+    {
+      "days": 1,
+      "puzzles": [
+        {"name": "Knots", "drafts": [{"minutes": 30}]},
+        {"name": "Maze", "gives_away": ["Knots"], "drafts": [{"at": "19:00", "minutes": 30}]},
+        {
+          "name": "Meta",
+          "gives_away": ["Maze"],
+          "told": [{"who": " ana"}],
+          "drafts": [{"at": "20:00", "minutes": 30}]
+        }
+      ],
+      "volunteers": [
+        {"name": "Ana", "hours": [{"from": "18:00", "to": "22:00"}]},
+        {"name": "Bo", "hours": [{"from": "19:00", "to": "22:00"}]}
+      ]
+    }
+    `
+  stdout = """
+    Completed tests
+      Draft     Finished  Wanted  Tested by
+      Knots v1         1       1  Ana
+      Maze v1          1       1  Bo
+      Meta v1          1       1  Bo
+
+    Running out of fresh solvers
+      Puzzle  Fresh  Tests needed  Still fresh
+      Knots       0             0  nobody
+      Maze        0             0  nobody
+      Meta        0             0  nobody
+
+    Who is spoiled
+      Puzzle  Volunteer  Since        Why
+      Knots   Ana        day 1 18:00  sent Knots v1
+      Knots   Bo         day 1 19:00  sent Maze v1
+      Maze    Ana        day 1 00:00  told Meta
+      Maze    Bo         day 1 19:00  sent Maze v1
+      Meta    Ana        day 1 00:00  told Meta
+      Meta    Bo         day 1 20:00  sent Meta v1
+
+    3 tests sent out: 3 finished, 0 handed back, 0 unanswered
+    589 messages sent: 0 lost, 0 duplicated
+
+    """
+  expect_calm_report(hunt, stdout, option: "--spoilers")
+}
+
+test "the list of who is spoiled gives each person's earliest cause" with scenarios {
+  hunt = `
+    {
+      "days": 1,
+      "puzzles": [
+        {
+          "name": "Maze",
+          "told": [{"who": "Ana", "at": "18:10"}, {"who": "Bo", "at": "21:00"}, {"who": "Bo", "at": "19:00"}],
+          "drafts": []
+        },
+        {"name": "Meta", "gives_away": ["Maze"], "drafts": [{"tests": 2, "minutes": 60}]}
+      ],
+      "volunteers": [
+        {"name": "Ana", "hours": [{"from": "18:00", "to": "20:00"}]},
+        {"name": "Bo", "hours": [{"from": "19:00", "to": "21:00"}]},
+        {"name": "Cy", "hours": [{"from": "09:00", "to": "09:30"}]}
+      ]
+    }
+    `
+  stdout = """
+    Completed tests
+      Draft    Finished  Wanted  Tested by
+      Meta v1         2       2  Ana, Bo
+
+    Running out of fresh solvers
+      Puzzle  Fresh  Tests needed  Still fresh
+      Maze        1             0  Cy
+      Meta        1             0  Cy
+
+    Who is spoiled
+      Puzzle  Volunteer  Since        Why
+      Maze    Ana        day 1 18:00  sent Meta v1
+      Maze    Bo         day 1 19:00  told Maze
+      Meta    Ana        day 1 18:00  sent Meta v1
+      Meta    Bo         day 1 19:00  sent Meta v1
+
+    2 tests sent out: 2 finished, 0 handed back, 0 unanswered
+    873 messages sent: 0 lost, 0 duplicated
+
+    """
+  expect_calm_report(hunt, stdout, option: "--spoilers")
+}
+
+test "someone who's to be told isn't saved for a draft after the last day" with scenarios {
+  hunt = `
+    {
+      "days": 2,
+      "puzzles": [
+        {
+          "name": "Maze",
+          "told": [{"who": "Bo", "at": "12:00"}],
+          "drafts": [{"day": 3, "minutes": 30}]
+        },
+        {
+          "name": "Meta",
+          "gives_away": ["Maze"],
+          "told": [{"who": "Cy", "day": 2}],
+          "drafts": [{"minutes": 30}]
+        },
+        {"name": "Rebus", "told": [{"who": "Ana", "day": 3}], "drafts": []}
+      ],
+      "volunteers": [
+        {"name": "Ana", "hours": [{"from": "18:00", "to": "20:00", "days": [1]}]},
+        {"name": "Bo", "hours": [{"from": "19:00", "to": "20:00", "days": [1]}]},
+        {"name": "Cy", "hours": [{"from": "09:00", "to": "09:10"}]}
+      ]
+    }
+    `
+  stdout = """
+    Completed tests
+      Draft    Finished  Wanted  Tested by
+      Maze v1         0       1  nobody
+      Meta v1         0       1  nobody
+
+    Running out of fresh solvers
+      Puzzle  Fresh  Tests needed  Still fresh
+      Maze        1             1  Ana
+      Meta        1             1  Ana
+
+    Who is spoiled
+      Puzzle  Volunteer  Since        Why
+      Maze    Bo         day 1 12:00  told Maze
+      Maze    Cy         day 2 00:00  told Meta
+      Meta    Bo         day 1 19:00  sent Meta v1
+      Meta    Cy         day 2 00:00  told Meta
+
+    1 test sent out: 0 finished, 1 handed back, 0 unanswered
+    1,732 messages sent: 0 lost, 0 duplicated
+
+    """
+  expect_calm_report(hunt, stdout, abandon: 100, option: "--spoilers")
+}
+
+test "entries that are dated after the last day, or at 24:00 on it, spoil nobody" with scenarios {
+  hunt = `
+    {
+      "days": 1,
+      "puzzles": [
+        {
+          "name": "Maze",
+          "told": [{"who": "Ana", "day": 2}, {"who": "Ana", "at": "24:00"}],
+          "drafts": [{"minutes": 30}]
+        }
+      ],
+      "volunteers": [
+        {"name": "Ana", "hours": [{"from": "18:00", "to": "18:20"}]}
+      ]
+    }
+    `
+  stdout = """
+    Completed tests
+      Draft    Finished  Wanted  Tested by
+      Maze v1         0       1  nobody
+
+    Running out of fresh solvers
+      Puzzle  Fresh  Tests needed  Still fresh
+      Maze        1             1  Ana (no hours)
+
+    Who is spoiled: none
+
+    0 tests sent out: 0 finished, 0 handed back, 0 unanswered
+    288 messages sent: 0 lost, 0 duplicated
+
+    """
+  expect_calm_report(hunt, stdout, option: "--spoilers")
+}
+
+test "asking who is spoiled changes nothing else in a run" with scenarios {
+  with_tool(() => {
+    command = "solo.json --timeline --seed {each(1..5)}"
+    (before, some(rest)) = run_command("{command} --spoilers").stdout.cut_text("Who is spoiled\n")
+      else panic("no section")
+    (_, some(after)) = rest.cut_text("\n\n") else panic("no blank line")
+    expect run_command(command).stdout == before + after
+  })
+}

@@ -1,10 +1,15 @@
 // What the coordinator tells the editors when the hunt's testing is over.
 import unicode { Align }
+import ./calendar
 import ./hunt { DraftId, PuzzleId, VolunteerId }
 import ./ledger { Ledger, Status }
+import ./spoilers { who_is_spoiled }
 
-pub fn report(ledger: Ledger) -> Text {
-  [completed_tests(ledger), running_out(ledger), totals(ledger)].join("\n")
+pub fn report(ledger: Ledger, with_spoilers: Bool = false) -> Text {
+  var sections: List<Text> = [completed_tests(ledger), running_out(ledger)]
+  if with_spoilers { sections.push(spoiled(ledger)) }
+  sections.push(totals(ledger))
+  sections.join("\n")
 }
 
 fn completed_tests(ledger: Ledger) -> Text {
@@ -22,7 +27,7 @@ fn completed_tests(ledger: Ledger) -> Text {
     ])
   }
 
-  section("Completed tests", rows)
+  section("Completed tests", rows, [Align.left, :right, :right])
 }
 
 fn running_out(ledger: Ledger) -> Text {
@@ -38,7 +43,7 @@ fn running_out(ledger: Ledger) -> Text {
     rows.push([puzzle.name, "{fresh.size}", "{needed}", listed(fresh)])
   }
 
-  section("Running out of fresh solvers", rows)
+  section("Running out of fresh solvers", rows, [Align.left, :right, :right])
 }
 
 // Whether nobody would be left after the tests that the puzzle still needs, and one more revision
@@ -59,6 +64,24 @@ fn counts_for(ledger: Ledger, volunteer: VolunteerId, puzzle: PuzzleId) -> Bool 
     or ledger.has_hours(volunteer, latest, now: 0)
 }
 
+fn spoiled(ledger: Ledger) -> Text {
+  hunt = ledger.hunt
+  var rows: List<List<Text>> = [["Puzzle", "Volunteer", "Since", "Why"]]
+  for id: PuzzleId, puzzle in hunt.puzzles {
+    for spoiling in who_is_spoiled(ledger, id) {
+      why = match spoiling.cause {
+        :told(source) => "told {hunt.puzzles[source].name}"
+        :sent(draft) => "sent {hunt.draft_name(draft)}"
+      }
+
+      name = hunt.volunteers[spoiling.volunteer].name
+      rows.push([puzzle.name, name, calendar.describe(spoiling.since), why])
+    }
+  }
+
+  section("Who is spoiled", rows, [])
+}
+
 fn totals(ledger: Ledger) -> Text {
   sent = ledger.tests.size.with_noun("test", "tests")
   finished = count(ledger, :finished)
@@ -75,9 +98,9 @@ fn listed(names: [Text]) -> Text {
   if names.is_empty() { "nobody" } else { names.join(", ") }
 }
 
-// The first row has the headings.
-fn section(title: Str, rows: [List<Text>]) -> Text {
+// The first row has the headings. Columns past the end of `alignments` are aligned left.
+fn section(title: Str, rows: [List<Text>], alignments: [Align]) -> Text {
   if rows.size == 1 { return "{title}: none\n" }
-  table = unicode.format_table(rows, [Align.left, :right, :right])
+  table = unicode.format_table(rows, alignments)
   "{title}\n" + table.lines().map(line => "  {line}\n").join("")
 }

@@ -9,6 +9,7 @@ import ./samples {
   ana, bo, daily, draft_of, is_within_hours, maze, meta, random_hunt, random_sparse_hunt, rebus,
   small_hunt, with_tellings,
 }
+import ./spoilers { Cause, Spoiling, who_is_spoiled }
 
 data Entry { at: Minute, volunteer: VolunteerId, offer: Offer }
 
@@ -68,6 +69,35 @@ fn History.check_event(edit self, hunt: Hunt, at: Minute, volunteer: VolunteerId
   }
 }
 
+// Each person's causes are gone through in the order that settles a tie, and only an earlier one
+// displaces another.
+fn History.first_causes(self, hunt: Hunt, puzzle: PuzzleId) -> List<Spoiling> {
+  var rows = List<Spoiling>()
+  for volunteer: VolunteerId, _ in hunt.volunteers {
+    var since = hunt.end(), cause: Cause? = none
+    for source: PuzzleId, known in hunt.puzzles {
+      if source != puzzle and not known.gives_away.has(puzzle) { continue }
+      for entry in hunt.tellings {
+        if entry.puzzle == source and entry.volunteer == volunteer and entry.at < since {
+          since = entry.at
+          cause = :told(source)
+        }
+      }
+    }
+
+    for entry in @first_sent {
+      if gives_answer(hunt, entry, volunteer, puzzle) and entry.at < since {
+        since = entry.at
+        cause = :sent(entry.offer.draft)
+      }
+    }
+
+    if cause is some(first) { rows.push(Spoiling { volunteer, since, cause: first }) }
+  }
+
+  rows
+}
+
 // Runs a hunt, checks the rules as it goes and at its end, and returns the coordinator's ledger.
 fn audited_run(hunt: Hunt, conditions: Conditions, seed: Int) -> Ledger {
   var history = History {}, events = List<(Minute, VolunteerId, Event)>()
@@ -89,6 +119,10 @@ fn audited_run(hunt: Hunt, conditions: Conditions, seed: Int) -> Ledger {
       .filter(volunteer => Model { hunt }.told_at(volunteer, puzzle) is none)
     expect ledger.fresh_solvers(puzzle, hunt.end()) == fresh
       and ledger.fresh_count(puzzle, hunt.end()) == fresh.size
+    spoiled = who_is_spoiled(ledger, puzzle)
+    expect spoiled == history.first_causes(hunt, puzzle)
+    expect spoiled.size + fresh.size == hunt.volunteers.size
+      and not spoiled.any(row => fresh.has(row.volunteer))
   }
 
   ledger
