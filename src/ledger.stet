@@ -289,11 +289,11 @@ pub fn Ledger.tests_needed(self, puzzle: PuzzleId, now: Minute) -> Int {
   claim (result > 0) == @needs_tests(Int(puzzle), now)
 
   var needed = 0
-  for id: DraftId, draft in @hunt.drafts {
-    if draft.puzzle != puzzle or @is_replaced(id, now) { continue }
+  for id in @drafts_of[puzzle] {
+    if @is_replaced(id, now) { continue }
 
     // A late result can take a draft past the tests that it wanted.
-    needed += max(draft.tests_wanted - @finished[id], 0)
+    needed += max(@hunt.drafts[id].tests_wanted - @finished[id], 0)
   }
 
   needed
