@@ -63,7 +63,7 @@ pub fn Hunt.tellings_of(self, puzzle: PuzzleId) -> List<Telling> {
 pub fn Hunt.reveals(self, source: PuzzleId, puzzle: PuzzleId) -> Bool {
   claim result == gives_answer(self, source, Int(puzzle))
 
-  source == puzzle or @puzzles[source].gives_away.has(puzzle)
+  @puzzles[source].gives_away.has(puzzle) or source == puzzle
 }
 
 pub spec fn draft_numbers(hunt: Hunt, puzzle: Int) -> [Int] {

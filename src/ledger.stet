@@ -3,7 +3,7 @@
 import ./calendar { Minute }
 import ./hunt {
   DraftId, Hunt, PuzzleId, VolunteerId, draft_numbers, ends_untold, gives_answer, has_hours,
-  is_replaced, is_told,
+  is_draft_of, is_replaced, is_told,
 }
 import ./told { Told }
 import ./window { Window, windows }
@@ -155,6 +155,12 @@ pub fn Ledger.fresh_count(self, puzzle: PuzzleId, now: Minute) -> Int {
 
   var count = @hunt.volunteers.size - @spoiled[puzzle].size
   for volunteer: VolunteerId, _ in @hunt.volunteers {
+    invariant count
+      == @hunt.volunteers.size
+        - @spoiled[puzzle].size
+        - count_outside(@spoiled[puzzle], Int(volunteer))
+        + @fresh_among(Int(volunteer), Int(puzzle), now)
+
     if @told[puzzle].knows(volunteer, now) and not @spoiled[puzzle].has(volunteer) { count -= 1 }
   }
 
@@ -288,8 +294,20 @@ pub spec fn Ledger.tests_in_hand(self, draft: Int) -> Int {
 pub fn Ledger.tests_needed(self, puzzle: PuzzleId, now: Minute) -> Int {
   claim (result > 0) == @needs_tests(Int(puzzle), now)
 
+  drafts = @drafts_of[puzzle]
+  prove every id in drafts { is_draft_of(@hunt, Int(id), Int(puzzle)) }
+  prove every number in 0..@hunt.drafts.size {
+    if is_draft_of(@hunt, number, Int(puzzle)) {
+      draft_numbers(@hunt, Int(puzzle)).has(number) and any id in drafts { Int(id) == number }
+    }
+  }
+
   var needed = 0
-  for id in @drafts_of[puzzle] {
+  for at, id in drafts {
+    invariant needed >= 0
+      and (needed > 0)
+        == any seen in drafts[..at] { @is_unfinished_draft_of(Int(seen), Int(puzzle), now) }
+
     if @is_replaced(id, now) { continue }
 
     // A late result can take a draft past the tests that it wanted.

@@ -3,7 +3,7 @@ import random { Rng }
 import ./calendar { Minute }
 import ./coordinator { Coordinator, is_on_record }
 import ./device { Device }
-import ./hunt { DraftId, Hunt, PuzzleId, VolunteerId, has_time }
+import ./hunt { DraftId, Hunt, PuzzleId, VolunteerId, ends_untold, has_time }
 import ./ledger { Ledger, Status, TestId, reveals }
 import ./network { Faults, Network, Percent }
 import ./protocol { Offer, Outcome, ToCoordinator, ToDevice }
@@ -38,6 +38,7 @@ type Solver {
   device: Device,
   solves_at: Minute? = none,  // none if the current test is abandoned
   silent_until: Minute? = none,
+  solved: ProofOnly<List<(Offer, Minute)>> = proof_only([]),  // each finished test, and when
 }
 
 pub type Simulation {
@@ -85,6 +86,32 @@ pub type Simulation {
     }
   }
 
+  // A test is due by the minute that its solver is told the answer, and isn't finished once it's
+  // overdue.
+  claim every volunteer, solver in @solvers.items {
+    if solver.device.current is some(offer) {
+      ends_untold(@coordinator.ledger.hunt, volunteer, Int(offer.draft), offer.due)
+        and (@now <= offer.due or solver.solves_at != @now)
+    }
+  }
+
+  claim every volunteer, solver in @solvers.items {
+    every ending in solver.device.endings {
+      if ending.outcome is :finished {
+        solver.solved_untold(@coordinator.ledger.hunt, volunteer, ending.id)
+      }
+    }
+  }
+
+// The test was finished no later than the minute at which its solver is told the answer.
+spec fn Solver.solved_untold(self, hunt: Hunt, volunteer: Int, id: TestId) -> Bool {
+  any (offer, at) in @solved {
+    offer.id == id
+      and @device.received.has(offer)
+      and ends_untold(hunt, volunteer, Int(offer.draft), at)
+  }
+}
+
 spec fn outcome_on_record(ledger: Ledger, id: TestId) -> Outcome? {
   sent = ledger.tests.get(Int(id)) else return none
   match sent.status {
@@ -99,6 +126,7 @@ spec fn is_genuine(packet: Packet, ledger: Ledger, solvers: [Solver], now: Minut
   match packet {
     :to_device(volunteer, :offer(offer)) => is_on_record(ledger, Int(volunteer), offer)
       and has_time(ledger.hunt, Int(volunteer), now, offer.due)
+      and ends_untold(ledger.hunt, Int(volunteer), Int(offer.draft), offer.due)
     :from_device(volunteer, :ended(id, outcome)) =>
       solvers.get(Int(volunteer)) is some(solver) and solver.device.has_ended(id, outcome)
     :to_device(_, :receipt(id)) => outcome_on_record(ledger, id) is not none
@@ -131,6 +159,17 @@ pub proof fn only_fresh_eyes_count(simulation: Simulation, id: TestId) {
         ending.id == id and ending.outcome is :finished and every offer in ending.seen {
           offer.id == id or not reveals(ledger.hunt, offer.draft, Int(draft.puzzle))
         }
+      }
+  }
+}
+
+// No test that counts was finished after its solver was told the answer.
+pub proof fn no_told_test_counts(simulation: Simulation, id: TestId) {
+  spec ledger = simulation.coordinator.ledger
+  claim if ledger.tests.get(Int(id)) is some(sent) and sent.status is :finished {
+    simulation.solvers.items.get(Int(sent.volunteer)) is some(solver)
+      and any (offer, at) in solver.solved {
+        offer.id == id and ends_untold(ledger.hunt, Int(sent.volunteer), Int(sent.draft), at)
       }
   }
 }
@@ -284,6 +323,7 @@ fn Simulation.run_device(edit self, volunteer: VolunteerId) {
   if solver.solves_at == @now and solver.device.current is some(offer) {
     @events.push((volunteer, :solved(offer)))
     solver.device.end_test(:finished)
+    solver.solved = proof_only(solver.solved + [(offer, @now)])
   }
 
   messages = solver.device.tick(@now)

@@ -9,10 +9,32 @@ pub data Spoiling { volunteer: VolunteerId, since: Minute, cause: Cause }
 
 // Each spoiled volunteer's earliest cause, in the panel's order.
 pub fn who_is_spoiled(ledger: Ledger, puzzle: PuzzleId) -> List<Spoiling> {
+  proved require Int(puzzle) < ledger.hunt.puzzles.size
+
+  // It has one row for each person who isn't fresh at the end, and no others.
+  claim every volunteer: VolunteerId {
+    (any row in result { row.volunteer == volunteer })
+      == (Int(volunteer) < ledger.hunt.volunteers.size
+        and not ledger.is_unspoiled(volunteer, Int(puzzle), Int(ledger.hunt.days) * 1440))
+  }
+
+  claim every later in 0..result.size {
+    every earlier in 0..later {
+      Int(result[earlier].volunteer) < Int(result[later].volunteer)
+    }
+  }
+
   hunt = ledger.hunt
   causes = all_causes(ledger, puzzle)
   var earliest = List<Spoiling>()
   for volunteer: VolunteerId, _ in hunt.volunteers {
+    invariant every row in earliest { Int(row.volunteer) < Int(volunteer) }
+    invariant every later in 0..earliest.size {
+      every earlier in 0..later {
+        Int(earliest[earlier].volunteer) < Int(earliest[later].volunteer)
+      }
+    }
+
     own = causes.filter(spoiling => spoiling.volunteer == volunteer)
     if own.min_by(spoiling => spoiling.rank(hunt)) is some(first) { earliest.push(first) }
   }
@@ -21,6 +43,12 @@ pub fn who_is_spoiled(ledger: Ledger, puzzle: PuzzleId) -> List<Spoiling> {
 }
 
 fn all_causes(ledger: Ledger, puzzle: PuzzleId) -> List<Spoiling> {
+  proved require Int(puzzle) < ledger.hunt.puzzles.size
+  claim every volunteer: VolunteerId {
+    (any row in result { row.volunteer == volunteer })
+      != ledger.is_unspoiled(volunteer, Int(puzzle), Int(ledger.hunt.days) * 1440)
+  }
+
   hunt = ledger.hunt
   told = hunt.tellings_of(puzzle).map(telling => {
     Spoiling { volunteer: telling.volunteer, since: telling.at, cause: :told(telling.puzzle) }

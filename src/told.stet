@@ -23,7 +23,7 @@ pub spec fn Told.matches(self, hunt: Hunt, puzzle: Int) -> Bool {
 }
 
 spec fn is_time_told(hunt: Hunt, volunteer: Int, puzzle: Int, time: Minute?) -> Bool {
-  every now: Int {
+  is_told(hunt, volunteer, puzzle, Int(hunt.days) * 1440) == (time is not none) and every now: Int {
     is_told(hunt, volunteer, puzzle, now) == (time is some(at) and at <= now)
   }
 }
