@@ -29,6 +29,16 @@ To watch a worse week, event by event:
 
     tmp/main hunts/harbor.json --timeline --seed 3 --loss 50 --silence 20 --abandon 40
 
+`--spoilers` adds a section before the totals, with a row for each puzzle and each person who isn't
+fresh for it at the end. A row gives the earliest cause, whatever became of a test that was sent.
+
+```text
+Who is spoiled
+  Puzzle  Volunteer  Since        Why
+  Maze    Ana        day 1 00:00  told Meta
+  Maze    Bo         day 1 19:00  sent Maze v1
+```
+
 `--help` lists the options. The exit code is 1 for a mistake in the hunt, and 2 for a bad option or
 a file that can't be read.
 
@@ -40,7 +50,8 @@ A hunt is a JSON file, or `-` for standard input.
   "days": 3,
   "puzzles": [
     {"name": "Maze", "drafts": [{"minutes": 45, "tests": 2}, {"day": 2, "at": "12:00", "minutes": 45}]},
-    {"name": "Meta", "gives_away": ["Maze"], "drafts": [{"minutes": 90}]}
+    {"name": "Meta", "gives_away": ["Maze"], "drafts": [{"minutes": 90}],
+     "told": [{"who": "Bo", "day": 3, "at": "12:00"}]}
   ],
   "volunteers": [
     {"name": "Ana", "hours": [{"from": "18:00", "to": "22:00"}]},
@@ -52,13 +63,18 @@ A hunt is a JSON file, or `-` for standard input.
 A draft is ready on `day` (1) at `at` (00:00), takes `minutes` and wants `tests` (1) finished tests.
 Hours repeat daily unless they list `days`, and run past midnight if `to` isn't after `from`.
 
+`told` is for authors, editors and fact-checkers who are on the panel. From `day` (1) at `at`
+(00:00), the volunteer is *told the answer* of that puzzle and of those that it gives away, and isn't
+fresh for them. Until then they're fresh, and can take a test that would end by that minute.
+
 A draft is *replaced* from the minute that a later draft of its puzzle is ready, even if both become
 ready together. It then needs no more tests and goes to nobody new, but a test that's already out
 carries on and counts. The report marks it `(replaced)` if it got fewer tests than it wanted.
 
 Someone *has hours for* a draft if they could still start it, once it's ready and before it's
-replaced, and fit its minutes in their hours and the hunt. A draft that's dated after the last day
-replaces nothing, and everyone has hours for it.
+replaced, and fit its minutes in their hours and the hunt, ending by the minute that they're told its
+answer. A draft that's dated after the last day replaces nothing, and everyone has hours for it
+except those who are to be told its answer.
 
 ## How it works
 Devices (src/device.stet) check in every five minutes, and repeat a result until they get a receipt.
@@ -79,7 +95,7 @@ To save unspoiled people, it offers puzzles before those that give them away, an
   hours for it in the coming week. It stops waiting for last fresh solvers once one is there and has
   been passed over.
 - Otherwise it picks whoever loses the least freshness that's in demand, and then whoever has seen
-  most already.
+  most already. A puzzle whose answer they're to be told costs them nothing.
 
 A puzzle is reported as running out if nobody would be left after the tests that it still needs and
 one more revision like its latest. While its latest draft needs tests, fresh solvers who never had
@@ -98,20 +114,21 @@ coordinator's ledger.
 For the nodes together, whatever the network loses, repeats or delays (src/simulation.stet):
 - Nobody counts as fresh for a puzzle once it, or one that gives it away, has reached their device.
 - A test that counts was finished on its volunteer's device, before any other offer that reveals
-  its answer had arrived there.
+  its answer had arrived there, and no later than the minute that they were told the answer.
 - When a run ends, every test that was finished on a device is in the ledger as finished.
 - Nobody spends a minute on a test outside their hours or after the last day, however late its offer
   arrives.
 
 For the coordinator, whatever messages it gets, in any order (src/coordinator.stet):
 - Every offer is in its ledger. A volunteer counts as fresh for a puzzle exactly if the ledger has
-  no test of it, or of one that gives it away, for them.
+  no test of it, or of one that gives it away, for them, and they haven't yet been told its answer.
 - A draft's count is the number of its finished tests, and no later message undoes or repeats one.
 - A test is only given out if its draft is ready and not replaced, and wants more than are finished
   or under way.
 - A test only goes to someone who's fresh for it and available. Available means that it fits in
-  their hours now, that they have no test under way, and that a check-in arrived in the last 15
-  minutes, and since they last had one under way. No offer is sent outside those hours.
+  their hours now and would end by the minute that they're told its answer, that they have no test
+  under way, and that a check-in arrived in the last 15 minutes, and since they last had one under
+  way. No offer is sent outside those hours or from that minute on, and none is due after it.
 - A test uses up the last fresh solver of a draft that still needs tests only if nobody else who's
   fresh for the test has time for it at that minute. It uses up any puzzle's last fresh solver only
   if each such person is one too. Being busy or out of touch makes no difference.
@@ -133,6 +150,9 @@ For one choice among the candidates that it's given (src/choice.stet):
 A device (src/device.stet) works only on the newest offer that it has seen, starts none twice, hands
 a test back when it's due, and keeps each outcome until its receipt comes.
 
+The list behind `--spoilers` (src/spoilers.stet) has exactly those who aren't fresh for a puzzle at
+the end, once each and in the panel's order.
+
 ## What's only tested
 - **That work gets done.** The proofs stop at entering a test in the ledger. That its offer is sent,
   that devices check in and repeat their results, and that a run ends are only tested.
@@ -140,10 +160,13 @@ a test back when it's due, and keeps each outcome until its receipt comes.
 - **Who is chosen among equals.** The price of a volunteer's freshness, and the tie after it, are
   compared with a plain model (src/model.tests) on generated hunts of up to 12 days.
 - **Whole hunts** of up to three days, with generated hours and faults, are checked against a record
-  of what really happened. An audit (src/audit.tests) goes over each offer and each wait, by the
-  messages that reached the coordinator.
+  of what really happened, with and without `told` entries. So are the time and the cause that
+  `--spoilers` gives. An audit (src/audit.tests) goes over each offer and each wait, by the messages
+  that reached the coordinator.
+- **That a test isn't due too soon,** as when its solver is told some other answer, is tested by
+  examples.
 - **The order in which drafts are offered** is checked on generated spoiler links.
 - **Reading the file, the report and the timeline** are tested by examples, and the puzzles that are
   running out are compared with the plain model. Scripts run the built program on 900 drafts, 300
-  volunteers and 60 days, which takes a few seconds, even if hours are listed day by day or one
-  volunteer is reserved for every puzzle.
+  volunteers and 60 days, which takes a few seconds, even if hours are listed day by day, one
+  volunteer is reserved for every puzzle, or each puzzle has three `told` entries.
