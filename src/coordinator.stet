@@ -213,18 +213,7 @@ pub fn Coordinator.tick(edit self, now: Minute) -> List<(VolunteerId, Offer)> {
   claim @ledger.finished.items == old @ledger.finished.items and @ledger.hunt == old @ledger.hunt
   claim every at, sent in @ledger.tests { at < old @ledger.tests.size or sent.status is :under_way }
 
-  for number in 0..@contacts.items.size {
-    invariant every at, was in old @ledger.tests {
-      @ledger.tests[at]
-        == if Int(was.volunteer) < number {
-          after_silence(was, old @contacts.items, now)
-        } else {
-          was
-        }
-    }
-
-    @notice_silence(VolunteerId(number), now)
-  }
+  for number in 0..@contacts.items.size { @notice_silence(VolunteerId(number), now) }
 
   if not @roster.covers(now) { @roster = Roster(@ledger.hunt, now) }
   @assign_tests(now)
@@ -254,8 +243,6 @@ fn Coordinator.assign_tests(edit self, now: Minute) {
   claim @has_only_made_offers(old @contacts.items, now)
 
   loop {
-    invariant @has_only_made_offers(old @contacts.items, now)
-
     if not @offer_each_draft(now) { return }
 
     // A draft's first test can free people who were reserved, for a draft that came before it.
@@ -272,8 +259,6 @@ fn Coordinator.offer_each_draft(edit self, now: Minute) -> Bool {
 
   var has_offered = false
   for at, draft in copy @draft_order {
-    invariant has_offered or every earlier in @draft_order[..at] { @is_served(earlier, now) }
-
     // Most drafts want nobody. Skipping the next loop's setup for them halves a large hunt's time.
     if not @wants_solver(draft, now) { continue }
     while @wants_solver(draft, now) {

@@ -295,7 +295,6 @@ pub fn Ledger.tests_needed(self, puzzle: PuzzleId, now: Minute) -> Int {
   claim (result > 0) == @needs_tests(Int(puzzle), now)
 
   drafts = @drafts_of[puzzle]
-  prove every id in drafts { is_draft_of(@hunt, Int(id), Int(puzzle)) }
   prove every number in 0..@hunt.drafts.size {
     if is_draft_of(@hunt, number, Int(puzzle)) {
       draft_numbers(@hunt, Int(puzzle)).has(number) and any id in drafts { Int(id) == number }

@@ -29,11 +29,6 @@ pub fn who_is_spoiled(ledger: Ledger, puzzle: PuzzleId) -> List<Spoiling> {
   var earliest = List<Spoiling>()
   for volunteer: VolunteerId, _ in hunt.volunteers {
     invariant every row in earliest { Int(row.volunteer) < Int(volunteer) }
-    invariant every later in 0..earliest.size {
-      every earlier in 0..later {
-        Int(earliest[earlier].volunteer) < Int(earliest[later].volunteer)
-      }
-    }
 
     own = causes.filter(spoiling => spoiling.volunteer == volunteer)
     if own.min_by(spoiling => spoiling.rank(hunt)) is some(first) { earliest.push(first) }
