@@ -323,6 +323,14 @@ fn can_wait(ledger: Ledger, id: DraftId, available: [VolunteerId], now: Minute) 
   hunt = ledger.hunt
   draft = hunt.drafts[id]
   until = min(now + lookahead, hunt.end())
+
+  // Whoever has hours for the draft now had them from the start, and so is on its shortlist.
+  prove every other: VolunteerId {
+    if could_stand_in(ledger, id, other, now) {
+      has_hours(hunt, Int(other), Int(id), 0) and ledger.windows[id].solvers.has(other)
+    }
+  }
+
   ledger.windows[id].solvers.any(other => {
     ledger.is_fresh_with_hours(other, id, now)
       and not is_reserved(ledger, id, other, now)

@@ -235,6 +235,11 @@ fn Simulation.step(edit self, observe: fn(Minute, VolunteerId, Event)) {
     @run_device(VolunteerId(number))
   }
 
+  // Each device has handed back a test that's due, so none can be finished late next minute.
+  prove every solver in @solvers.items {
+    if solver.device.current is some(offer) { @now < offer.due }
+  }
+
   spec before = @coordinator.ledger
   offers = @coordinator.tick(@now)
 
