@@ -64,16 +64,16 @@ A draft is ready on `day` (1) at `at` (00:00), takes `minutes` and wants `tests`
 Hours repeat daily unless they list `days`, and run past midnight if `to` isn't after `from`.
 
 `told` is for authors, editors and fact-checkers who are on the panel. From `day` (1) at `at`
-(00:00), the volunteer is *told the answer* of that puzzle and of those that it gives away, and isn't
-fresh for them. Until then they're fresh, and can take a test that would end by that minute.
+(00:00), the volunteer is *told the answer* of that puzzle and of those that it gives away, and
+isn't fresh for them. Until then they're fresh, and can take a test that would end by that minute.
 
 A draft is *replaced* from the minute that a later draft of its puzzle is ready, even if both become
 ready together. It then needs no more tests and goes to nobody new, but a test that's already out
 carries on and counts. The report marks it `(replaced)` if it got fewer tests than it wanted.
 
 Someone *has hours for* a draft if they could still start it, once it's ready and before it's
-replaced, and fit its minutes in their hours and the hunt, ending by the minute that they're told its
-answer. A draft that's dated after the last day replaces nothing, and everyone has hours for it
+replaced, and fit its minutes in their hours and the hunt, ending by the minute that they're told
+its answer. A draft that's dated after the last day replaces nothing, and everyone has hours for it
 except those who are to be told its answer.
 
 ## How it works
