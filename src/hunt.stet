@@ -25,6 +25,7 @@ pub data Draft {
   ready_at: Minute,
   minutes: Positive,  // how long a solver is given
   tests_wanted: Positive,
+  preferred: List<VolunteerId> = [],  // the testers that its editors would like, best first
 }
 
 pub data Volunteer { name: Text, hours: List<Shift> }

@@ -27,12 +27,14 @@ data DraftEntry {
   at: ClockTime = ClockTime { minutes: 0 },
   minutes: Positive,
   tests: Positive = 1,
+  prefer: List<Name> = [],
 }
 
 pub type Mistake =
   | repeated_name(Text)
   | unknown_puzzle(spoiler: Text, target: Text)
   | unknown_volunteer(puzzle: Text, who: Text)
+  | unknown_preferred(puzzle: Text, revision: Int, who: Text)
   | draft_out_of_order(puzzle: Text, revision: Int)
 
 Mistake is Shown {
@@ -42,6 +44,8 @@ Mistake is Shown {
       :unknown_puzzle(spoiler, target) =>
         "\"{spoiler}\" gives away \"{target}\", which isn't a puzzle"
       :unknown_volunteer(puzzle, who) => "\"{puzzle}\" is told to \"{who}\", who isn't on the panel"
+      :unknown_preferred(puzzle, revision, who) =>
+        "draft {revision} of \"{puzzle}\" prefers \"{who}\", who isn't on the panel"
       :draft_out_of_order(puzzle, revision) =>
         "draft {revision} of \"{puzzle}\" is ready before the one that it revises"
     }
@@ -55,7 +59,7 @@ pub fn parse(bytes: [u8]) -> Hunt {
 
   var drafts = List<Draft>(), tellings = List<Telling>()
   for number, puzzle in entry.puzzles {
-    drafts.append(puzzle.to_drafts(PuzzleId(number)))
+    drafts.append(puzzle.to_drafts(PuzzleId(number), volunteer_numbers))
     tellings.append(puzzle.to_tellings(PuzzleId(number), volunteer_numbers))
   }
 
@@ -95,7 +99,7 @@ fn PuzzleEntry.to_puzzle(self, numbers: Map<Text, Int>) -> Puzzle {
   Puzzle { name: @name, gives_away }
 }
 
-fn PuzzleEntry.to_drafts(self, puzzle: PuzzleId) -> List<Draft> {
+fn PuzzleEntry.to_drafts(self, puzzle: PuzzleId, panel: Map<Text, Int>) -> List<Draft> {
   var drafts = List<Draft>()
   for entry in @drafts {
     revision = drafts.size + 1
@@ -104,12 +108,20 @@ fn PuzzleEntry.to_drafts(self, puzzle: PuzzleId) -> List<Draft> {
       fail Mistake.draft_out_of_order(@name, revision)
     }
 
+    var preferred = List<VolunteerId>()
+    for who in entry.prefer {
+      key = unicode.name_key(who)
+      number = panel.get(key) else fail Mistake.unknown_preferred(@name, revision, who)
+      preferred.push_unique(VolunteerId(number))
+    }
+
     drafts.push(Draft {
       puzzle,
       revision,
       ready_at,
       minutes: entry.minutes,
       tests_wanted: entry.tests,
+      preferred,
     })
   }
 

@@ -64,6 +64,27 @@ test told_complaint {
   `{"who": "Bo", "at": "24:01"}` => `"puzzles[0].told[0].at": must be a time from 00:00 to 24:00`
 }
 
+fn with_preferred(names: Str) -> Text {
+  sample.replace(`"tests": 2`, `"tests": 2, "prefer": ` + names)
+}
+
+test "a preferred name counts at its first place, and for its own draft alone" {
+  drafts = parse(with_preferred(`["BO ", "Ana", "Bo"]`)).drafts
+  expect drafts[1].preferred == [bo, ana]
+  expect drafts[0].preferred.is_empty() and drafts[2].preferred.is_empty()
+}
+
+test "an empty list of preferred testers is the same as none" {
+  expect parse(with_preferred("[]")) == parse(sample)
+}
+
+fn prefer_complaint(names: Str) -> Text { complaint(`"day": 3`, `"day": 3, "prefer": ` + names) }
+
+test prefer_complaint {
+  `["Ana", "Zed"]` => `draft 2 of "Maze" prefers "Zed", who isn't on the panel`
+  `[" "]`          => `"puzzles[1].drafts[1].prefer[0]": can't be blank or hold control characters`
+}
+
 test complaint {
   `"Bo"`, `"ANA "`           => `"ANA " is listed twice`
   `"Meta"`, `"maze"`         => `"Maze" is listed twice`

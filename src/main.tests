@@ -688,3 +688,23 @@ test "asking who is spoiled changes nothing else in a run" with scenarios {
     expect run_command(command).stdout == before + after
   })
 }
+
+test "preferring someone who isn't on the panel is a mistake, even after the last day"
+    with scenarios {
+  hunt = `
+    {
+      "days": 1,
+      "puzzles": [
+        {"name": "Maze", "drafts": [{"minutes": 30}, {"day": 5, "minutes": 30, "prefer": ["Ana", "Zed"]}]}
+      ],
+      "volunteers": [
+        {"name": "Ana", "hours": [{"from": "18:00", "to": "22:00"}]},
+        {"name": "Bo", "hours": [{"from": "18:00", "to": "22:00"}]}
+      ]
+    }
+    `
+  stderr = "fresh-eyes: draft 2 of \"Maze\" prefers \"Zed\", who isn't on the panel\n"
+  with_tool(() => {
+    expect run_command("-", input: hunt) == CommandResult { exit_code: 1, stderr }
+  })
+}
