@@ -76,14 +76,15 @@ pub fn choose(
     return none
   }
 
-  available
-    .filter(volunteer => scarcity(ledger, draft, volunteer, now) == least)
-    .min_by(
-      volunteer => (
-        price(ledger, draft, volunteer, now),
-        fresh_puzzle_count(ledger, volunteer, now),
-      )
-    )
+  // The draft's list comes before price, but can't have anyone who's harder to replace than these.
+  usable = available.filter(volunteer => scarcity(ledger, draft, volunteer, now) == least)
+  for volunteer in ledger.hunt.drafts[draft].preferred {
+    if usable.has(volunteer) { return volunteer }
+  }
+
+  usable.min_by(
+    volunteer => (price(ledger, draft, volunteer, now), fresh_puzzle_count(ledger, volunteer, now))
+  )
 }
 
 // The test would use up the last fresh solver of some puzzle.

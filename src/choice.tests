@@ -5,7 +5,7 @@ import ./ledger { Status }
 import ./model { Model }
 import ./samples {
   ana, bo, cy, daily, di, draft_of, maze, maze_v1, meta, meta_v1, random_hunt, random_sparse_hunt,
-  rebus, rebus_v1, small_hunt, with_tellings,
+  rebus, rebus_v1, small_hunt, with_preferences, with_tellings,
 }
 
 fn Ledger.waste(edit self, draft: DraftId, volunteer: VolunteerId) {
@@ -286,6 +286,63 @@ test "of two last fresh solvers, the one who isn't reserved as well is used" {
   expect choose(ledger, meta_v1, [ana, bo], 0) == bo
 }
 
+test "the first preferred person who's available is chosen, though another has seen more or loses less" {
+  var hunt = small_hunt(4)
+  hunt.drafts[meta_v1].preferred = [di, cy, bo]
+  var ledger = Ledger(hunt)
+  ledger.finish(each(maze_v1, rebus_v1), bo)
+  expect choose(ledger, meta_v1, [ana, bo, cy], 0) == cy
+}
+
+test "if nobody preferred is available, the choice is the usual one" {
+  var hunt = small_hunt(4)
+  hunt.drafts[meta_v1].preferred = [di]
+  var ledger = Ledger(hunt)
+  ledger.finish(maze_v1, cy)
+  expect choose(ledger, meta_v1, [ana, bo, cy], 0) == cy
+}
+
+test "a last fresh solver is saved, even if the draft prefers them" {
+  var hunt = small_hunt(3)
+  hunt.drafts[maze_v1].tests_wanted = each(2, 3)
+  hunt.drafts[meta_v1].preferred = [ana, cy]
+  var ledger = Ledger(hunt)
+  for volunteer in [bo, cy] { ledger.finish(maze_v1, volunteer) }
+  expect choose(ledger, meta_v1, [ana, bo, cy], 0) == cy
+  expect choose(ledger, meta_v1, [ana, bo], 0) == bo
+  expect choose(ledger, meta_v1, [ana], 0) is none
+}
+
+test "the only solver with hours for a revision is saved, even if the draft prefers them" {
+  var hunt = small_hunt(3)
+  hunt.drafts = [draft_of(maze, tests_wanted: 3), draft_of(maze, 2, ready_at: 1440)]
+  hunt.drafts[maze_v1].preferred = [ana, cy]
+  for other in [bo, cy] { hunt.volunteers[other].hours[0].days = [1] }
+  var ledger = Ledger(hunt)
+  expect choose(ledger, maze_v1, [ana, bo, cy], 0) == cy
+  ledger.finish(maze_v1, cy)
+  expect choose(ledger, maze_v1, [ana, bo], 0) == bo
+  ledger.finish(maze_v1, bo)
+  expect choose(ledger, maze_v1, [ana], 0) is none
+}
+
+test "when a reserved solver has to be used, it's the one that the draft prefers" {
+  var hunt = hunt_with_knots(3)
+  hunt.drafts[meta_v1].preferred = [bo, cy]
+  expect choose(with_everyone_saved(hunt), meta_v1, [ana, bo, cy], 0) == cy
+}
+
+test "a list settles a tie between last fresh solvers only if their puzzles have had their tests" {
+  var hunt = small_hunt(2)
+  hunt.puzzles[meta].gives_away = [maze, rebus]
+  hunt.drafts[meta_v1].preferred = [bo]
+  var ledger = Ledger(hunt)
+  tests = [ledger.open(maze_v1, bo, 0), ledger.open(rebus_v1, ana, 0)]
+  expect choose(ledger, meta_v1, [ana, bo], 0) is none
+  for id in tests { ledger.update(id, :finished) }
+  expect choose(ledger, meta_v1, [ana, bo], 0) == bo
+}
+
 // Few hunts offer a close choice, so each run goes through several, a test at a time.
 test "the choice agrees with a plain model, as a panel is used up" (seed: u32) {
   set_time_limit(120s)
@@ -316,6 +373,20 @@ test "the choice agrees with a plain model, when people are told answers" (seed:
       random_sparse_hunt(edit rng),
     ] {
       var ledger = Ledger(with_tellings(hunt, edit rng))
+      for _ in 0..ledger.hunt.drafts.size * 3 { compare_and_send(edit ledger, edit rng) }
+    }
+  }
+}
+
+test "the choice agrees with a plain model, when drafts prefer testers" (seed: u32) {
+  set_time_limit(120s)
+  var rng = random.new(seed)
+  for _ in 0..5 {
+    for hunt in [
+      as_read_from_file(random_hunt(edit rng, max_days: 12)),
+      with_tellings(random_sparse_hunt(edit rng), edit rng),
+    ] {
+      var ledger = Ledger(with_preferences(hunt, edit rng))
       for _ in 0..ledger.hunt.drafts.size * 3 { compare_and_send(edit ledger, edit rng) }
     }
   }

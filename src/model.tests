@@ -88,6 +88,12 @@ pub fn Model.is_reserved(self, draft: DraftId, volunteer: VolunteerId, now: Minu
   })
 }
 
+// Those whom the draft doesn't name share the place after its last.
+fn Model.place_on_list(self, draft: DraftId, volunteer: VolunteerId) -> Int {
+  preferred = @hunt.drafts[draft].preferred
+  preferred.find(volunteer) else preferred.size
+}
+
 // In 840ths, which is exact for a panel of up to eight.
 fn Model.price(self, draft: DraftId, volunteer: VolunteerId, now: Minute) -> Int {
   @losses(draft, volunteer, now)
@@ -135,6 +141,7 @@ pub fn Model.choose(self, draft: DraftId, available: [VolunteerId], now: Minute)
       @is_last_needed(draft, volunteer, now),
       @is_last(draft, volunteer, now),
       @is_reserved(draft, volunteer, now),
+      @place_on_list(draft, volunteer),
       @price(draft, volunteer, now),
       @fresh_puzzles(volunteer, now).size,
     )

@@ -114,6 +114,17 @@ pub fn with_tellings(take hunt: Hunt, edit rng: Rng) -> Hunt {
   hunt
 }
 
+// A draft's list may be empty, or name someone twice.
+pub fn with_preferences(take hunt: Hunt, edit rng: Rng) -> Hunt {
+  panel_size = hunt.volunteers.size
+  if panel_size == 0 { return hunt }
+  for edit draft in hunt.drafts {
+    draft.preferred = List.filled_by(rng.below(5), _ => VolunteerId(rng.below(panel_size)))
+  }
+
+  hunt
+}
+
 // Its days, if it lists any, may be out of order or repeated.
 fn random_shift(edit rng: Rng, last_day: Int) -> Shift {
   shift = daily(rng.below(25) * 60, rng.below(25) * 60)
