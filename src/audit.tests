@@ -127,7 +127,13 @@ fn Audit.check_offer(edit self, volunteer: VolunteerId, offer: Offer, now: Minut
   candidates = @candidates(draft, now)
   expect offer.id == TestId(@model.tests.size) and @wants_solver(draft, now)
   expect candidates.has(volunteer) and not @is_busy(volunteer)
-  expect @model.choose(draft, candidates, now) is not none
+  expected = @model.choose(draft, candidates, now)
+  expect expected is not none
+
+  // Generated spoiler links can repeat, which upsets prices, but no price decides for a list.
+  if @model.hunt.drafts[draft].preferred.any(named => named == volunteer or named == expected) {
+    expect expected == volunteer
+  }
 
   // A last fresh solver is used only when there's nobody else.
   if @model.is_last_needed(draft, volunteer, now) { expect candidates == [volunteer] }

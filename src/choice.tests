@@ -392,6 +392,25 @@ test "the choice agrees with a plain model, when drafts prefer testers" (seed: u
   }
 }
 
+test "a test waits with a list exactly if it would wait without one" (seed: u32) {
+  set_time_limit(120s)
+  var rng = random.new(seed)
+  for hunt in [random_hunt(edit rng, max_days: 3), random_sparse_hunt(edit rng)] {
+    var plain = Ledger(hunt), listed = Ledger(with_preferences(hunt, edit rng))
+    for _ in 0..hunt.drafts.size * 3 {
+      draft = DraftId(rng.below(hunt.drafts.size))
+      now = rng.below(hunt.end())
+      available = plain.fresh_solvers(hunt.drafts[draft].puzzle, now).filter(_ => rng.below(3) > 0)
+      chosen = choose(listed, draft, available, now)
+      expect (chosen is none) == (choose(plain, draft, available, now) is none)
+
+      volunteer = chosen else continue
+      plain.finish(draft, volunteer)
+      listed.finish(draft, volunteer)
+    }
+  }
+}
+
 // Reading a hunt drops the links that repeat or lead back to their own puzzle, and prices rely on
 // it.
 fn as_read_from_file(take hunt: Hunt) -> Hunt {

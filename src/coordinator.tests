@@ -1,5 +1,5 @@
 import ./hunt { Draft, PuzzleId, Telling }
-import ./samples { ana, bo, cy, daily, di, draft_of, maze, maze_v1, meta, small_hunt }
+import ./samples { ana, bo, cy, daily, di, draft_of, maze, maze_v1, meta, rebus, small_hunt }
 
 // Ana and Bo, with just Maze to test.
 fn maze_hunt() -> Hunt { Hunt { ..small_hunt(2), drafts: [draft_of(maze)] } }
@@ -176,4 +176,48 @@ test "a volunteer gets a puzzle before the one that gives it away" {
   var coordinator = Coordinator(Hunt { ..small_hunt(1), drafts: [draft_of(meta), draft_of(maze)] })
   coordinator.hear(ana, :free, 0)
   expect coordinator.tick(0).map(sent => sent.1.draft) == [DraftId(1)]
+}
+
+fn maze_prefers(preferred: [VolunteerId]) -> Hunt {
+  Hunt { ..small_hunt(4), drafts: [Draft { ..draft_of(maze), preferred }] }
+}
+
+fn Coordinator.solvers_offered(edit self, free: [VolunteerId], now: Minute) -> List<VolunteerId> {
+  for volunteer in free { @hear(volunteer, :free, now) }
+  @tick(now).map(sent => sent.0)
+}
+
+test "a test doesn't wait for a preferred tester who's out of touch" {
+  var coordinator = Coordinator(maze_prefers([bo]))
+  coordinator.hear(bo, :free, 0)
+  (now, solver) = each((14, bo), (15, ana))
+  expect coordinator.solvers_offered([ana], now) == [solver]
+}
+
+test "a test doesn't wait for a preferred tester who's busy" {
+  var hunt = maze_prefers([bo])
+  hunt.drafts[maze_v1].ready_at = 1
+  hunt.drafts.push(draft_of(rebus))
+  var coordinator = Coordinator(hunt)
+  expect coordinator.solvers_offered([bo], 0) == [bo]
+  expect coordinator.solvers_offered([ana, bo], 1) == [ana]
+}
+
+test "a preferred tester needs time for the test, before their hours end or they're told, and no more" {
+  var hunt = maze_prefers([bo])
+  if each(true, false) {
+    hunt.volunteers[bo].hours = [daily(0, 60)]
+  } else {
+    hunt.tellings = [Telling { puzzle: meta, volunteer: bo, at: 60 }]
+  }
+
+  var coordinator = Coordinator(hunt)
+  (now, solver) = each((0, bo), (1, ana))
+  expect coordinator.solvers_offered([ana, bo], now) == [solver]
+}
+
+test "a test that lapses goes to the next person on its draft's list" {
+  var coordinator = Coordinator(maze_prefers([di, cy]))
+  expect coordinator.solvers_offered([ana, bo, cy, di], 0) == [di]
+  expect coordinator.solvers_offered([ana, bo, cy, di], 30) == [cy]
 }

@@ -7,7 +7,7 @@ import ./ledger { Ledger, Status }
 import ./model { Model }
 import ./samples {
   ana, bo, daily, draft_of, is_within_hours, maze, meta, random_hunt, random_sparse_hunt, rebus,
-  small_hunt, with_tellings,
+  small_hunt, with_preferences, with_tellings,
 }
 import ./spoilers { Cause, Spoiling, who_is_spoiled }
 
@@ -174,6 +174,18 @@ test "the rules hold when people are told answers, under any conditions" (seed: 
   for hunt in [always_there, random_hunt(edit rng, max_days: 2), random_sparse_hunt(edit rng)] {
     conditions = if rng.below(3) == 0 { Conditions {} } else { random_conditions(edit rng) }
     _ = audited_run(with_tellings(hunt, edit rng), conditions, seed)
+  }
+}
+
+test "the rules hold when drafts prefer testers, under any conditions" (seed: u32) {
+  set_time_limit(120s)
+  var rng = random.new(seed)
+  volunteers = small_hunt(rng.between(2, 4)).volunteers
+  always_there = Hunt { ..random_hunt(edit rng, max_days: 1), volunteers }
+  sparse = with_tellings(random_sparse_hunt(edit rng), edit rng)
+  for hunt in [always_there, random_hunt(edit rng, max_days: 2), sparse] {
+    conditions = if rng.below(3) == 0 { Conditions {} } else { random_conditions(edit rng) }
+    _ = audited_run(with_preferences(hunt, edit rng), conditions, seed)
   }
 }
 
