@@ -906,3 +906,29 @@ test "a test that's handed back goes to the next person on the list" with scenar
     """
   expect_calm_report(hunt, stdout, abandon: 100, option: "--spoilers")
 }
+
+const harbor_hunt: [u8] = embed "../hunts/harbor.json"
+
+// This is what the program printed before drafts could have a list.
+test "a hunt that prefers nobody runs as before, in a rough week" with scenarios {
+  stdout = """
+    Completed tests
+      Draft           Finished  Wanted  Tested by
+      Lighthouse v1          2       2  Bo, Ivo
+      Lighthouse v2          2       2  Eli, Fay
+      Tide Tables v1         2       2  Di, Ivo
+      Tide Tables v2         1       1  Cy
+      Knots v1               2       2  Bo, Di
+      Harbor Meta v1         2       2  Ivo, Bo
+
+    Running out of fresh solvers: none
+
+    14 tests sent out: 11 finished, 3 handed back, 0 unanswered
+    8,920 messages sent: 4,411 lost, 431 duplicated
+
+    """
+  with_tool(() => {
+    command = "- --seed 3 --loss 50 --silence 20 --abandon 40"
+    expect run_command(command, input: harbor_hunt.utf8_lossy()) == CommandResult { stdout }
+  })
+}
