@@ -2,6 +2,7 @@
 import ./calendar { Minute }
 import ./hunt {
   DraftId, PuzzleId, VolunteerId, ends_untold, has_hours, has_time, is_draft_of, is_replaced,
+  prefers,
 }
 import ./ledger { Ledger, reveals, shortlist_counts_the_same }
 
@@ -64,6 +65,11 @@ pub fn choose(
         and (ledger.tests_in_hand(Int(draft)) > 0 or any other: VolunteerId {
           could_stand_in(ledger, draft, other, now) and not available.has(other)
         }))
+  }
+
+  // Someone who's higher on the draft's list is only passed over in order to save them.
+  claim if result is some(chosen) {
+    every other in available { is_fair_to_list(ledger, draft, chosen, other, now) }
   }
 
   least_scarce = try available.min_by(volunteer => Int(scarcity(ledger, draft, volunteer, now)))
@@ -155,6 +161,23 @@ spec fn is_waiting(
 pub spec fn is_spare(ledger: Ledger, draft: DraftId, volunteer: VolunteerId, now: Minute) -> Bool {
   not empties_a_puzzle(ledger, draft, volunteer, now)
     and not takes_a_reserve(ledger, draft, volunteer, now)
+}
+
+// If the draft prefers `other` to `chosen`, they're being saved for a reason that `chosen` isn't.
+pub spec fn is_fair_to_list(
+  ledger: Ledger,
+  draft: DraftId,
+  chosen: VolunteerId,
+  other: VolunteerId,
+  now: Minute,
+) -> Bool {
+  not prefers(ledger.hunt, draft, other, chosen)
+    or (strands_a_draft(ledger, draft, other, now)
+      and not strands_a_draft(ledger, draft, chosen, now))
+    or (empties_a_puzzle(ledger, draft, other, now)
+      and not empties_a_puzzle(ledger, draft, chosen, now))
+    or (takes_a_reserve(ledger, draft, other, now)
+      and not takes_a_reserve(ledger, draft, chosen, now))
 }
 
 // The volunteer is eligible, and has time for the test now, before they're told its answer. They

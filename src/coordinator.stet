@@ -4,7 +4,8 @@ part coordinator_terms
 
 import ./calendar { Minute }
 import ./choice {
-  could_stand_in, empties_a_puzzle, is_fresh_with_time, is_spare, strands_a_draft, takes_a_reserve,
+  could_stand_in, empties_a_puzzle, is_fair_to_list, is_fresh_with_time, is_spare, strands_a_draft,
+  takes_a_reserve,
 }
 import ./hunt { DraftId, Hunt, VolunteerId, ends_untold, has_time, is_replaced }
 import ./ledger { Ledger, Test, TestId, reveals }
@@ -243,6 +244,12 @@ fn Coordinator.assign_tests(edit self, now: Minute) {
   claim @has_only_made_offers(old @contacts.items, now)
 
   loop {
+    invariant @has_only_made_offers(old @contacts.items, now)
+
+    prove every other: VolunteerId {
+      if @contacts.items.get(Int(other)) is some(:offered(_, _)) { is_busy(@ledger, other) }
+    }
+
     if not @offer_each_draft(now) { return }
 
     // A draft's first test can free people who were reserved, for a draft that came before it.
@@ -253,6 +260,12 @@ fn Coordinator.assign_tests(edit self, now: Minute) {
 // Goes through the drafts once, and returns whether it gave out any test.
 fn Coordinator.offer_each_draft(edit self, now: Minute) -> Bool {
   proved require has_no_stale_check_in(@contacts.items, now) and @roster.covers(now)
+  claim before Ledger.open(ledger, draft, chosen, opened_at) {
+    opened_at == now
+      and is_fair_pick(ledger, old @contacts.items, draft, chosen, now)
+      and (old @ledger.tests).is_prefix_of(ledger.tests)
+  }
+
   claim result or every draft: DraftId { @is_served(draft, now) }
   claim @has_only_added_tests(old @ledger.tests)
   claim @has_only_made_offers(old @contacts.items, now)
@@ -262,9 +275,16 @@ fn Coordinator.offer_each_draft(edit self, now: Minute) -> Bool {
     // Most drafts want nobody. Skipping the next loop's setup for them halves a large hunt's time.
     if not @wants_solver(draft, now) { continue }
     while @wants_solver(draft, now) {
+      invariant @has_only_made_offers(old @contacts.items, now)
+      invariant @has_only_added_tests(old @ledger.tests)
       invariant has_offered or every earlier in @draft_order[..at] { @is_served(earlier, now) }
 
       volunteer = @pick_solver(draft, now) else break
+      prove every other: VolunteerId {
+        is_candidate(@ledger, old @contacts.items, draft, other, now)
+          == is_candidate(@ledger, @contacts.items, draft, other, now)
+      }
+
       @offer(draft, volunteer, now)
       has_offered = true
     }

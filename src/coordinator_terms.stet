@@ -73,6 +73,22 @@ spec fn spares_untried_drafts(
   }
 }
 
+// Someone whom the draft prefers, and who's eligible and available, is only passed over in order to
+// save them.
+spec fn follows_list(
+  ledger: Ledger,
+  contacts: [Contact],
+  draft: DraftId,
+  chosen: VolunteerId,
+  now: Minute,
+) -> Bool {
+  every other: VolunteerId {
+    if is_candidate(ledger, contacts, draft, other, now) {
+      is_fair_to_list(ledger, draft, chosen, other, now)
+    }
+  }
+}
+
 // The draft is ready and not replaced, and wants more tests than are finished or under way.
 spec fn is_short_of_tests(ledger: Ledger, id: DraftId, now: Minute) -> Bool {
   draft = ledger.hunt.drafts.get(Int(id)) else return false
@@ -93,6 +109,7 @@ spec fn is_fair_pick(
     and spares_last_solvers(ledger, draft, chosen, now)
     and spares_reserves(ledger, draft, chosen, now)
     and spares_untried_drafts(ledger, draft, chosen, now)
+    and follows_list(ledger, contacts, draft, chosen, now)
 }
 
 spec fn has_no_stale_check_in(contacts: [Contact], now: Minute) -> Bool {

@@ -81,6 +81,14 @@ pub fn Hunt.drafts_of(self, puzzle: PuzzleId) -> List<DraftId> {
   List.filled_by(@drafts.size, number => DraftId(number)).filter(id => @drafts[id].puzzle == puzzle)
 }
 
+// The draft's list names `better`, and either names `worse` only after that or not at all.
+pub spec fn prefers(hunt: Hunt, id: DraftId, better: VolunteerId, worse: VolunteerId) -> Bool {
+  draft = hunt.drafts.get(Int(id)) else return false
+  any place, named in draft.preferred {
+    named == better and not draft.preferred[..place + 1].has(worse)
+  }
+}
+
 // The midnight that ends the last day.
 pub fn Hunt.end(self) -> Minute { calendar.start_of_day(Int(@days) + 1) }
 
