@@ -246,6 +246,7 @@ fn Coordinator.assign_tests(edit self, now: Minute) {
   loop {
     invariant @has_only_made_offers(old @contacts.items, now)
 
+    // So an earlier check-in doesn't make a candidate of someone who has had an offer since.
     prove every other: VolunteerId {
       if @contacts.items.get(Int(other)) is some(:offered(_, _)) { is_busy(@ledger, other) }
     }
@@ -253,7 +254,14 @@ fn Coordinator.assign_tests(edit self, now: Minute) {
     if not @offer_each_draft(now) { return }
 
     // A draft's first test can free people who were reserved, for a draft that came before it.
-    if not @draft_order.any(draft => @has_spare_solver(draft, now)) { return }
+    if not @draft_order.any(draft => @has_spare_solver(draft, now)) {
+      prove every draft in @draft_order { @is_served(draft, now) }
+      prove every draft: DraftId {
+        @draft_order.has(draft) or not is_short_of_tests(@ledger, draft, now)
+      }
+
+      return
+    }
   }
 }
 
