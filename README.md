@@ -50,7 +50,7 @@ A hunt is a JSON file, or `-` for standard input.
   "days": 3,
   "puzzles": [
     {"name": "Maze", "drafts": [{"minutes": 45, "tests": 2}, {"day": 2, "at": "12:00", "minutes": 45}]},
-    {"name": "Meta", "gives_away": ["Maze"], "drafts": [{"minutes": 90}],
+    {"name": "Meta", "gives_away": ["Maze"], "drafts": [{"minutes": 90, "prefer": ["Bo", "Ana"]}],
      "told": [{"who": "Bo", "day": 3, "at": "12:00"}]}
   ],
   "volunteers": [
@@ -62,6 +62,13 @@ A hunt is a JSON file, or `-` for standard input.
 
 A draft is ready on `day` (1) at `at` (00:00), takes `minutes` and wants `tests` (1) finished tests.
 Hours repeat daily unless they list `days`, and run past midnight if `to` isn't after `from`.
+
+`prefer` names the testers who suit a draft, best first. Each of its tests, even one that's given
+out again, goes to the first of them who can take it at that minute. If none can, it doesn't wait
+for them, and the choice is the usual one. Someone who's being saved, as a last fresh solver or a
+reserve (see below), is still saved if they're on the list. A list is for its own draft alone, and
+not for its revisions, and keeps nobody back from other drafts. Every name has to be on the panel,
+a repeated one counts at its first place, and an empty list is the same as none.
 
 `told` is for authors, editors and fact-checkers who are on the panel. From `day` (1) at `at`
 (00:00), the volunteer is *told the answer* of that puzzle and of those that it gives away, and
@@ -94,6 +101,7 @@ To save unspoiled people, it offers puzzles before those that give them away, an
 - A draft can only have a reserved solver for its first test, and only if no unreserved one has
   hours for it in the coming week. It stops waiting for last fresh solvers once one is there and has
   been passed over.
+- Of those who are left, it picks the first on the draft's `prefer` list.
 - Otherwise it picks whoever loses the least freshness that's in demand, and then whoever has seen
   most already. A puzzle whose answer they're to be told costs them nothing.
 
@@ -137,9 +145,12 @@ For the coordinator, whatever messages it gets, in any order (src/coordinator.st
   nor a last fresh solver.
 - A draft with a test finished or under way never spoils the only fresh person who has hours for an
   untried draft that isn't replaced.
+- Someone on a draft's `prefer` list who's fresh for it and available is only passed over, for
+  someone who's lower on the list or not on it, if they're reserved or a last fresh solver. Even
+  then, they have to be saved for a reason that the one who gets the test isn't.
 - A test lapses when there has been no word of it for 30 minutes. After each minute, no draft that's
   ready and not replaced is short of tests, even by one that lapsed or was handed back, while
-  someone spare is available for it.
+  someone spare is available for it, whoever it prefers.
 
 For one choice among the candidates that it's given (src/choice.stet):
 - Someone spare is chosen if there is one.
@@ -156,17 +167,21 @@ the end, once each and in the panel's order.
 ## What's only tested
 - **That work gets done.** The proofs stop at entering a test in the ledger. That its offer is sent,
   that devices check in and repeat their results, and that a run ends are only tested.
-  So is giving out a test when everyone who could take it is being saved.
+  So is giving out a test when everyone who could take it is being saved, and that a `prefer` list
+  makes no difference to whether it waits then.
 - **Who is chosen among equals.** The price of a volunteer's freshness, and the tie after it, are
   compared with a plain model (src/model.tests) on generated hunts of up to 12 days.
 - **Whole hunts** of up to three days, with generated hours and faults, are checked against a record
-  of what really happened, with and without `told` entries. So are the time and the cause that
-  `--spoilers` gives. An audit (src/audit.tests) goes over each offer and each wait, by the messages
-  that reached the coordinator.
+  of what really happened, with and without `told` entries and `prefer` lists. So are the time and
+  the cause that `--spoilers` gives. An audit (src/audit.tests) goes over each offer and each wait,
+  by the messages that reached the coordinator.
+- **That a hunt without `prefer` runs as before** is tested by examples, whose reports come from
+  before there were lists.
 - **That a test isn't due too soon,** as when its solver is told some other answer, is tested by
   examples.
 - **The order in which drafts are offered** is checked on generated spoiler links.
 - **Reading the file, the report and the timeline** are tested by examples, and the puzzles that are
   running out are compared with the plain model. Scripts run the built program on 900 drafts, 300
   volunteers and 60 days, which takes a few seconds, even if hours are listed day by day, one
-  volunteer is reserved for every puzzle, or each puzzle has three `told` entries.
+  volunteer is reserved for every puzzle, each puzzle has three `told` entries, or each draft ranks
+  the whole panel.
