@@ -116,8 +116,11 @@ wastes its solver. Tests lapse after 30 minutes whatever the delay, so at `--del
 use up eight people.
 
 ## What's proved
-These hold unless the program panics. They start from the hunt as it was read, and end at the
-coordinator's ledger.
+These hold unless the program panics. They're about the hunt as it was read, and the coordinator's
+ledger of tests. Reading the file and printing the results are only tested.
+
+Someone is *being saved* from a test if they're reserved for a puzzle that it would spoil, or are
+that puzzle's last fresh solver. Anyone else who's fresh for the test is *spare*.
 
 For the nodes together, whatever the network loses, repeats or delays (src/simulation.stet):
 - Nobody counts as fresh for a puzzle once it, or one that gives it away, has reached their device.
@@ -133,30 +136,31 @@ For the coordinator, whatever messages it gets, in any order (src/coordinator.st
 - A draft's count is the number of its finished tests, and no later message undoes or repeats one.
 - A test is only given out if its draft is ready and not replaced, and wants more than are finished
   or under way.
-- A test only goes to someone who's fresh for it and available. Available means that it fits in
-  their hours now and would end by the minute that they're told its answer, that they have no test
-  under way, and that a check-in arrived in the last 15 minutes, and since they last had one under
-  way. No offer is sent outside those hours or from that minute on, and none is due after it.
+- A test only goes to someone who's fresh for it and *available*. That means that it fits in their
+  hours now, and would end by the minute that they're told its answer. They also have no test under
+  way, and a check-in has arrived since their last one, within the last 15 minutes.
+- No offer is sent outside its volunteer's hours, or once they've been told its answer. No test is
+  due later than the minute that they're told.
 - A test uses up the last fresh solver of a draft that still needs tests only if nobody else who's
   fresh for the test has time for it at that minute. It uses up any puzzle's last fresh solver only
   if each such person is one too. Being busy or out of touch makes no difference.
 - A reserved solver is only used for a draft that has no test finished or under way, and only if
-  nobody spare has hours for it in the coming week. Spare means fresh for it, and neither reserved
-  nor a last fresh solver.
+  nobody spare has hours for it in the coming week.
 - A draft with a test finished or under way never spoils the only fresh person who has hours for an
   untried draft that isn't replaced.
-- Someone on a draft's `prefer` list who's fresh for it and available is only passed over, for
-  someone who's lower on the list or not on it, if they're reserved or a last fresh solver. Even
-  then, they have to be saved for a reason that the one who gets the test isn't.
-- A test lapses when there has been no word of it for 30 minutes. After each minute, no draft that's
-  ready and not replaced is short of tests, even by one that lapsed or was handed back, while
-  someone spare is available for it, whoever it prefers.
+- A test follows its draft's `prefer` list. Someone on it who's fresh and available only loses their
+  turn if they're being saved, for a reason that doesn't apply to the one who gets the test.
+- A test lapses once there has been no word of it for 30 minutes. That it doesn't lapse sooner,
+  while its device keeps reporting, is only tested.
+- No draft that's ready and not replaced is left short of tests while someone spare is available for
+  it, whoever it prefers. That includes tests that lapsed or were handed back.
 
-For one choice among the candidates that it's given (src/choice.stet):
+For each choice among those who are fresh and available (src/choice.stet):
 - Someone spare is chosen if there is one.
-- A draft's first test waits only for an unreserved solver who isn't there yet and has hours for it
-  in the coming week, or because every candidate is a last fresh solver whom the rule above
-  protects.
+- If there's anyone to choose, a draft's first test only waits for one of two reasons. Either they
+  are all last fresh solvers who mustn't be used yet, or one is reserved, and someone unreserved who
+  isn't available now has hours for it in the coming week. It isn't proved that the wait ends: a
+  draft can wait all hunt for people who are never allowed to take it (see REVIEWS.md).
 
 A device (src/device.stet) works only on the newest offer that it has seen, starts none twice, hands
 a test back when it's due, and keeps each outcome until its receipt comes.
@@ -166,8 +170,8 @@ the end, once each and in the panel's order.
 
 ## What's only tested
 - **That work gets done.** The proofs stop at entering a test in the ledger. That its offer is sent,
-  that devices check in and repeat their results, and that a run ends are only tested.
-  So is giving out a test when everyone who could take it is being saved, and that a `prefer` list
+  that devices accept it, check in and repeat their results, and that a run ends are only tested. So
+  is giving out a test when everyone who could take it is being saved, and that a `prefer` list
   makes no difference to whether it waits then.
 - **Who is chosen among equals.** The price of a volunteer's freshness, and the tie after it, are
   compared with a plain model (src/model.tests) on generated hunts of up to 12 days.
