@@ -1,5 +1,53 @@
 # Reviews
 
+## 2027-01-08, second review, at 011a300
+No new bug was found. The first review's bug, below, is still there.
+
+### What was tried
+- 3,000 generated hunts of up to 20 days, on calm and rough networks, each run again in ways that
+  shouldn't matter: hours cut up and listed day by day, midnight written as 24:00, repeated links
+  and favorites, a `told` entry that's too late, every message doubled on a calm network, and
+  without `--timeline` and `--spoilers`. Without their `prefer` lists, they were also compared with
+  a build from before there were lists (59c206e). Nothing differed.
+- 20,000 hunts on a calm network, searched for a harm without using the rules of choice: a draft
+  that's never sent, though someone fresh sat idle and wasn't later used for a puzzle linked to it.
+  Eight had one. Each was cut down and read, and the rules allow them all.
+- The rates of loss, duplication, silence and abandonment, and the lengths of silences and solves,
+  over a 60-day hunt. They match `--help` and NOTES.md.
+- Names that look alike, misspelled and empty `days`, a byte-order mark, CRLF, UTF-16, the same hunt
+  twice in one input, and a full disk for the output. Only the names gave a surprise (see below).
+- 51 large hunts, with up to 365 days, heavy faults, or metas that give away everything. All but six
+  took under 15 s, and none took a minute. The slowest (44 to 49 s) had `--delay 10000`, or ten
+  volunteers who list 00:00 to 24:00 separately for each of 365 days.
+
+### For the owner to decide
+Each of these was seen, and isn't ruled out, but could hurt an editor. Runs have no faults unless
+they say so.
+- **One draft's third test comes before another's first.** Maze wants three 60-minute tests and
+  Knots wants one. Three volunteers are there from 18:00 to 19:15 on the only day. All three get
+  Maze. Knots gets nobody, and isn't listed as running out.
+- **People who can never test hide a warning.** Ana tests Maze. Only Bo and Cy are still fresh, and
+  neither has any hours in the hunt. The report says `Running out of fresh solvers: none`.
+- **They also take away a last solver's protection.** Maze needs a second test, and only Ana is
+  fresh for it. Meta gives Maze away and prefers her, but rightly goes to Cy. Add Zed, with no
+  hours, to the panel. Now Meta takes Ana though Cy is free, and Maze never gets that test.
+- **A reserve's time isn't saved.** Only Ana has hours for Maze v2, which takes 90 minutes, and only
+  from 09:00 to 11:00 on day 3. Knots, an older draft, gets her at 09:00, and v2 goes untested.
+- **A test waits for someone who'll be busy too long.** Ana and Bo are there from 18:00 to 20:00 on
+  the only day. Ana gets Maze, which takes 120 minutes, so Bo is its last fresh solver. Meta gives
+  Maze away and waits for Ana until there's no time left. Bo sits idle and Meta goes untested.
+- **A second test waits all week for someone who may not take it.** Ana and Bo have the same hours.
+  She's reserved for drafts that are dated after the last day, so she can't have Meta's second test.
+  He's passed over because she has time, as the last fresh solver of a puzzle that needs no tests.
+- **At the start of day 1, the first check-in beats `prefer`.** That's when a draft is ready by
+  default. With five all-day volunteers and the default faults, the favorite was sent the test first
+  in 33 of 100 seeds. With evening hours it was 83.
+- **Nightly hours begin the night before the hunt.** In hunts/harbor.json, Cy's hours are 21:00 to
+  01:00, and with the default faults Cy is sent Lighthouse v1 on day 1 at 00:07.
+- **One person can be on the panel twice, and test a draft twice,** if the names differ by a doubled
+  or no-break inner space, a zero-width space, a curly apostrophe, or Turkish case (`Işık` and
+  `IŞIK`). NOTES.md says that case makes no difference, and doesn't mention that exception.
+
 ## 2027-01-08, at 50b8fb9
 One bug was found.
 
