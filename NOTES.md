@@ -1,11 +1,5 @@
 # Notes
 
-## Open questions
-- Should a draft's `prefer` list outrank a reserve? The ticket sets it above price and the tie after
-  it, and says nothing of people who are being saved. Rules 3 and 8 have to outrank it. So far every
-  other reserve does too, so a reserved favorite is passed over for someone spare, even for a
-  draft's first test.
-
 ## Rules that must always hold
 1. Anyone who may have received a puzzle, or one that gives it away, never counts as fresh for it
    again, in any revision. That's so even if the delivery was never confirmed.
@@ -27,7 +21,6 @@
 12. `--spoilers` lists exactly those who aren't fresh, even if a delivery was never confirmed.
 13. A test is never held up just because someone that its draft prefers is busy, out of touch or
     outside their hours.
-14. A hunt without `prefer` runs as it did before drafts could have one, seed for seed.
 
 ## Other rules
 - Eligible means fresh for the puzzle. Available means that the device has checked in as free in
@@ -50,7 +43,8 @@
 - A test goes to the first person on its draft's `prefer` list who can take it, whatever their
   price. They have to be eligible and available, and nobody who's to be used before them may be
   available. So the list decides among the spare, or among people who are saved for the same
-  reasons when one of them has to be used.
+  reasons when one of them has to be used. A reserve outranks the list, so a reserved favorite is
+  passed over for someone spare, even for a draft's first test.
 - A test that waits to save someone does so with or without a `prefer` list, even if the person
   who's being saved, or the one that it waits for, is on the list.
 - There's no margin for a slow network, in the hours that a test needs or in the time before it

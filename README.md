@@ -179,8 +179,6 @@ the end, once each and in the panel's order.
   of what really happened, with and without `told` entries and `prefer` lists. So are the time and
   the cause that `--spoilers` gives. An audit (src/audit.tests) goes over each offer and each wait,
   by the messages that reached the coordinator.
-- **That a hunt without `prefer` runs as before** is tested by examples, whose reports come from
-  before there were lists.
 - **That a test isn't due too soon,** as when its solver is told some other answer, is tested by
   examples.
 - **The order in which drafts are offered** is checked on generated spoiler links.

@@ -909,8 +909,8 @@ test "a test that's handed back goes to the next person on the list" with scenar
 
 const harbor_hunt: [u8] = embed "../hunts/harbor.json"
 
-// This is what the program printed before drafts could have a list.
-test "a hunt that prefers nobody runs as before, in a rough week" with scenarios {
+// A change to the rules may change this run.
+test "the sample hunt gets its tests in README.md's rough week" with scenarios {
   stdout = """
     Completed tests
       Draft           Finished  Wanted  Tested by
