@@ -21,6 +21,8 @@
 12. `--spoilers` lists exactly those who aren't fresh, even if a delivery was never confirmed.
 13. A test is never held up just because someone that its draft prefers is busy, out of touch or
     outside their hours.
+14. Nobody is given a draft's further test while they're spare and available for an untried draft
+    that's ready, isn't replaced and gives nothing away.
 
 ## Other rules
 - Eligible means fresh for the puzzle. Available means that the device has checked in as free in

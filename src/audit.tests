@@ -151,18 +151,38 @@ fn Audit.check_offer(edit self, volunteer: VolunteerId, offer: Offer, now: Minut
     }
   }
 
+  if not @is_owed_first_test(draft, now) { @check_first_tests_are_out(now) }
+
   @model.tests.push(Test { draft, volunteer, sent_at: now, status: :under_way })
   @last_word.push(now)
   @checked_in_at[volunteer] = none
   @excused.clear()
 }
 
+fn Audit.is_owed_first_test(self, draft: DraftId, now: Minute) -> Bool {
+  puzzle = @model.hunt.drafts[draft].puzzle
+  @wants_solver(draft, now)
+    and @model.finished_or_under_way(draft) == 0
+    and @model.hunt.puzzles[puzzle].gives_away.all(other => other == puzzle)
+}
+
+fn Audit.spare_candidates(self, draft: DraftId, now: Minute) -> List<VolunteerId> {
+  @candidates(draft, now).filter(volunteer => {
+    not @model.is_last(draft, volunteer, now) and not @model.is_reserved(draft, volunteer, now)
+  })
+}
+
+// No further test, and no spoiler, goes out while someone spare could take a first test that's
+// owed.
+fn Audit.check_first_tests_are_out(self, now: Minute) {
+  for draft: DraftId, _ in @model.hunt.drafts {
+    if @is_owed_first_test(draft, now) { expect @spare_candidates(draft, now) == [] }
+  }
+}
+
 fn Audit.check_nobody_is_spare(self, now: Minute) {
   for draft: DraftId, _ in @model.hunt.drafts {
-    if not @wants_solver(draft, now) { continue }
-    for volunteer in @candidates(draft, now) {
-      expect @model.is_last(draft, volunteer, now) or @model.is_reserved(draft, volunteer, now)
-    }
+    if @wants_solver(draft, now) { expect @spare_candidates(draft, now) == [] }
   }
 }
 

@@ -7,7 +7,10 @@ import ./choice {
   could_stand_in, empties_a_puzzle, is_fair_to_list, is_fresh_with_time, is_spare, strands_a_draft,
   takes_a_reserve,
 }
-import ./hunt { DraftId, Hunt, VolunteerId, ends_untold, has_time, is_replaced }
+import ./hunt {
+  DraftId, Hunt, VolunteerId, ends_untold, gives_nothing_away, has_distinct_revisions, has_time,
+  is_replaced,
+}
 import ./ledger { Ledger, Test, TestId, reveals }
 import ./protocol { Offer, ToCoordinator, ToDevice, repeat_interval }
 import ./roster { Duty, Roster }
@@ -189,6 +192,11 @@ pub fn Coordinator.tick(edit self, now: Minute) -> List<(VolunteerId, Offer)> {
   // with.
   claim before Ledger.open(ledger, draft, chosen, opened_at) {
     opened_at == now and is_fair_pick(ledger, old @contacts.items, draft, chosen, now)
+  }
+
+  // Nobody gets a further test while they could give another draft its first.
+  claim before Ledger.open(ledger, draft, chosen, _) {
+    puts_first_tests_first(ledger, old @contacts.items, draft, chosen, now)
   }
 
   // A test lapses exactly when there has been no word of it for 30 minutes.

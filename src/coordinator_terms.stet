@@ -97,6 +97,35 @@ spec fn is_short_of_tests(ledger: Ledger, id: DraftId, now: Minute) -> Bool {
     and ledger.tests_in_hand(Int(id)) < draft.tests_wanted
 }
 
+// The draft is untried, ready and not replaced, and its puzzle gives no other away.
+spec fn is_owed_first_test(ledger: Ledger, id: DraftId, now: Minute) -> Bool {
+  draft = ledger.hunt.drafts.get(Int(id)) else return false
+  ledger.tests_in_hand(Int(id)) == 0
+    and is_short_of_tests(ledger, id, now)
+    and gives_nothing_away(ledger.hunt, draft.puzzle)
+}
+
+// A further test goes to nobody who's spare and available for a draft that's owed its first. Every
+// hunt that's read from a file has distinct revisions.
+spec fn puts_first_tests_first(
+  ledger: Ledger,
+  contacts: [Contact],
+  draft: DraftId,
+  chosen: VolunteerId,
+  now: Minute,
+) -> Bool {
+  if has_distinct_revisions(ledger.hunt.drafts) and ledger.tests_in_hand(Int(draft)) > 0 {
+    every owed: DraftId {
+      if is_owed_first_test(ledger, owed, now)
+          and is_candidate(ledger, contacts, owed, chosen, now) {
+        not is_spare(ledger, owed, chosen, now)
+      }
+    }
+  } else {
+    true
+  }
+}
+
 spec fn is_fair_pick(
   ledger: Ledger,
   contacts: [Contact],

@@ -56,6 +56,12 @@ pub spec fn is_told(hunt: Hunt, volunteer: Int, puzzle: Int, now: Int) -> Bool {
   }
 }
 
+pub spec fn gives_nothing_away(hunt: Hunt, source: PuzzleId) -> Bool {
+  every puzzle: Int {
+    puzzle == Int(source) or not gives_answer(hunt, source, puzzle)
+  }
+}
+
 // The entries that tell someone this puzzle's answer, and have an effect.
 pub fn Hunt.tellings_of(self, puzzle: PuzzleId) -> List<Telling> {
   @tellings.filter(telling => telling.at < @end() and @reveals(telling.puzzle, puzzle))
@@ -91,6 +97,15 @@ pub spec fn prefers(hunt: Hunt, id: DraftId, better: VolunteerId, worse: Volunte
 
 // The midnight that ends the last day.
 pub fn Hunt.end(self) -> Minute { calendar.start_of_day(Int(@days) + 1) }
+
+// No two drafts of a puzzle share a revision number, so only one of them is ever on offer.
+pub spec fn has_distinct_revisions(drafts: [Draft]) -> Bool {
+  every first, one in drafts {
+    every second, other in drafts {
+      first == second or one.puzzle != other.puzzle or one.revision != other.revision
+    }
+  }
+}
 
 // A later draft of the same puzzle is ready by now, and isn't dated after the last day.
 pub spec fn is_replaced(hunt: Hunt, number: Int, now: Int) -> Bool {

@@ -2,7 +2,9 @@
 import json { Json }
 import unicode
 import ./calendar { ClockTime, Day, Shift }
-import ./hunt { Draft, Hunt, Positive, Puzzle, PuzzleId, Telling, Volunteer, VolunteerId }
+import ./hunt {
+  Draft, Hunt, Positive, Puzzle, PuzzleId, Telling, Volunteer, VolunteerId, has_distinct_revisions,
+}
 
 type Name = Text where is_name(it), "can't be blank or hold control characters"
 
@@ -53,12 +55,17 @@ Mistake is Shown {
 }
 
 pub fn parse(bytes: [u8]) -> Hunt {
+  claim if succeeds { has_distinct_revisions(result.drafts) }
+
   entry = json.decode_strict<HuntEntry>(bytes)
   puzzle_numbers = number_names(entry.puzzles.map(puzzle => puzzle.name))
   volunteer_numbers = number_names(entry.volunteers.map(volunteer => volunteer.name))
 
   var drafts = List<Draft>(), tellings = List<Telling>()
   for number, puzzle in entry.puzzles {
+    invariant has_distinct_revisions(drafts)
+      and every draft in drafts { Int(draft.puzzle) < number }
+
     drafts.append(puzzle.to_drafts(PuzzleId(number), volunteer_numbers))
     tellings.append(puzzle.to_tellings(PuzzleId(number), volunteer_numbers))
   }
@@ -100,6 +107,10 @@ fn PuzzleEntry.to_puzzle(self, numbers: Map<Text, Int>) -> Puzzle {
 }
 
 fn PuzzleEntry.to_drafts(self, puzzle: PuzzleId, panel: Map<Text, Int>) -> List<Draft> {
+  claim if succeeds {
+    every earlier, draft in result { draft.puzzle == puzzle and draft.revision == earlier + 1 }
+  }
+
   var drafts = List<Draft>()
   for entry in @drafts {
     revision = drafts.size + 1

@@ -189,6 +189,18 @@ test "the rules hold when drafts prefer testers, under any conditions" (seed: u3
   }
 }
 
+test "the rules hold when drafts that are ready together compete for a panel" (seed: u32) {
+  set_time_limit(120s)
+  var rng = random.new(seed)
+  for conditions in [Conditions {}, Conditions { abandonment: 30 }, random_conditions(edit rng)] {
+    volunteers = small_hunt(rng.between(2, 4)).volunteers
+    var hunt = Hunt { ..random_hunt(edit rng, max_days: 1), volunteers }
+    for edit draft in hunt.drafts { draft.ready_at = draft.revision * 400 }
+    for edit puzzle in hunt.puzzles { puzzle.gives_away.truncate(rng.below(2)) }
+    _ = audited_run(hunt, conditions, seed)
+  }
+}
+
 // Ana's check-in takes up to 20 minutes, and so do her offer and her result.
 test "a test counts if it's finished in the minute that its solver is told, and not a minute later" {
   var hunt = Hunt {
