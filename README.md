@@ -11,18 +11,16 @@ solvers give up. Each offer uses up someone's ignorance of an answer, even if it
 Completed tests
   Draft           Finished  Wanted  Tested by
   Lighthouse v1          2       2  Bo, Di
-  Lighthouse v2          2       2  Eli, Jo
-  Tide Tables v1         2       2  Bo, Di
-  Tide Tables v2         1       1  Cy
-  Knots v1               2       2  Ivo, Bo
-  Harbor Meta v1         2       2  Bo, Fay
+  Lighthouse v2          2       2  Eli, Gus
+  Tide Tables v1         2       2  Bo, Jo
+  Tide Tables v2         1       1  Eli
+  Knots v1               2       2  Bo, Eli
+  Harbor Meta v1         2       2  Bo, Di
 
-Running out of fresh solvers
-  Puzzle      Fresh  Tests needed  Still fresh
-  Lighthouse      2             0  Ana, Hana
+Running out of fresh solvers: none
 
-15 tests sent out: 11 finished, 4 handed back, 0 unanswered
-13,011 messages sent: 2,601 lost, 1,024 duplicated
+16 tests sent out: 11 finished, 5 handed back, 0 unanswered
+13,026 messages sent: 2,604 lost, 1,025 duplicated
 ```
 
 To watch a worse week, event by event:
@@ -89,8 +87,11 @@ The coordinator (src/coordinator.stet) enters each offer in its ledger (src/ledg
 sending it, and reassigns a test that's handed back or unheard of for 30 minutes, unless its draft
 is replaced.
 
-To save unspoiled people, it offers puzzles before those that give them away, and chooses like this
-(src/choice.stet):
+Each minute it first offers one test of every *untried* draft, which has none finished or under way,
+if its puzzle gives no other away. Then it offers all the tests that are still wanted, puzzles
+before those that give them away. So a meta's first test follows its puzzles' further tests.
+
+To save unspoiled people, it chooses like this (src/choice.stet):
 - A puzzle's last fresh solver is the last choice for any test that would spoil it. The test waits
   while someone else has time for it now, even if they're busy or out of touch. The last fresh
   solver is found among all who are fresh, whatever their hours.
@@ -148,6 +149,8 @@ For the coordinator, whatever messages it gets, in any order (src/coordinator.st
   nobody spare has hours for it in the coming week.
 - A draft with a test finished or under way never spoils the only fresh person who has hours for an
   untried draft that isn't replaced.
+- Nobody is given a draft's further test while they're spare and available for an untried draft
+  that's ready, isn't replaced and gives nothing away.
 - A test follows its draft's `prefer` list. Someone on it who's fresh and available only loses their
   turn if they're being saved, for a reason that doesn't apply to the one who gets the test.
 - A test lapses once there has been no word of it for 30 minutes. That it doesn't lapse sooner,
@@ -181,7 +184,8 @@ the end, once each and in the panel's order.
   by the messages that reached the coordinator.
 - **That a test isn't due too soon,** as when its solver is told some other answer, is tested by
   examples.
-- **The order in which drafts are offered** is checked on generated spoiler links.
+- **The order in which drafts are offered** is checked on generated spoiler links. That a first test
+  also comes first when its solver is being saved is tested by an example.
 - **Reading the file, the report and the timeline** are tested by examples, and the puzzles that are
   running out are compared with the plain model. Scripts run the built program on 900 drafts, 300
   volunteers and 60 days, which takes a few seconds, even if hours are listed day by day, one

@@ -1,8 +1,8 @@
 // Chooses whose ignorance to spend on a test.
 import ./calendar { Minute }
 import ./hunt {
-  DraftId, PuzzleId, VolunteerId, ends_untold, has_hours, has_time, is_draft_of, is_replaced,
-  prefers,
+  DraftId, PuzzleId, VolunteerId, ends_untold, gives_nothing_away, has_hours, has_time, is_draft_of,
+  is_replaced, prefers,
 }
 import ./ledger { Ledger, reveals, shortlist_counts_the_same }
 
@@ -403,5 +403,35 @@ pub proof fn only_solver_is_reserved(
     }
   } by {
     ledger.only_solver_is_counted_alone(Int(volunteer), number, now)
+  }
+}
+
+// Tests of other puzzles make nobody spare for a draft that gives nothing away.
+pub proof fn nobody_becomes_spare(
+  before: Ledger,
+  after: Ledger,
+  draft: DraftId,
+  volunteer: VolunteerId,
+  now: Minute,
+) {
+  require after.hunt == before.hunt and before.tests.is_prefix_of(after.tests)
+  require Int(draft) < before.hunt.drafts.size
+
+  spec puzzle = Int(before.hunt.drafts[draft].puzzle)
+
+  require gives_nothing_away(before.hunt, before.hunt.drafts[draft].puzzle)
+  require every number in 0..before.hunt.drafts.size {
+    if is_draft_of(before.hunt, number, puzzle) {
+      after.tests_in_hand(number) == before.tests_in_hand(number)
+    }
+  }
+
+  claim if after.is_unspoiled(volunteer, puzzle, now) and is_spare(after, draft, volunteer, now) {
+    is_spare(before, draft, volunteer, now)
+  }
+
+  prove reserve(after, puzzle, draft, now) == reserve(before, puzzle, draft, now)
+  prove every number in 0..before.hunt.drafts.size {
+    after.supply(number, now) <= before.supply(number, now)
   }
 }

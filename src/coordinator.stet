@@ -244,56 +244,101 @@ fn Coordinator.notice_silence(edit self, volunteer: VolunteerId, now: Minute) {
 fn Coordinator.assign_tests(edit self, now: Minute) {
   proved require has_no_stale_check_in(@contacts.items, now) and @roster.covers(now)
   claim before Ledger.open(ledger, draft, chosen, opened_at) {
-    opened_at == now and is_fair_pick(ledger, old @contacts.items, draft, chosen, now)
+    opened_at == now
+      and is_fair_pick(ledger, old @contacts.items, draft, chosen, now)
+      and puts_first_tests_first(ledger, old @contacts.items, draft, chosen, now)
   }
 
   claim every draft: DraftId { @is_served(draft, now) }
   claim @has_only_added_tests(old @ledger.tests)
   claim @has_only_made_offers(old @contacts.items, now)
 
+  // Most drafts want nobody, so they're left out once, and not in each pass.
+  drafts = @draft_order.filter(draft => @wants_solver(draft, now))
+  @offer_first_tests(drafts, now)
   loop {
     invariant @has_only_made_offers(old @contacts.items, now)
+    invariant @is_shortlist(drafts, now) and every owed: DraftId { @is_served_if_owed(owed, now) }
 
     // So an earlier check-in doesn't make a candidate of someone who has had an offer since.
     prove every other: VolunteerId {
       if @contacts.items.get(Int(other)) is some(:offered(_, _)) { is_busy(@ledger, other) }
     }
 
-    if not @offer_each_draft(now) { return }
+    if not @offer_each_draft(drafts, now) { return }
 
     // A draft's first test can free people who were reserved, for a draft that came before it.
-    if not @draft_order.any(draft => @has_spare_solver(draft, now)) {
-      prove every draft in @draft_order { @is_served(draft, now) }
-      prove every draft: DraftId {
-        @draft_order.has(draft) or not is_short_of_tests(@ledger, draft, now)
-      }
-
+    if not drafts.any(draft => @has_spare_solver(draft, now)) {
+      prove every draft in drafts { @is_served(draft, now) }
       return
     }
   }
 }
 
-// Goes through the drafts once, and returns whether it gave out any test.
-fn Coordinator.offer_each_draft(edit self, now: Minute) -> Bool {
+// Offers one test of each untried draft that gives nothing away. A spoiler's first test isn't
+// among these, since it would use up people whom its puzzles still need.
+fn Coordinator.offer_first_tests(edit self, drafts: [DraftId], now: Minute) {
   proved require has_no_stale_check_in(@contacts.items, now) and @roster.covers(now)
+  proved require @is_shortlist(drafts, now)
   claim before Ledger.open(ledger, draft, chosen, opened_at) {
     opened_at == now
       and is_fair_pick(ledger, old @contacts.items, draft, chosen, now)
+      and ledger.tests_in_hand(Int(draft)) == 0
+  }
+
+  claim @is_shortlist(drafts, now) and every owed: DraftId { @is_served_if_owed(owed, now) }
+  claim @has_only_added_tests(old @ledger.tests)
+  claim @has_only_made_offers(old @contacts.items, now)
+
+  for at, draft in drafts {
+    invariant @has_only_made_offers(old @contacts.items, now)
+    invariant @has_only_added_tests(old @ledger.tests)
+    invariant @is_shortlist(drafts, now)
+    invariant every earlier in drafts[..at] { @is_served_if_owed(earlier, now) }
+
+    if not @is_owed_first_test(draft, now) { continue }
+    volunteer = @pick_solver(draft, now) else continue
+    prove every other: VolunteerId {
+      is_candidate(@ledger, old @contacts.items, draft, other, now)
+        == is_candidate(@ledger, @contacts.items, draft, other, now)
+    }
+
+    @offer(draft, volunteer, now)
+  }
+}
+
+fn Coordinator.is_owed_first_test(self, id: DraftId, now: Minute) -> Bool {
+  claim result == is_owed_first_test(@ledger, id, now)
+
+  not @ledger.is_tried(id)
+    and @wants_solver(id, now)
+    and @ledger.hunt.gives_nothing_away(@ledger.hunt.drafts[id].puzzle)
+}
+
+// Goes through the drafts once, and returns whether it gave out any test.
+fn Coordinator.offer_each_draft(edit self, drafts: [DraftId], now: Minute) -> Bool {
+  proved require has_no_stale_check_in(@contacts.items, now) and @roster.covers(now)
+  proved require @is_shortlist(drafts, now)
+    and every owed: DraftId { @is_served_if_owed(owed, now) }
+  claim before Ledger.open(ledger, draft, chosen, opened_at) {
+    opened_at == now
+      and is_fair_pick(ledger, old @contacts.items, draft, chosen, now)
+      and puts_first_tests_first(ledger, old @contacts.items, draft, chosen, now)
       and (old @ledger.tests).is_prefix_of(ledger.tests)
   }
 
+  claim @is_shortlist(drafts, now) and every owed: DraftId { @is_served_if_owed(owed, now) }
   claim result or every draft: DraftId { @is_served(draft, now) }
   claim @has_only_added_tests(old @ledger.tests)
   claim @has_only_made_offers(old @contacts.items, now)
 
   var has_offered = false
-  for at, draft in copy @draft_order {
-    // Most drafts want nobody. Skipping the next loop's setup for them halves a large hunt's time.
-    if not @wants_solver(draft, now) { continue }
+  for at, draft in drafts {
     while @wants_solver(draft, now) {
       invariant @has_only_made_offers(old @contacts.items, now)
       invariant @has_only_added_tests(old @ledger.tests)
-      invariant has_offered or every earlier in @draft_order[..at] { @is_served(earlier, now) }
+      invariant @is_shortlist(drafts, now) and every owed: DraftId { @is_served_if_owed(owed, now) }
+      invariant has_offered or every earlier in drafts[..at] { @is_served(earlier, now) }
 
       volunteer = @pick_solver(draft, now) else break
       prove every other: VolunteerId {
@@ -319,6 +364,12 @@ fn Coordinator.has_spare_solver(self, draft: DraftId, now: Minute) -> Bool {
 
 fn Coordinator.offer(edit self, draft: DraftId, volunteer: VolunteerId, now: Minute) {
   proved require is_candidate(@ledger, @contacts.items, draft, volunteer, now)
+  proved require is_short_of_tests(@ledger, draft, now)
+  claim every owed: DraftId {
+    if (old self).is_served_if_owed(owed, now) { @is_served_if_owed(owed, now) }
+  } by {
+    stays_served(old self, self, draft, volunteer, owed, now)
+  }
 
   due = @deadline(draft, volunteer, now)
   id = @ledger.open(draft, volunteer, now)

@@ -1,5 +1,7 @@
 import ./hunt { Draft, PuzzleId, Telling }
-import ./samples { ana, bo, cy, daily, di, draft_of, maze, maze_v1, meta, rebus, small_hunt }
+import ./samples {
+  ana, bo, cy, daily, di, draft_of, maze, maze_v1, meta, rebus, rebus_v1, small_hunt,
+}
 
 // Ana and Bo, with just Maze to test.
 fn maze_hunt() -> Hunt { Hunt { ..small_hunt(2), drafts: [draft_of(maze)] } }
@@ -176,6 +178,54 @@ test "a volunteer gets a puzzle before the one that gives it away" {
   var coordinator = Coordinator(Hunt { ..small_hunt(1), drafts: [draft_of(meta), draft_of(maze)] })
   coordinator.hear(ana, :free, 0)
   expect coordinator.tick(0).map(sent => sent.1.draft) == [DraftId(1)]
+}
+
+// Maze wants three tests, and comes before Rebus.
+fn maze_and_rebus() -> Hunt {
+  Hunt { ..small_hunt(4), drafts: [draft_of(maze, tests_wanted: 3), draft_of(rebus)] }
+}
+
+fn Coordinator.drafts_offered(edit self, free: [VolunteerId], now: Minute) -> List<DraftId> {
+  for volunteer in free { @hear(volunteer, :free, now) }
+  known = @ledger.tests.size
+  _ = @tick(now)
+  @ledger.tests[known..].map(sent => sent.draft)
+}
+
+test "each untried draft is offered just one test before the further ones" {
+  var hunt = maze_and_rebus()
+  hunt.drafts[rebus_v1].tests_wanted = 2
+  var coordinator = Coordinator(hunt)
+  expect coordinator.drafts_offered([ana, bo, cy, di], 0) == [maze_v1, rebus_v1, maze_v1, maze_v1]
+}
+
+test "a spoiler's first test follows further tests, whichever puzzle it gives away" {
+  var hunt = maze_and_rebus()
+  hunt.puzzles[rebus].gives_away = [each(maze, meta)]
+  var coordinator = Coordinator(hunt)
+  expect coordinator.drafts_offered([ana, bo], 0) == [maze_v1, maze_v1]
+}
+
+test "a draft whose only test was handed back comes before further tests again" {
+  var coordinator = Coordinator(maze_and_rebus())
+  expect coordinator.drafts_offered([ana, bo], 0) == [maze_v1, rebus_v1]
+  coordinator.hear(bo, :ended(TestId(1), :handed_back), 1)
+  expect coordinator.drafts_offered([cy], 1) == [rebus_v1]
+}
+
+test "a first test comes before further tests even if it takes its own last fresh solver" {
+  var hunt = maze_and_rebus()
+  hunt.tellings = [ana, cy, di].map(volunteer => Telling { puzzle: rebus, volunteer, at: 0 })
+  var coordinator = Coordinator(hunt)
+  expect coordinator.drafts_offered([ana, bo], 0) == [maze_v1, rebus_v1]
+}
+
+test "a first test that has to wait doesn't hold up another draft's further tests" {
+  var hunt = maze_and_rebus()
+  hunt.drafts[rebus_v1].minutes = 120
+  for volunteer in [ana, bo] { hunt.volunteers[volunteer].hours = [daily(0, 60)] }
+  var coordinator = Coordinator(hunt)
+  expect coordinator.drafts_offered([ana, bo], 0) == [maze_v1, maze_v1]
 }
 
 fn maze_prefers(preferred: [VolunteerId]) -> Hunt {

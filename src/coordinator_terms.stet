@@ -174,6 +174,47 @@ spec fn Coordinator.is_served(self, id: DraftId, now: Minute) -> Bool {
   }
 }
 
+spec fn Coordinator.is_served_if_owed(self, id: DraftId, now: Minute) -> Bool {
+  not has_distinct_revisions(@ledger.hunt.drafts)
+    or not is_owed_first_test(@ledger, id, now)
+    or @is_served(id, now)
+}
+
+// A draft that was offered its first test needn't be asked again after each offer that follows.
+proof fn stays_served(
+  before: Coordinator,
+  after: Coordinator,
+  draft: DraftId,
+  volunteer: VolunteerId,
+  owed: DraftId,
+  now: Minute,
+) {
+  require after.ledger.hunt == before.ledger.hunt and is_short_of_tests(before.ledger, draft, now)
+  require after.ledger.tests
+    == before.ledger.tests + [Test { draft, volunteer, sent_at: now, status: :under_way }]
+  require after.has_only_made_offers(before.contacts.items, now)
+  claim if before.is_served_if_owed(owed, now) { after.is_served_if_owed(owed, now) }
+
+  if has_distinct_revisions(after.ledger.hunt.drafts)
+      and is_owed_first_test(after.ledger, owed, now) {
+    prove is_owed_first_test(before.ledger, owed, now)
+    prove every other: VolunteerId {
+      if is_candidate(after.ledger, after.contacts.items, owed, other, now)
+          and is_spare(after.ledger, owed, other, now) {
+        is_candidate(before.ledger, before.contacts.items, owed, other, now)
+          and is_spare(before.ledger, owed, other, now)
+      }
+    } by {
+      choice.nobody_becomes_spare(before.ledger, after.ledger, owed, other, now)
+    }
+  }
+}
+
+// The list has every draft that's short of tests.
+spec fn Coordinator.is_shortlist(self, drafts: [DraftId], now: Minute) -> Bool {
+  every id: DraftId { drafts.has(id) or not is_short_of_tests(@ledger, id, now) }
+}
+
 spec fn Coordinator.has_only_added_tests(self, before: [Test]) -> Bool {
   before.is_prefix_of(@ledger.tests)
     and every at in before.size..@ledger.tests.size { @ledger.tests[at].status is :under_way }

@@ -57,9 +57,14 @@ pub spec fn is_told(hunt: Hunt, volunteer: Int, puzzle: Int, now: Int) -> Bool {
 }
 
 pub spec fn gives_nothing_away(hunt: Hunt, source: PuzzleId) -> Bool {
-  every puzzle: Int {
-    puzzle == Int(source) or not gives_answer(hunt, source, puzzle)
-  }
+  known = hunt.puzzles.get(Int(source)) else return false
+  every other in known.gives_away { other == source }
+}
+
+pub fn Hunt.gives_nothing_away(self, puzzle: PuzzleId) -> Bool {
+  claim result == gives_nothing_away(self, puzzle)
+
+  @puzzles[puzzle].gives_away.all(other => other == puzzle)
 }
 
 // The entries that tell someone this puzzle's answer, and have an effect.

@@ -944,21 +944,24 @@ test "one draft's further tests wait for another's first, and a meta follows bot
 const harbor_hunt: [u8] = embed "../hunts/harbor.json"
 
 // A change to the rules may change this run.
-test "the sample hunt gets its tests in README.md's rough week" with scenarios {
+test "the sample hunt is reported exactly, in README.md's rough week" with scenarios {
   stdout = """
     Completed tests
       Draft           Finished  Wanted  Tested by
-      Lighthouse v1          2       2  Bo, Ivo
-      Lighthouse v2          2       2  Eli, Fay
-      Tide Tables v1         2       2  Di, Ivo
-      Tide Tables v2         1       1  Cy
-      Knots v1               2       2  Bo, Di
-      Harbor Meta v1         2       2  Ivo, Bo
+      Lighthouse v1          2       2  Bo, Cy
+      Lighthouse v2          1       2  Gus
+      Tide Tables v1         2       2  Ivo, Bo
+      Tide Tables v2         0       1  nobody
+      Knots v1               2       2  Di, Ivo
+      Harbor Meta v1         2       2  Fay, Ana
 
-    Running out of fresh solvers: none
+    Running out of fresh solvers
+      Puzzle       Fresh  Tests needed  Still fresh
+      Lighthouse       0             1  nobody
+      Tide Tables      0             1  nobody
 
-    14 tests sent out: 11 finished, 3 handed back, 0 unanswered
-    8,920 messages sent: 4,411 lost, 431 duplicated
+    23 tests sent out: 9 finished, 12 handed back, 2 unanswered
+    9,029 messages sent: 4,455 lost, 434 duplicated
 
     """
   with_tool(() => {

@@ -328,7 +328,7 @@ test "saving people never leaves a latest draft untested while someone could try
   }
 }
 
-// After day 1, Cy is Maze's last fresh solver, and Ana and Bo are reserved for Rebus's revisions.
+// After day 1, Bo is Maze's last fresh solver, and Ana and Cy are reserved for Rebus's revisions.
 test "a spoiler is tested even if everyone is being saved for something" {
   var hunt = small_hunt(3)
   hunt.puzzles[meta].gives_away = [maze, rebus]
