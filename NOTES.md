@@ -23,6 +23,8 @@
     outside their hours.
 14. Nobody is given a draft's further test while they're spare and available for an untried draft
     that's ready, isn't replaced and gives nothing away.
+15. Adding a volunteer with no hours never hides a warning, if the same tests are given out and
+    finished.
 
 ## Other rules
 - Eligible means fresh for the puzzle. Available means that the device has checked in as free in

@@ -1,8 +1,10 @@
-import random
-import ./hunt { Hunt }
+import random { Rng }
+import ./calendar { Day, Shift }
+import ./hunt { Hunt, Volunteer }
 import ./model { Model }
 import ./samples {
-  ana, bo, cy, draft_of, maze, maze_v1, meta, meta_v1, random_sparse_hunt, rebus, small_hunt,
+  ana, bo, cy, daily, draft_of, is_within_hours, maze, maze_v1, meta, meta_v1, random_sparse_hunt,
+  rebus, small_hunt, with_tellings,
 }
 
 test "the report has finished tests, scarce puzzles and totals" {
@@ -48,14 +50,27 @@ test "a puzzle with no draft yet is running out when one fresh solver is left" {
   expect not is_running_out(Ledger(Hunt { ..small_hunt(2), drafts: [] }), maze)
 }
 
+// Whether the volunteer counts toward the puzzle's warning, if they're fresh for it.
+fn counts_in_model(model: Model, volunteer: VolunteerId, puzzle: PuzzleId) -> Bool {
+  hunt = model.hunt
+  minutes = hunt.drafts.last_where(draft => draft.puzzle == puzzle)?.minutes else 1
+  on_duty =
+    List.filled_by(hunt.end(), minute => is_within_hours(hunt.volunteers[volunteer], minute))
+  if on_duty.split_where(is_on => not is_on).all(stretch => stretch.size < minutes) { return false }
+
+  current = hunt.drafts.find_last_where(draft => {
+    draft.puzzle == puzzle and draft.ready_at / 1440 < hunt.days
+  }) else return true
+
+  finished = model.tests.count(sent => Int(sent.draft) == current and sent.status is :finished)
+  finished >= hunt.drafts[current].tests_wanted or model.has_hours(DraftId(current), volunteer, 0)
+}
+
 // The puzzle's row under "Running out", with single spaces, or none if it shouldn't have one.
 fn expected_row(model: Model, puzzle: PuzzleId) -> Text? {
-  latest = model.hunt.drafts.find_last_where(draft => draft.puzzle == puzzle) else panic("no draft")
-  wanted = model.hunt.drafts[latest].tests_wanted
+  wanted = model.hunt.drafts.last_where(draft => draft.puzzle == puzzle)?.tests_wanted else 1
   fresh = model.fresh(puzzle, model.hunt.end())
-  is_done =
-    model.tests.count(sent => Int(sent.draft) == latest and sent.status is :finished) >= wanted
-  counted = if is_done { fresh } else { model.fresh_with_hours(DraftId(latest), 0) }
+  counted = fresh.filter(volunteer => counts_in_model(model, volunteer, puzzle))
   needed = model.tests_needed(puzzle, model.hunt.end())
   if counted.size - needed - wanted > 0 { return none }
 
@@ -64,23 +79,64 @@ fn expected_row(model: Model, puzzle: PuzzleId) -> Text? {
   "{model.hunt.puzzles[puzzle].name} {fresh.size} {needed} {still_fresh}"
 }
 
+fn warnings(ledger: Ledger) -> List<Text> {
+  rows = running_out(ledger).lines().map(line => line.words().list().join(" "))
+  rows.last_items(max(rows.size - 2, 0))
+}
+
+// One puzzle may have no drafts, and some people may have no hours, or only a minute.
+fn random_report_hunt(edit rng: Rng) -> Hunt {
+  var hunt = random_sparse_hunt(edit rng)
+  if rng.below(2) == 0 { hunt = with_tellings(hunt, edit rng) }
+  if rng.below(3) == 0 { hunt.drafts.retain(draft => draft.puzzle != rebus) }
+  for edit person in hunt.volunteers {
+    match rng.below(12) {
+      0 => person.hours = []
+      1 => person.hours = [Shift { ..daily(1439, 60), days: [Day(rng.between(2, 3))] }]
+      else => {}
+    }
+  }
+
+  hunt
+}
+
+fn send_any_test(edit ledger: Ledger, edit rng: Rng) {
+  draft = DraftId(rng.below(ledger.hunt.drafts.size))
+  fresh = ledger.fresh_solvers(ledger.hunt.drafts[draft].puzzle, ledger.hunt.end())
+  volunteer = rng.choice(fresh) else return
+  ledger.update(
+    ledger.open(draft, volunteer, 0),
+    if rng.below(3) > 0 { :finished } else { :lapsed },
+  )
+}
+
 test "the puzzles that are running out agree with a plain model, as a panel is used up" (
   seed: u32,
 ) {
+  set_time_limit(120s)
   var rng = random.new(seed)
-  var ledger = Ledger(random_sparse_hunt(edit rng))
+  var ledger = Ledger(random_report_hunt(edit rng))
   for _ in 0..10 {
     model = Model { hunt: ledger.hunt, tests: ledger.tests }
-    rows = running_out(ledger).lines().map(line => line.words().list().join(" "))
-    expect rows.last_items(max(rows.size - 2, 0))
-      == [maze, rebus, meta].filter_map(puzzle => expected_row(model, puzzle))
+    expect warnings(ledger) == [maze, rebus, meta].filter_map(puzzle => expected_row(model, puzzle))
+    send_any_test(edit ledger, edit rng)
+  }
+}
 
-    draft = DraftId(rng.below(model.hunt.drafts.size))
-    volunteer =
-      rng.choice(model.fresh(model.hunt.drafts[draft].puzzle, model.hunt.end())) else continue
-    ledger.update(
-      ledger.open(draft, volunteer, 0),
-      if rng.below(3) > 0 { :finished } else { :lapsed },
-    )
+fn warned_puzzles(ledger: Ledger) -> List<Text> { warnings(ledger).map(row => copy row.cut(' ').0) }
+
+test "adding volunteers with no hours hides no warning, if the tests are the same" (seed: u32) {
+  var rng = random.new(seed)
+  var ledger = Ledger(random_report_hunt(edit rng))
+  var larger = ledger.hunt
+  larger.volunteers.grow_by(rng.between(1, 9), Volunteer { name: "Zed", hours: [] })
+  for _ in 0..10 {
+    var padded = Ledger(larger)
+    for sent in ledger.tests {
+      padded.update(padded.open(sent.draft, sent.volunteer, 0), sent.status)
+    }
+
+    expect warned_puzzles(padded) == warned_puzzles(ledger)
+    send_any_test(edit ledger, edit rng)
   }
 }
