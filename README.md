@@ -107,9 +107,12 @@ To save unspoiled people, it chooses like this (src/choice.stet):
   most already. A puzzle whose answer they're to be told costs them nothing.
 
 A puzzle is reported as running out if nobody would be left after the tests that it still needs and
-one more revision like its latest. While its latest draft needs tests, fresh solvers who never had
-hours for that draft don't count toward this. They stay in the Fresh number, and are listed as
-`Bo (no hours)`.
+one more revision like its latest. A fresh solver doesn't count toward this, though they stay in the
+Fresh number and are listed as `Bo (no hours)`, if either of these is so:
+- Nowhere in the hunt do their hours fit the minutes of the puzzle's latest draft, even if it's
+  fully tested or dated after the last day. For a puzzle with no drafts, that's one minute.
+- The latest of its drafts that isn't dated after the last day still needs tests, and they never had
+  hours for it.
 
 There's no margin for a slow network. A 60-minute test can go to someone with exactly an hour left,
 even if another has more, and at the default delay about one in eight of those runs out of time and
@@ -187,7 +190,8 @@ the end, once each and in the panel's order.
 - **The order in which drafts are offered** is checked on generated spoiler links. That a first test
   also comes first when its solver is being saved is tested by an example.
 - **Reading the file, the report and the timeline** are tested by examples, and the puzzles that are
-  running out are compared with the plain model. Scripts run the built program on 900 drafts, 300
+  running out are compared with the plain model. That volunteers with no hours hide no warning is
+  tested on generated hunts. Scripts run the built program on 900 drafts, 300
   volunteers and 60 days, which takes a few seconds, even if hours are listed day by day, one
   volunteer is reserved for every puzzle, each puzzle has three `told` entries, or each draft ranks
   the whole panel.

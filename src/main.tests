@@ -269,7 +269,7 @@ test "a spoiler waits for someone else, if only one solver has hours long enough
 
     Running out of fresh solvers
       Puzzle  Fresh  Tests needed  Still fresh
-      Maze        1             0  Cy
+      Maze        1             0  Cy (no hours)
 
     2 tests sent out: 2 finished, 0 handed back, 0 unanswered
     1,738 messages sent: 0 lost, 0 duplicated
@@ -300,7 +300,7 @@ test "a second test doesn't take the only solver who has hours for the revision"
 
     Running out of fresh solvers
       Puzzle  Fresh  Tests needed  Still fresh
-      Maze        1             0  Cy
+      Maze        1             0  Cy (no hours)
 
     2 tests sent out: 2 finished, 0 handed back, 0 unanswered
     1,737 messages sent: 0 lost, 0 duplicated
@@ -579,7 +579,7 @@ test "the list of who is spoiled gives each person's earliest cause" with scenar
     Running out of fresh solvers
       Puzzle  Fresh  Tests needed  Still fresh
       Maze        1             0  Cy
-      Meta        1             0  Cy
+      Meta        1             0  Cy (no hours)
 
     Who is spoiled
       Puzzle  Volunteer  Since        Why

@@ -1,6 +1,6 @@
 import random { Rng }
 import ./calendar { Day, Shift }
-import ./hunt { Hunt, Volunteer }
+import ./hunt { Draft, Hunt, Volunteer }
 import ./model { Model }
 import ./samples {
   ana, bo, cy, daily, draft_of, is_within_hours, maze, maze_v1, meta, meta_v1, random_sparse_hunt,
@@ -41,13 +41,29 @@ test "a draft is marked as replaced if it's short of tests, and a revision was r
 }
 
 test "a puzzle is running out if its tests and one more revision would take everyone" {
-  expect is_running_out(Ledger(small_hunt(2)), maze)
-  expect not is_running_out(Ledger(small_hunt(3)), maze)
+  expect warned_puzzles(Ledger(small_hunt(2))).has("Maze")
+  expect not warned_puzzles(Ledger(small_hunt(3))).has("Maze")
 }
 
 test "a puzzle with no draft yet is running out when one fresh solver is left" {
-  expect is_running_out(Ledger(Hunt { ..small_hunt(1), drafts: [] }), maze)
-  expect not is_running_out(Ledger(Hunt { ..small_hunt(2), drafts: [] }), maze)
+  expect warned_puzzles(Ledger(Hunt { ..small_hunt(1), drafts: [] })).has("Maze")
+  expect not warned_puzzles(Ledger(Hunt { ..small_hunt(2), drafts: [] })).has("Maze")
+}
+
+test "a puzzle with no draft yet counts a solver who has one minute in the hunt" {
+  var hunt = Hunt { ..small_hunt(2), drafts: [] }
+  hunt.volunteers[bo].hours = [Shift { ..daily(1439, 60), days: [2] }]
+  expect warnings(Ledger(hunt)) == []
+  hunt.volunteers[bo].hours[0].days = [3]
+  expect warnings(Ledger(hunt))[0] == "Maze 2 0 Ana, Bo (no hours)"
+}
+
+test "a solver's hours have to fit the latest draft without a break, even if it's after the hunt" {
+  var hunt = small_hunt(2)
+  hunt.drafts = [Draft { ..draft_of(maze), minutes: 10 }, draft_of(maze, 2, ready_at: hunt.end())]
+  hunt.volunteers[ana].hours = [daily(1410, 1440), daily(0, 30)]
+  hunt.volunteers[bo].hours = [daily(600, 659), daily(660, 719)]
+  expect warnings(Ledger(hunt)) == ["Maze 2 2 Ana, Bo (no hours)"]
 }
 
 // Whether the volunteer counts toward the puzzle's warning, if they're fresh for it.
