@@ -1005,6 +1005,90 @@ test "a revision after the last day doesn't hide that nobody had hours for the d
   expect_calm_report(hunt, stdout)
 }
 
+test "a reserved solver gets a first test that two last fresh solvers tie for" with scenarios {
+  hunt = `
+    {
+      "days": 7,
+      "puzzles": [
+        {"name": "Maze", "told": [{"who": "Ana"}, {"who": "Cy"}], "drafts": [{"minutes": 150}]},
+        {"name": "Knots", "told": [{"who": "Ana"}, {"who": "Bo"}], "drafts": [{"minutes": 150}]},
+        {
+          "name": "Tides",
+          "told": [{"who": "Bo"}],
+          "drafts": [{"day": 8, "minutes": 30}, {"day": 9, "minutes": 30}]
+        },
+        {"name": "Meta", "gives_away": ["Maze", "Knots", "Tides"], "drafts": [{"minutes": 60}]}
+      ],
+      "volunteers": [
+        {"name": "Ana", "hours": [{"from": "09:00", "to": "12:00"}]},
+        {"name": "Bo", "hours": [{"from": "18:00", "to": "20:00"}]},
+        {"name": "Cy", "hours": [{"from": "18:00", "to": "20:00"}]}
+      ]
+    }
+    `
+  stdout = """
+    Completed tests
+      Draft     Finished  Wanted  Tested by
+      Maze v1          0       1  nobody
+      Knots v1         0       1  nobody
+      Tides v1         0       1  nobody
+      Tides v2         0       1  nobody
+      Meta v1          1       1  Ana
+
+    Running out of fresh solvers
+      Puzzle  Fresh  Tests needed  Still fresh
+      Maze        1             1  Bo (no hours)
+      Knots       1             1  Cy (no hours)
+      Tides       1             2  Cy
+
+    1 test sent out: 1 finished, 0 handed back, 0 unanswered
+    6,052 messages sent: 0 lost, 0 duplicated
+
+    """
+  expect_calm_report(hunt, stdout)
+}
+
+test "a reserved solver gets a first test that would use up a last fresh solver" with scenarios {
+  hunt = `
+    {
+      "days": 3,
+      "puzzles": [
+        {"name": "Maze", "told": [{"who": "Ana"}, {"who": "Cy"}], "drafts": [{"minutes": 150}]},
+        {
+          "name": "Tides",
+          "told": [{"who": "Bo"}],
+          "drafts": [{"day": 8, "minutes": 30}, {"day": 9, "minutes": 30}]
+        },
+        {"name": "Meta", "gives_away": ["Maze", "Tides"], "drafts": [{"minutes": 60}]}
+      ],
+      "volunteers": [
+        {"name": "Ana", "hours": [{"from": "09:00", "to": "12:00"}]},
+        {"name": "Bo", "hours": [{"from": "18:00", "to": "20:00"}]},
+        {"name": "Cy", "hours": [{"from": "12:00", "to": "12:30"}]}
+      ]
+    }
+    `
+  stdout = """
+    Completed tests
+      Draft     Finished  Wanted  Tested by
+      Maze v1          0       1  nobody
+      Tides v1         0       1  nobody
+      Tides v2         0       1  nobody
+      Meta v1          1       1  Ana
+
+    Running out of fresh solvers
+      Puzzle  Fresh  Tests needed  Still fresh
+      Maze        1             1  Bo (no hours)
+      Tides       1             2  Cy
+      Meta        2             0  Bo, Cy (no hours)
+
+    1 test sent out: 1 finished, 0 handed back, 0 unanswered
+    2,596 messages sent: 0 lost, 0 duplicated
+
+    """
+  expect_calm_report(hunt, stdout)
+}
+
 const harbor_hunt: [u8] = embed "../hunts/harbor.json"
 
 // A change to the rules may change this run.
