@@ -67,6 +67,15 @@ pub fn choose(
         }))
   }
 
+  // If anyone here isn't a last fresh solver, a first test waits only for someone spare.
+  claim if result is none
+      and ledger.tests_in_hand(Int(draft)) == 0
+      and any present in available { not empties_a_puzzle(ledger, draft, present, now) } {
+    any other: VolunteerId {
+      could_stand_in(ledger, draft, other, now) and is_spare(ledger, draft, other, now)
+    }
+  }
+
   // Someone who's higher on the draft's list is only passed over in order to save them.
   claim if result is some(chosen) {
     every other in available { is_fair_to_list(ledger, draft, chosen, other, now) }

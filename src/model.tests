@@ -161,9 +161,10 @@ pub fn Model.choose(self, draft: DraftId, available: [VolunteerId], now: Minute)
   if @finished_or_under_way(draft) > 0 { return none }
 
   is_one_passed_over = available.any(other => not @is_reserved(draft, other, now))
+  waits_for_last = @is_last(draft, best, now) and not is_one_passed_over
   has_stand_in = @fresh_with_hours(draft, now)
     .filter(other => not @is_reserved(draft, other, now))
-    .filter(other => not (is_one_passed_over and @is_last(draft, other, now)))
+    .filter(other => waits_for_last or not @is_last(draft, other, now))
     .any(other => @first_start(draft, other, now, horizon: 7 * 1440) is not none)
 
   if has_stand_in { none } else { best }
