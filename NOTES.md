@@ -1,5 +1,10 @@
 # Notes
 
+## Open questions
+- Should a first test wait for other last fresh solvers, if it would go to someone who's both
+  reserved and a last fresh solver? The owner ruled that wait out only for someone who's reserved
+  alone. So this test still waits, even for the whole hunt if the others tie whenever they come.
+
 ## Rules that must always hold
 1. Anyone who may have received a puzzle, or one that gives it away, never counts as fresh for it
    again, in any revision. That's so even if the delivery was never confirmed.

@@ -99,9 +99,10 @@ To save unspoiled people, it chooses like this (src/choice.stet):
   test would spoil for a volunteer, and its untried drafts, leaving out the one on offer and any
   that are replaced. The volunteer is reserved if they have hours for one of those drafts, and the
   fresh solvers who have hours for that one number no more than those drafts.
-- A draft can only have a reserved solver for its first test, and only if no unreserved one has
-  hours for it in the coming week. It stops waiting for last fresh solvers once one is there and has
-  been passed over.
+- A draft can only have a reserved solver for its first test, and only if nobody who's neither
+  reserved nor a last fresh solver has hours for it in the coming week. Only if the reserved solver
+  is a last fresh solver too does it also wait for an unreserved one, and not while one is there and
+  has been passed over.
 - Of those who are left, it picks the first on the draft's `prefer` list.
 - Otherwise it picks whoever loses the least freshness that's in demand, and then whoever has seen
   most already. A puzzle whose answer they're to be told costs them nothing.
@@ -165,8 +166,10 @@ For each choice among those who are fresh and available (src/choice.stet):
 - Someone spare is chosen if there is one.
 - If there's anyone to choose, a draft's first test only waits for one of two reasons. Either they
   are all last fresh solvers who mustn't be used yet, or one is reserved, and someone unreserved who
-  isn't available now has hours for it in the coming week. It isn't proved that the wait ends: a
-  draft can wait all hunt for people who are never allowed to take it (see REVIEWS.md).
+  isn't available now has hours for it in the coming week.
+- If there's anyone to choose who isn't a last fresh solver, a first test waits only for someone
+  spare. It isn't proved that a wait ends, and one that would use a last fresh solver may not (see
+  NOTES.md).
 
 A device (src/device.stet) works only on the newest offer that it has seen, starts none twice, hands
 a test back when it's due, and keeps each outcome until its receipt comes.

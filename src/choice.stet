@@ -45,13 +45,14 @@ pub fn choose(
   }
 
   // Someone who's reserved is only used for a draft's first test, and only if nobody who could be
-  // spared has hours for it within a week. An unreserved last fresh solver is waited for too,
-  // unless one is available already.
+  // spared has hours for it within a week. If they're a last fresh solver too, an unreserved one is
+  // waited for as well, unless one is available already.
   claim if result is some(chosen) and takes_a_reserve(ledger, draft, chosen, now) {
     ledger.tests_in_hand(Int(draft)) == 0 and every other: VolunteerId {
       if could_stand_in(ledger, draft, other, now) {
         empties_a_puzzle(ledger, draft, other, now)
-          and any present in available { not takes_a_reserve(ledger, draft, present, now) }
+          and (not empties_a_puzzle(ledger, draft, chosen, now)
+            or any present in available { not takes_a_reserve(ledger, draft, present, now) })
       }
     }
   }
@@ -87,7 +88,8 @@ pub fn choose(
 
   // A test that waits is asked about every minute, so that's settled before anyone is priced.
   if has_alternative(ledger, draft, least_scarce, now) { return none }
-  if is_reserved(ledger, draft, least_scarce, now) and can_wait(ledger, draft, available, now) {
+  if is_reserved(ledger, draft, least_scarce, now)
+      and can_wait(ledger, draft, least, available, now) {
     return none
   }
 
@@ -338,21 +340,28 @@ fn has_alternative(ledger: Ledger, id: DraftId, volunteer: VolunteerId, now: Min
   })
 }
 
-// A draft can do without a reserved volunteer if it has been tried, or if someone who isn't
-// reserved has hours for it coming up.
-fn can_wait(ledger: Ledger, id: DraftId, available: [VolunteerId], now: Minute) -> Bool {
+// A draft can do without a reserved volunteer if it has been tried, or if someone who'd be used
+// before them has hours for it coming up. `own` is the reserved volunteer's scarcity.
+fn can_wait(
+  ledger: Ledger,
+  id: DraftId,
+  own: Scarcity,
+  available: [VolunteerId],
+  now: Minute,
+) -> Bool {
   claim result
     == (ledger.tests_in_hand(Int(id)) > 0 or any other: VolunteerId {
       could_stand_in(ledger, id, other, now)
         and (is_spare(ledger, id, other, now)
-          or every present in available { takes_a_reserve(ledger, id, present, now) })
+          or (own is not :reserved
+            and every present in available { takes_a_reserve(ledger, id, present, now) }))
     })
 
   if ledger.is_tried(id) { return true }
 
-  // Someone unreserved who's here already was passed over for being a last fresh solver. Any other
-  // last fresh solver would be too, so waiting for one might never end.
-  needs_spare = available.any(other => not is_reserved(ledger, id, other, now))
+  // Someone who's only reserved is used before any last fresh solver. And someone unreserved who's
+  // here already was passed over for being one, as any other would be.
+  needs_spare = own is :reserved or available.any(other => not is_reserved(ledger, id, other, now))
   hunt = ledger.hunt
   draft = hunt.drafts[id]
   until = min(now + lookahead, hunt.end())

@@ -256,9 +256,9 @@ fn with_everyone_saved(take hunt: Hunt) -> Ledger {
   ledger
 }
 
-test "a first test doesn't wait for a stand-in who's here, and can't be used" {
+test "a first test takes a reserved solver, whether or not a last fresh solver is here" {
   ledger = with_everyone_saved(hunt_with_knots(3))
-  expect choose(ledger, meta_v1, [ana, cy], 0) is none
+  expect choose(ledger, meta_v1, [ana, cy], 0) == ana
   expect choose(ledger, meta_v1, [ana, bo, cy], 0) == ana
 }
 
@@ -284,6 +284,7 @@ test "of two last fresh solvers, the one who isn't reserved as well is used" {
   ledger.finish(rebus_v1, bo)
   ledger.finish(rebus_v1, cy)
   expect choose(ledger, meta_v1, [ana, bo], 0) == bo
+  expect choose(ledger, meta_v1, [ana], 0) is none
 }
 
 test "the first preferred person who's available is chosen, though another has seen more or loses less" {
