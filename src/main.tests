@@ -1089,6 +1089,54 @@ test "a reserved solver gets a first test that would use up a last fresh solver"
   expect_calm_report(hunt, stdout)
 }
 
+test "a name that's pasted again with odd spaces is listed twice" with scenarios {
+  hunt = `
+    {
+      "days": 1,
+      "puzzles": [
+        {"name": "Maze", "drafts": [{"minutes": 30, "tests": 2}]}
+      ],
+      "volunteers": [
+        {"name": "Ana Li", "hours": [{"from": "18:00", "to": "20:00"}]},
+        {"name": "Ana\u00a0 Li\u200b", "hours": [{"from": "18:00", "to": "20:00"}]}
+      ]
+    }
+    `
+  stderr = "fresh-eyes: \"Ana\u{a0} Li\u{200b}\" is listed twice\n"
+  with_tool(() => {
+    expect run_command("-", input: hunt) == CommandResult { exit_code: 1, stderr }
+  })
+}
+
+test "a told entry names someone, whichever apostrophe it has" with scenarios {
+  hunt = `
+    {
+      "days": 1,
+      "puzzles": [
+        {"name": "Maze", "told": [{"who": "O\u2019Neil"}], "drafts": [{"minutes": 30, "tests": 2}]}
+      ],
+      "volunteers": [
+        {"name": "O'Neil", "hours": [{"from": "18:00", "to": "20:00"}]},
+        {"name": "Bo", "hours": [{"from": "18:00", "to": "20:00"}]}
+      ]
+    }
+    `
+  stdout = """
+    Completed tests
+      Draft    Finished  Wanted  Tested by
+      Maze v1         1       2  Bo
+
+    Running out of fresh solvers
+      Puzzle  Fresh  Tests needed  Still fresh
+      Maze        0             1  nobody
+
+    1 test sent out: 1 finished, 0 handed back, 0 unanswered
+    581 messages sent: 0 lost, 0 duplicated
+
+    """
+  expect_calm_report(hunt, stdout)
+}
+
 const harbor_hunt: [u8] = embed "../hunts/harbor.json"
 
 // A change to the rules may change this run.
