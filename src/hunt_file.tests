@@ -1,3 +1,4 @@
+import random { Rng }
 import ./samples { ana, bo, daily, draft_of }
 
 const sample = `
@@ -95,4 +96,97 @@ test complaint {
   `22:00`, `25:00`           => `"volunteers[0].hours[0].to": must be a time from 00:00 to 24:00`
   `"Bo"`, `" "`              => `"volunteers[1].name": can't be blank or hold control characters`
   `"Bo"`, `"B\no"`           => `"volunteers[1].name": can't be blank or hold control characters`
+}
+
+const invisibles = "\u{ad}\u{200b}\u{200c}\u{200d}\u{200e}\u{200f}\u{2060}\u{feff}"
+const spaces = " \u{a0}\u{1680}\u{2000}\u{2003}\u{2009}\u{200a}\u{202f}\u{205f}\u{3000}"
+
+fn some_of(chars: Str, at_least: Int, edit rng: Rng) -> Text {
+  choices = chars.char_list()
+  List.filled_by(at_least + rng.below(2), _ => "{choices[rng.below(choices.size)]}").join("")
+}
+
+// The name as it might be pasted from somewhere else.
+fn disguised(name: Str, edit rng: Rng) -> Text {
+  var pasted = some_of(invisibles + spaces, 0, edit rng)
+  for char in name.chars {
+    pasted += match char {
+      ' ' => some_of(spaces, 1, edit rng) + some_of(invisibles + spaces, 0, edit rng)
+      '\'' => ["'", "‘", "’"][rng.below(3)]
+      'ë' => if rng.below(2) == 0 { "Ë" } else { "e{some_of(invisibles, 0, edit rng)}\u{308}" }
+      else => "{char}"
+    }
+
+    pasted += some_of(invisibles, 0, edit rng)
+  }
+
+  pasted + some_of(invisibles + spaces, 0, edit rng)
+}
+
+// Each capital letter stands for a name, and they're in every place where one can be.
+fn with_names(puzzle: Str, person: Str, edit rng: Rng, other: Str = "other") -> Text {
+  outline = `
+    {
+      "days": 1,
+      "puzzles": [
+        {"name": "P", "gives_away": ["P"], "told": [{"who": "V"}], "drafts": []},
+        {"name": "O", "gives_away": ["P"], "drafts": [{"minutes": 5, "prefer": ["V", "V"]}]}
+      ],
+      "volunteers": [{"name": "O", "hours": []}, {"name": "V", "hours": []}]
+    }
+    `
+  outline.char_list()
+    .map(char => match char {
+      'P' => disguised(puzzle, edit rng)
+      'V' => disguised(person, edit rng)
+      'O' => disguised(other, edit rng)
+      else => "{char}"
+    })
+    .join("")
+}
+
+const title = "Noël's Maze"
+const solver = "Zoë O'Neil"
+
+test "a name means the same wherever it's written, however it was pasted" (seed: u32) {
+  var rng = random.new(seed)
+  hunt = parse(with_names(title, solver, edit rng))
+  expect hunt.puzzles.map(puzzle => puzzle.gives_away) == [[], [PuzzleId(0)]]
+  expect hunt.tellings.map(telling => telling.volunteer) == [bo]
+  expect hunt.drafts[0].preferred == [bo]
+}
+
+test "no puzzle or person can be listed twice, however their name was pasted" (seed: u32) {
+  var rng = random.new(seed)
+  for other in [title, solver] {
+    expect parse(with_names(title, solver, edit rng, other)) fails Mistake.repeated_name(_)
+  }
+}
+
+test "a name with nothing to see is blank" (seed: u32) {
+  var rng = random.new(seed)
+  name = some_of(invisibles + spaces, rng.below(4), edit rng)
+  expect complaint("Bo", name) == `"volunteers[1].name": can't be blank or hold control characters`
+}
+
+test "a name is kept as it was typed" {
+  name = " O’Neil\u{a0} \u{200b}\u{200e}"
+  hunt = parse(sample.replace("Bo", name).replace("Meta", name))
+  expect hunt.volunteers[bo].name == name and hunt.puzzles[0].name == name
+}
+
+test "other look-alikes are different names" {
+  (one, other) = each(
+    ("Işık", "IŞIK"),
+    ("Ana Li", "AnaLi"),
+    ("Ana Li", "Ana\u{200b}Li"),
+    ("O'Neil", "O\u{2bc}Neil"),
+    ("No1", "No\u{ff11}"),
+  )
+  expect parse(sample.replace("Ana", one).replace("Bo", other)).volunteers.size == 2
+}
+
+test "a name can't hold a tab, a line separator or a change of direction" {
+  expect complaint("Bo", "B" + each(`\t`, `\u2028`, `\u202e`) + "o")
+    == `"volunteers[1].name": can't be blank or hold control characters`
 }
