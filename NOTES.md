@@ -84,7 +84,8 @@
 - `--spoilers` gives each row's earliest cause. Within one minute `told` comes before `sent`, and
   then the puzzle that's first in the file. `sent` dates from the offer's first sending.
 - An unconfirmed offer is still repeated after its draft is replaced, since its solver is used up.
-- Names that differ only in case or outer spaces are the same name.
+- A name can't hold a control character, even a tab or a line break, or a mark that changes the
+  direction of text, except U+200E and U+200F, which are ignored.
 - A simulated solver takes from half to all of a draft's minutes. A silence lasts from 10 minutes to
   6 hours, and the solver works on through it. Nodes don't lie or lose their memory, and their
   clocks agree.

@@ -61,6 +61,12 @@ A hunt is a JSON file, or `-` for standard input.
 A draft is ready on `day` (1) at `at` (00:00), takes `minutes` and wants `tests` (1) finished tests.
 Hours repeat daily unless they list `days`, and run past midnight if `to` isn't after `from`.
 
+Names of people and puzzles print as they were typed, but are matched without regard to case or
+outer spaces. U+00AD, U+200B to U+200F, U+2060 and U+FEFF are ignored, and a name with only these
+and spaces is blank. Then any run of spaces, of whatever kind, counts as one, and ‘ and ’ count as
+'. Other look-alikes stay different, even Turkish case: `Işık` and `IŞIK` would be two people, who
+could each test the same draft.
+
 `prefer` names the testers who suit a draft, best first. Each of its tests, even one that's given
 out again, goes to the first of them who can take it at that minute. If none can, it doesn't wait
 for them, and the choice is the usual one. Someone who's being saved, as a last fresh solver or a
@@ -192,8 +198,8 @@ the end, once each and in the panel's order.
   examples.
 - **The order in which drafts are offered** is checked on generated spoiler links. That a first test
   also comes first when its solver is being saved is tested by an example.
-- **Reading the file, the report and the timeline** are tested by examples, and the puzzles that are
-  running out are compared with the plain model. That volunteers with no hours hide no warning is
+- **Reading the file, the report and the timeline** are tested by examples, and the matching of
+  names on generated spellings. The puzzles that are running out are compared with the plain model. That volunteers with no hours hide no warning is
   tested on generated hunts. Scripts run the built program on 900 drafts, 300
   volunteers and 60 days, which takes a few seconds, even if hours are listed day by day, one
   volunteer is reserved for every puzzle, each puzzle has three `told` entries, or each draft ranks

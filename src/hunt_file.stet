@@ -9,7 +9,25 @@ import ./hunt {
 type Name = Text where is_name(it), "can't be blank or hold control characters"
 
 fn is_name(text: Str) -> Bool {
-  not unicode.trim(text).is_empty() and not text.chars.any(char => char.is_unsafe_to_print())
+  text.chars.any(char => not is_ignored(char) and not char.is_space())
+    and text.chars.all(char => is_ignored(char) or not char.is_unsafe_to_print())
+}
+
+// These can't be seen, and come along when a name is pasted.
+fn is_ignored(char: Char) -> Bool {
+  char is '\u{ad}' | '\u{200b}'..='\u{200f}' | '\u{2060}' | '\u{feff}'
+}
+
+// Names with the same key are the same name. One person listed twice would count as fresh twice.
+fn key_of(name: Name) -> Text {
+  var plain = ""
+  for char in name.chars {
+    if not is_ignored(char) {
+      plain.push_char(if char is '‘' | '’' { '\'' } else { char })
+    }
+  }
+
+  unicode.name_key(unicode.words(plain).join(" "))
 }
 
 data HuntEntry is Json { days: Day, puzzles: List<PuzzleEntry>, volunteers: List<VolunteerEntry> }
@@ -82,12 +100,11 @@ pub fn parse(bytes: [u8]) -> Hunt {
   }
 }
 
-// Maps each name's key to its position. One person listed twice would count as fresh twice, so
-// names that differ only in case or outer spaces are the same.
+// Maps each name's key to its position.
 fn number_names(names: [Name]) -> Map<Text, Int> {
   var numbers = Map<Text, Int>()
   for number, name in names {
-    key = unicode.name_key(name)
+    key = key_of(name)
     if numbers.has(key) { fail Mistake.repeated_name(name) }
     numbers[key] = number
   }
@@ -98,9 +115,9 @@ fn number_names(names: [Name]) -> Map<Text, Int> {
 fn PuzzleEntry.to_puzzle(self, numbers: Map<Text, Int>) -> Puzzle {
   var gives_away = List<PuzzleId>()
   for target in @gives_away {
-    key = unicode.name_key(target)
+    key = key_of(target)
     number = numbers.get(key) else fail Mistake.unknown_puzzle(@name, target)
-    if key != unicode.name_key(@name) { gives_away.push_unique(PuzzleId(number)) }
+    if key != key_of(@name) { gives_away.push_unique(PuzzleId(number)) }
   }
 
   Puzzle { name: @name, gives_away }
@@ -121,7 +138,7 @@ fn PuzzleEntry.to_drafts(self, puzzle: PuzzleId, panel: Map<Text, Int>) -> List<
 
     var preferred = List<VolunteerId>()
     for who in entry.prefer {
-      key = unicode.name_key(who)
+      key = key_of(who)
       number = panel.get(key) else fail Mistake.unknown_preferred(@name, revision, who)
       preferred.push_unique(VolunteerId(number))
     }
@@ -141,7 +158,7 @@ fn PuzzleEntry.to_drafts(self, puzzle: PuzzleId, panel: Map<Text, Int>) -> List<
 
 fn PuzzleEntry.to_tellings(self, puzzle: PuzzleId, panel: Map<Text, Int>) -> List<Telling> {
   @told.map(entry => {
-    key = unicode.name_key(entry.who)
+    key = key_of(entry.who)
     number = panel.get(key) else fail Mistake.unknown_volunteer(@name, entry.who)
     at = calendar.start_of_day(entry.day) + entry.at.minutes
     Telling { puzzle, volunteer: VolunteerId(number), at }
