@@ -1137,6 +1137,24 @@ test "a told entry names someone, whichever apostrophe it has" with scenarios {
   expect_calm_report(hunt, stdout)
 }
 
+test "a date that's typed for the number of days is a mistake" with scenarios {
+  hunt = `
+    {
+      "days": 20270108,
+      "puzzles": [
+        {"name": "Maze", "drafts": [{"minutes": 60}]}
+      ],
+      "volunteers": [
+        {"name": "Ana", "hours": [{"from": "18:00", "to": "20:00"}]}
+      ]
+    }
+    `
+  stderr = "fresh-eyes: \"days\": must be at most 730\n"
+  with_tool(() => {
+    expect run_command("-", input: hunt) == CommandResult { exit_code: 1, stderr }
+  })
+}
+
 const harbor_hunt: [u8] = embed "../hunts/harbor.json"
 
 // A change to the rules may change this run.
