@@ -1,15 +1,19 @@
 // What the editors enter: puzzles, their drafts, spoiler links, the volunteer panel and who is told
 // which answers.
 import graph
-import ./calendar { Day, Minute, Shift }
+import ./calendar { Minute, Shift }
 
 pub type PuzzleId = index of Hunt.puzzles
 pub type DraftId = index of Hunt.drafts
 pub type VolunteerId = index of Hunt.volunteers
 pub type Positive = u32 where it >= 1
 
+// Every minute of a hunt is simulated, so its length has a limit, though a date has none.
+type Count = Int where it >= 1
+pub type Length = Count where it <= 730
+
 pub data Hunt {
-  days: Day,
+  days: Length,
   puzzles: List<Puzzle>,
   drafts: List<Draft>,
   volunteers: List<Volunteer>,
