@@ -58,6 +58,7 @@ A hunt is a JSON file, or `-` for standard input.
 }
 ```
 
+A hunt lasts from 1 to 730 `days`, though drafts and `told` entries may be dated later.
 A draft is ready on `day` (1) at `at` (00:00), takes `minutes` and wants `tests` (1) finished tests.
 Hours repeat daily unless they list `days`, and run past midnight if `to` isn't after `from`.
 

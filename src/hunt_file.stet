@@ -3,7 +3,8 @@ import json { Json }
 import unicode
 import ./calendar { ClockTime, Day, Shift }
 import ./hunt {
-  Draft, Hunt, Positive, Puzzle, PuzzleId, Telling, Volunteer, VolunteerId, has_distinct_revisions,
+  Draft, Hunt, Length, Positive, Puzzle, PuzzleId, Telling, Volunteer, VolunteerId,
+  has_distinct_revisions,
 }
 
 type Name = Text where is_name(it), "can't be blank or hold control characters"
@@ -30,7 +31,11 @@ fn key_of(name: Name) -> Text {
   unicode.name_key(unicode.words(plain).join(" "))
 }
 
-data HuntEntry is Json { days: Day, puzzles: List<PuzzleEntry>, volunteers: List<VolunteerEntry> }
+data HuntEntry is Json {
+  days: Length,
+  puzzles: List<PuzzleEntry>,
+  volunteers: List<VolunteerEntry>,
+}
 
 data PuzzleEntry {
   name: Name,

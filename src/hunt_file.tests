@@ -86,6 +86,21 @@ test prefer_complaint {
   `[" "]`          => `"puzzles[1].drafts[1].prefer[0]": can't be blank or hold control characters`
 }
 
+fn days_complaint(days: Int) -> Text { complaint(`"days": 3`, `"days": ` + "{days}") }
+
+test days_complaint {
+  0            => `"days": must be at least 1`
+  730          => "accepted"
+  731          => `"days": must be at most 730`
+  202701081200 => `"days": must be at most 730`
+}
+
+test "drafts, told entries and hours may be dated past the longest hunt" {
+  expect complaint(`"day": 3`, `"day": 20270108`) == "accepted"
+  expect told_complaint(`{"who": "Bo", "day": 20270108}`) == "accepted"
+  expect complaint("[2]", "[20270108]") == "accepted"
+}
+
 test complaint {
   `"Bo"`, `"ANA "`           => `"ANA " is listed twice`
   `"Meta"`, `"maze"`         => `"Maze" is listed twice`

@@ -49,7 +49,7 @@ pub fn small_hunt(panel_size: Size) -> Hunt {
 // dated after the last day.
 pub fn random_hunt(edit rng: Rng, max_days: Int) -> Hunt {
   days = rng.between(1, max_days)
-  var hunt = Hunt { days: Day(days), puzzles: [], drafts: [], volunteers: [] }
+  var hunt = Hunt { days, puzzles: [], drafts: [], volunteers: [] }
   puzzle_count = rng.between(0, 6)
   for number in 0..puzzle_count {
     gives_away = List.filled_by(rng.below(5), _ => PuzzleId(rng.below(puzzle_count)))
