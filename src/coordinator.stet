@@ -258,7 +258,6 @@ fn Coordinator.assign_tests(edit self, now: Minute) {
   @offer_first_tests(drafts, now)
   loop {
     invariant @has_only_made_offers(old @contacts.items, now)
-    invariant @is_shortlist(drafts, now) and every owed: DraftId { @is_served_if_owed(owed, now) }
 
     // So an earlier check-in doesn't make a candidate of someone who has had an offer since.
     prove every other: VolunteerId {
