@@ -59,6 +59,7 @@ A hunt is a JSON file, or `-` for standard input.
 ```
 
 A hunt lasts from 1 to 730 `days`, though drafts and `told` entries may be dated later.
+
 A draft is ready on `day` (1) at `at` (00:00), takes `minutes` and wants `tests` (1) finished tests.
 Hours repeat daily unless they list `days`, and run past midnight if `to` isn't after `from`.
 
@@ -175,8 +176,8 @@ For each choice among those who are fresh and available (src/choice.stet):
   are all last fresh solvers who mustn't be used yet, or one is reserved, and someone unreserved who
   isn't available now has hours for it in the coming week.
 - If there's anyone to choose who isn't a last fresh solver, a first test waits only for someone
-  spare. It isn't proved that a wait ends, and one that would use a last fresh solver may not (see
-  NOTES.md).
+  spare. It isn't proved that a wait ends. A test that only last fresh solvers could take can wait
+  all hunt (see NOTES.md).
 
 A device (src/device.stet) works only on the newest offer that it has seen, starts none twice, hands
 a test back when it's due, and keeps each outcome until its receipt comes.
@@ -200,8 +201,9 @@ the end, once each and in the panel's order.
 - **The order in which drafts are offered** is checked on generated spoiler links. That a first test
   also comes first when its solver is being saved is tested by an example.
 - **Reading the file, the report and the timeline** are tested by examples, and the matching of
-  names on generated spellings. The puzzles that are running out are compared with the plain model. That volunteers with no hours hide no warning is
-  tested on generated hunts. Scripts run the built program on 900 drafts, 300
-  volunteers and 60 days, which takes a few seconds, even if hours are listed day by day, one
-  volunteer is reserved for every puzzle, each puzzle has three `told` entries, or each draft ranks
-  the whole panel.
+  names on generated spellings. The puzzles that are running out are compared with the plain model.
+  That volunteers with no hours hide no warning is tested on generated hunts. Scripts run the built
+  program on 900 drafts, 300 volunteers and 60 days, which takes a few seconds, even if hours are
+  listed day by day, one volunteer is reserved for every puzzle, each puzzle has three `told`
+  entries, or each draft ranks the whole panel. With 730 days, 900 drafts and 300 volunteers took 12
+  seconds when run by hand.
