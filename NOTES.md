@@ -1,41 +1,33 @@
 # Notes
 
-## Open questions
-- Should a first test wait for other last fresh solvers, if it would go to someone who's both
-  reserved and a last fresh solver? The owner ruled that wait out only for someone who's reserved
-  alone. So this test still waits, even for the whole hunt if the others tie whenever they come.
-
 ## Rules that must always hold
 1. Anyone who may have received a puzzle, or one that gives it away, never counts as fresh for it
-   again, in any revision. That's so even if the delivery was never confirmed.
+   again, in any revision, even if the delivery was never confirmed. The same goes for someone who's
+   told its answer, from that minute, and they're never offered the puzzle after that.
 2. Each finished test counts once, however late or often it's reported.
-3. A draft's last fresh solver is used only when no other eligible volunteer is available.
-4. A test that counts was finished by someone who hadn't been given the answer.
-5. A test that's abandoned, or whose device goes silent, goes to someone else, unless its draft is
-   replaced.
-6. Nobody is asked to test outside their hours, or works on two tests at once.
-7. Nobody new is given a draft once its revision is ready.
-8. A draft with a test finished or under way never spoils the only fresh person who has hours for an
+3. A test that counts was finished by someone who hadn't been given the answer, by another test or
+   by being told, however late its offer arrived.
+4. A draft's last fresh solver is used only when no other eligible volunteer is available.
+5. A draft with a test finished or under way never spoils the only fresh person who has hours for an
    untried draft.
-9. No draft that's ready and not replaced stays short of tests while someone spare is available for
-   it.
-10. No test that counts was finished after its solver was told the answer, however late its offer
-    arrived.
-11. From the minute that someone is told an answer, they're never offered that puzzle or counted as
-    fresh for it.
-12. `--spoilers` lists exactly those who aren't fresh, even if a delivery was never confirmed.
-13. A test is never held up just because someone that its draft prefers is busy, out of touch or
-    outside their hours.
-14. Nobody is given a draft's further test while they're spare and available for an untried draft
-    that's ready, isn't replaced and gives nothing away.
-15. Adding a volunteer with no hours never hides a warning, if the same tests are given out and
+6. Nobody is given a draft's further test while they're spare and available for an untried draft
+   that's ready, isn't replaced and gives nothing away.
+7. No draft that's ready and not replaced stays short of tests while someone spare is available for
+   it. So a test that's abandoned, or whose device goes silent, goes to someone else, unless its
+   draft is replaced.
+8. A test is never held up just because someone that its draft prefers is busy, out of touch or
+   outside their hours.
+9. Nobody new is given a draft once its revision is ready.
+10. Nobody is asked to test outside their hours, or works on two tests at once.
+11. `--spoilers` lists exactly those who aren't fresh, even if a delivery was never confirmed.
+12. Adding a volunteer with no hours never hides a warning, if the same tests are given out and
     finished.
 
 ## Other rules
 - Eligible means fresh for the puzzle. Available means that the device has checked in as free in
   the last 15 minutes, and since its last test ended or lapsed, and that the draft's minutes fit in
   the volunteer's hours and in the hunt, and end by the minute that they're told its answer. In
-  rule 3 the time is enough, so a last fresh solver isn't used just because someone else is busy or
+  rule 4 the time is enough, so a last fresh solver isn't used just because someone else is busy or
   out of touch.
 - A test doesn't wait for someone's later hours just to keep a last fresh solver who isn't reserved.
   So at 17:00 Meta can use up the only person who could give Maze its second test, though someone
@@ -49,6 +41,8 @@
 - A reserved solver is used before a last fresh solver, even that of a puzzle that needs no more
   tests. That's only for a draft's first test, and it waits if someone who's neither has hours for
   it in the coming week.
+- A first test that would go to someone who's both reserved and a last fresh solver can wait all
+  hunt for two others who tie.
 - A test goes to the first person on its draft's `prefer` list who can take it, whatever their
   price. They have to be eligible and available, and nobody who's to be used before them may be
   available. So the list decides among the spare, or among people who are saved for the same
