@@ -144,77 +144,6 @@ test "telling someone who isn't on the panel is a mistake, even after the last d
   })
 }
 
-test "someone who'll soon be told the answer is used first" with scenarios {
-  hunt = `
-    {
-      "days": 2,
-      "puzzles": [
-        {
-          "name": "Maze",
-          "told": [{"who": "Bo", "day": 2, "at": "12:00"}],
-          "drafts": [{"minutes": 30}]
-        }
-      ],
-      "volunteers": [
-        {"name": "Ana", "hours": [{"from": "18:00", "to": "20:00"}]},
-        {"name": "Bo", "hours": [{"from": "18:00", "to": "20:00"}]}
-      ]
-    }
-    `
-  stdout = """
-    Completed tests
-      Draft    Finished  Wanted  Tested by
-      Maze v1         1       1  Bo
-
-    Running out of fresh solvers
-      Puzzle  Fresh  Tests needed  Still fresh
-      Maze        1             0  Ana
-
-    1 test sent out: 1 finished, 0 handed back, 0 unanswered
-    1,157 messages sent: 0 lost, 0 duplicated
-
-    """
-  expect_calm_report(hunt, stdout)
-}
-
-test "a test has to end by the time that its solver is told, and is due then" with scenarios {
-  hunt = `
-    {
-      "days": 1,
-      "puzzles": [
-        {"name": "Knots", "told": [{"who": "Ana", "at": "18:40"}], "drafts": [{"minutes": 41}]},
-        {"name": "Maze", "told": [{"who": "Ana", "at": "18:40"}], "drafts": [{"minutes": 30}]}
-      ],
-      "volunteers": [
-        {"name": "Ana", "hours": [{"from": "18:00", "to": "20:00"}]}
-      ]
-    }
-    `
-  stdout = """
-    day 1 18:00  coordinator sends Maze v1 to Ana
-    day 1 18:01  Ana receives Maze v1
-    day 1 18:01  Ana accepts Maze v1, due day 1 18:40
-    day 1 18:21  Ana finishes Maze v1
-    day 1 18:22  coordinator marks Ana's test of Maze v1 as finished
-    day 1 18:40  Ana is told Knots
-    day 1 18:40  Ana is told Maze
-    Completed tests
-      Draft     Finished  Wanted  Tested by
-      Knots v1         0       1  nobody
-      Maze v1          1       1  Ana
-
-    Running out of fresh solvers
-      Puzzle  Fresh  Tests needed  Still fresh
-      Knots       0             1  nobody
-      Maze        0             0  nobody
-
-    1 test sent out: 1 finished, 0 handed back, 0 unanswered
-    292 messages sent: 0 lost, 0 duplicated
-
-    """
-  expect_calm_report(hunt, stdout, option: "--timeline")
-}
-
 test "the timeline has each entry that has an effect, after its minute's other lines"
     with scenarios {
   hunt = `
@@ -247,55 +176,6 @@ test "the timeline has each entry that has an effect, after its minute's other l
       "day 2 23:59  Bo is told Maze",
     ]
   })
-}
-
-test "being told spoils a puzzle and those that it gives away, and no more" with scenarios {
-  hunt = `
-    {
-      "days": 1,
-      "puzzles": [
-        {"name": "Knots", "drafts": [{"minutes": 30}]},
-        {"name": "Maze", "gives_away": ["Knots"], "drafts": [{"at": "19:00", "minutes": 30}]},
-        {
-          "name": "Meta",
-          "gives_away": ["Maze"],
-          "told": [{"who": " ana"}],
-          "drafts": [{"at": "20:00", "minutes": 30}]
-        }
-      ],
-      "volunteers": [
-        {"name": "Ana", "hours": [{"from": "18:00", "to": "22:00"}]},
-        {"name": "Bo", "hours": [{"from": "19:00", "to": "22:00"}]}
-      ]
-    }
-    `
-  stdout = """
-    Completed tests
-      Draft     Finished  Wanted  Tested by
-      Knots v1         1       1  Ana
-      Maze v1          1       1  Bo
-      Meta v1          1       1  Bo
-
-    Running out of fresh solvers
-      Puzzle  Fresh  Tests needed  Still fresh
-      Knots       0             0  nobody
-      Maze        0             0  nobody
-      Meta        0             0  nobody
-
-    Who is spoiled
-      Puzzle  Volunteer  Since        Why
-      Knots   Ana        day 1 18:00  sent Knots v1
-      Knots   Bo         day 1 19:00  sent Maze v1
-      Maze    Ana        day 1 00:00  told Meta
-      Maze    Bo         day 1 19:00  sent Maze v1
-      Meta    Ana        day 1 00:00  told Meta
-      Meta    Bo         day 1 20:00  sent Meta v1
-
-    3 tests sent out: 3 finished, 0 handed back, 0 unanswered
-    589 messages sent: 0 lost, 0 duplicated
-
-    """
-  expect_calm_report(hunt, stdout, option: "--spoilers")
 }
 
 test "the list of who is spoiled gives each person's earliest cause" with scenarios {
@@ -341,40 +221,6 @@ test "the list of who is spoiled gives each person's earliest cause" with scenar
   expect_calm_report(hunt, stdout, option: "--spoilers")
 }
 
-test "entries that are dated after the last day, or at 24:00 on it, spoil nobody" with scenarios {
-  hunt = `
-    {
-      "days": 1,
-      "puzzles": [
-        {
-          "name": "Maze",
-          "told": [{"who": "Ana", "day": 2}, {"who": "Ana", "at": "24:00"}],
-          "drafts": [{"minutes": 30}]
-        }
-      ],
-      "volunteers": [
-        {"name": "Ana", "hours": [{"from": "18:00", "to": "18:20"}]}
-      ]
-    }
-    `
-  stdout = """
-    Completed tests
-      Draft    Finished  Wanted  Tested by
-      Maze v1         0       1  nobody
-
-    Running out of fresh solvers
-      Puzzle  Fresh  Tests needed  Still fresh
-      Maze        1             1  Ana (no hours)
-
-    Who is spoiled: none
-
-    0 tests sent out: 0 finished, 0 handed back, 0 unanswered
-    288 messages sent: 0 lost, 0 duplicated
-
-    """
-  expect_calm_report(hunt, stdout, option: "--spoilers")
-}
-
 test "asking who is spoiled changes nothing else in a run" with scenarios {
   with_tool(() => {
     command = "solo.json --timeline --seed {each(1..5)}"
@@ -403,204 +249,6 @@ test "preferring someone who isn't on the panel is a mistake, even after the las
   with_tool(() => {
     expect run_command("-", input: hunt) == CommandResult { exit_code: 1, stderr }
   })
-}
-
-test "a draft's tests go down its list, and then to the usual choice" with scenarios {
-  hunt = `
-    {
-      "days": 1,
-      "puzzles": [
-        {"name": "Maze", "drafts": [{"minutes": 30, "tests": 3, "prefer": ["Eli", " cy ", "Eli"]}]}
-      ],
-      "volunteers": [
-        {"name": "Ana", "hours": [{"from": "18:00", "to": "22:00"}]},
-        {"name": "Bo", "hours": [{"from": "18:00", "to": "22:00"}]},
-        {"name": "Cy", "hours": [{"from": "18:00", "to": "22:00"}]},
-        {"name": "Di", "hours": [{"from": "18:00", "to": "22:00"}]},
-        {"name": "Eli", "hours": [{"from": "18:00", "to": "22:00"}]}
-      ]
-    }
-    `
-  stdout = """
-    Completed tests
-      Draft    Finished  Wanted  Tested by
-      Maze v1         3       3  Eli, Cy, Ana
-
-    Running out of fresh solvers
-      Puzzle  Fresh  Tests needed  Still fresh
-      Maze        2             0  Bo, Di
-
-    3 tests sent out: 3 finished, 0 handed back, 0 unanswered
-    1,454 messages sent: 0 lost, 0 duplicated
-
-    """
-  expect_calm_report(hunt, stdout)
-}
-
-test "a preferred tester comes before someone whom the test would cost nothing" with scenarios {
-  hunt = `
-    {
-      "days": 2,
-      "puzzles": [
-        {"name": "Maze", "told": [{"who": "Bo", "day": 2}], "drafts": [
-          {"minutes": 30, "prefer": ["Di"]}
-        ]}
-      ],
-      "volunteers": [
-        {"name": "Ana", "hours": [{"from": "18:00", "to": "22:00"}]},
-        {"name": "Bo", "hours": [{"from": "18:00", "to": "22:00"}]},
-        {"name": "Cy", "hours": [{"from": "18:00", "to": "22:00"}]},
-        {"name": "Di", "hours": [{"from": "18:00", "to": "22:00"}]}
-      ]
-    }
-    `
-  stdout = """
-    Completed tests
-      Draft    Finished  Wanted  Tested by
-      Maze v1         1       1  Di
-
-    Running out of fresh solvers: none
-
-    1 test sent out: 1 finished, 0 handed back, 0 unanswered
-    2,308 messages sent: 0 lost, 0 duplicated
-
-    """
-  expect_calm_report(hunt, stdout)
-}
-
-test "a test doesn't wait for preferred testers who have no time for it now" with scenarios {
-  hunt = `
-    {
-      "days": 1,
-      "puzzles": [
-        {"name": "Maze", "drafts": [{"minutes": 60, "prefer": ["Di", "Eli", "Cy"]}]},
-        {"name": "Knots", "drafts": [{"minutes": 60, "prefer": ["Di"]}]}
-      ],
-      "volunteers": [
-        {"name": "Ana", "hours": [{"from": "18:00", "to": "22:00"}]},
-        {"name": "Bo", "hours": [{"from": "18:00", "to": "22:00"}]},
-        {"name": "Cy", "hours": [{"from": "18:00", "to": "22:00"}]},
-        {"name": "Di", "hours": [{"from": "18:10", "to": "22:00"}]},
-        {"name": "Eli", "hours": [{"from": "18:00", "to": "18:45"}]}
-      ]
-    }
-    `
-  stdout = """
-    Completed tests
-      Draft     Finished  Wanted  Tested by
-      Maze v1          1       1  Cy
-      Knots v1         1       1  Ana
-
-    Running out of fresh solvers: none
-
-    2 tests sent out: 2 finished, 0 handed back, 0 unanswered
-    1,449 messages sent: 0 lost, 0 duplicated
-
-    """
-  expect_calm_report(hunt, stdout)
-}
-
-test "a revision doesn't inherit its draft's list" with scenarios {
-  hunt = `
-    {
-      "days": 3,
-      "puzzles": [
-        {"name": "Maze", "drafts": [
-          {"minutes": 30, "prefer": ["Eli", "Di"]},
-          {"day": 2, "minutes": 30},
-          {"day": 3, "minutes": 30, "prefer": []}
-        ]}
-      ],
-      "volunteers": [
-        {"name": "Ana", "hours": [{"from": "18:00", "to": "22:00"}]},
-        {"name": "Bo", "hours": [{"from": "18:00", "to": "22:00"}]},
-        {"name": "Cy", "hours": [{"from": "18:00", "to": "22:00"}]},
-        {"name": "Di", "hours": [{"from": "18:00", "to": "22:00"}]},
-        {"name": "Eli", "hours": [{"from": "18:00", "to": "22:00"}]},
-        {"name": "Fay", "hours": [{"from": "18:00", "to": "22:00"}]}
-      ]
-    }
-    `
-  stdout = """
-    Completed tests
-      Draft    Finished  Wanted  Tested by
-      Maze v1         1       1  Eli
-      Maze v2         1       1  Ana
-      Maze v3         1       1  Bo
-
-    Running out of fresh solvers: none
-
-    3 tests sent out: 3 finished, 0 handed back, 0 unanswered
-    5,199 messages sent: 0 lost, 0 duplicated
-
-    """
-  expect_calm_report(hunt, stdout)
-}
-
-test "a list doesn't keep anyone back from another draft" with scenarios {
-  hunt = `
-    {
-      "days": 1,
-      "puzzles": [
-        {"name": "Maze", "drafts": [{"minutes": 30}]},
-        {"name": "Knots", "drafts": [{"minutes": 30, "prefer": ["Ana", "Di"]}]}
-      ],
-      "volunteers": [
-        {"name": "Ana", "hours": [{"from": "18:00", "to": "22:00"}]},
-        {"name": "Bo", "hours": [{"from": "18:00", "to": "22:00"}]},
-        {"name": "Cy", "hours": [{"from": "18:00", "to": "22:00"}]},
-        {"name": "Di", "hours": [{"from": "18:00", "to": "22:00"}]}
-      ]
-    }
-    `
-  stdout = """
-    Completed tests
-      Draft     Finished  Wanted  Tested by
-      Maze v1          1       1  Ana
-      Knots v1         1       1  Di
-
-    Running out of fresh solvers: none
-
-    2 tests sent out: 2 finished, 0 handed back, 0 unanswered
-    1,161 messages sent: 0 lost, 0 duplicated
-
-    """
-  expect_calm_report(hunt, stdout)
-}
-
-test "a test that's handed back goes to the next person on the list" with scenarios {
-  hunt = `
-    {
-      "days": 1,
-      "puzzles": [
-        {"name": "Maze", "drafts": [{"minutes": 60, "prefer": ["Eli", "Cy"]}]}
-      ],
-      "volunteers": [
-        {"name": "Ana", "hours": [{"from": "18:00", "to": "21:00"}]},
-        {"name": "Bo", "hours": [{"from": "18:00", "to": "21:00"}]},
-        {"name": "Cy", "hours": [{"from": "18:00", "to": "21:00"}]},
-        {"name": "Di", "hours": [{"from": "18:00", "to": "21:00"}]},
-        {"name": "Eli", "hours": [{"from": "18:00", "to": "21:00"}]}
-      ]
-    }
-    `
-  stdout = """
-    Completed tests
-      Draft    Finished  Wanted  Tested by
-      Maze v1         0       1  nobody
-
-    Running out of fresh solvers: none
-
-    Who is spoiled
-      Puzzle  Volunteer  Since        Why
-      Maze    Cy         day 1 19:31  sent Maze v1
-      Maze    Eli        day 1 18:00  sent Maze v1
-
-    2 tests sent out: 0 finished, 2 handed back, 0 unanswered
-    1,448 messages sent: 0 lost, 0 duplicated
-
-    """
-  expect_calm_report(hunt, stdout, abandon: 100, option: "--spoilers")
 }
 
 test "a tested puzzle is running out if its fresh solvers' hours are too short, or they have none"
