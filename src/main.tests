@@ -3,7 +3,7 @@
 import server/scenarios { CommandResult, run_command }
 
 // Ana alone has to do Maze before Meta, which gives it away.
-const solo_hunt = `
+pub const solo_hunt = `
   {
     "days": 1,
     "puzzles": [
@@ -14,9 +14,9 @@ const solo_hunt = `
   }
   `
 
-const calm = "--loss 0 --duplicate 0 --delay 1 --silence 0"
+pub const calm = "--loss 0 --duplicate 0 --delay 1 --silence 0"
 
-fn with_tool(scene: fn()) {
+pub fn with_tool(scene: fn()) {
   scenarios.run(main, autostart: false, files: [("solo.json", solo_hunt)], scene)
 }
 
@@ -62,322 +62,10 @@ test "a mistake in the hunt exits with 1, and one in the command with 2" with sc
   })
 }
 
-test "the timeline shows an abandoned test being handed back" with scenarios {
-  with_tool(() => {
-    expect run_command("solo.json {calm} --abandon 100 --timeline").stdout.lines()[..4] == [
-      "day 1 09:00  coordinator sends Maze v1 to Ana",
-      "day 1 09:01  Ana receives Maze v1",
-      "day 1 09:01  Ana accepts Maze v1, due day 1 09:31",
-      "day 1 09:32  coordinator marks Ana's test of Maze v1 as handed back",
-    ]
-  })
-}
-
-test "the timeline doesn't show anyone accepting an offer that came after their hours"
-    with scenarios {
-  with_tool(() => {
-    command = "- --loss 0 --duplicate 0 --delay 60 --silence 0 --timeline"
-    stdout = run_command(command, input: solo_hunt.replace("12:00", "09:01")).stdout
-    expect stdout.contains("Ana receives Maze v1")
-    expect not stdout.contains("Ana accepts")
-    expect stdout.contains("1 test sent out: 0 finished, 1 handed back")
-  })
-}
-
 pub fn expect_calm_report(hunt: Str, stdout: Str, abandon: Percent = 0, option: Str = "") {
   with_tool(() => {
     expect run_command("- {calm} --abandon {abandon} {option}", input: hunt)
       == CommandResult { stdout }
-  })
-}
-
-test "a puzzle is running out if its fresh solvers never had hours for its latest draft"
-    with scenarios {
-  hunt = `
-    {
-      "days": 2,
-      "puzzles": [
-        {"name": "Maze", "drafts": [{"day": 2, "minutes": 60, "tests": 2}]},
-        {"name": "Rebus", "drafts": [{"minutes": 30}]}
-      ],
-      "volunteers": [
-        {"name": "Ana", "hours": [{"from": "18:00", "to": "20:00"}]},
-        {"name": "Bo", "hours": [{"from": "09:00", "to": "11:00", "days": [1]}]},
-        {"name": "Cy", "hours": [{"from": "12:00", "to": "12:45"}]},
-        {"name": "Di", "hours": [{"from": "09:00", "to": "11:00", "days": [1]}]},
-        {"name": "Eli", "hours": [{"from": "10:00", "to": "11:00", "days": [1]}]}
-      ]
-    }
-    `
-  stdout = """
-    Completed tests
-      Draft     Finished  Wanted  Tested by
-      Maze v1          1       2  Ana
-      Rebus v1         1       1  Bo
-
-    Running out of fresh solvers
-      Puzzle  Fresh  Tests needed  Still fresh
-      Maze        4             1  Bo (no hours), Cy (no hours), Di (no hours), Eli (no hours)
-
-    2 tests sent out: 2 finished, 0 handed back, 0 unanswered
-    2,888 messages sent: 0 lost, 0 duplicated
-
-    """
-  expect_calm_report(hunt, stdout)
-}
-
-test "telling someone who isn't on the panel is a mistake, even after the last day" with scenarios {
-  hunt = `
-    {
-      "days": 1,
-      "puzzles": [
-        {"name": "Maze", "told": [{"who": "Zed", "day": 5}], "drafts": [{"minutes": 30}]}
-      ],
-      "volunteers": [
-        {"name": "Ana", "hours": [{"from": "18:00", "to": "20:00"}]}
-      ]
-    }
-    `
-  stderr = "fresh-eyes: \"Maze\" is told to \"Zed\", who isn't on the panel\n"
-  with_tool(() => {
-    expect run_command("-", input: hunt) == CommandResult { exit_code: 1, stderr }
-  })
-}
-
-test "the timeline has each entry that has an effect, after its minute's other lines"
-    with scenarios {
-  hunt = `
-    {
-      "days": 2,
-      "puzzles": [
-        {"name": "Meta", "drafts": [], "told": [
-          {"who": "Ana", "day": 2, "at": "24:00"}, {"who": "Bo", "at": "24:00"},
-          {"who": "BO", "at": "09:00"}, {"who": "ana ", "at": "09:00"}, {"who": "Bo", "at": "09:00"}
-        ]},
-        {"name": "Maze", "drafts": [{"minutes": 1}], "told": [
-          {"who": "Bo", "day": 2, "at": "23:59"}, {"who": "Bo", "at": "09:00"}, {"who": "Ana", "day": 3}
-        ]}
-      ],
-      "volunteers": [
-        {"name": "Ana", "hours": [{"from": "09:00", "to": "12:00"}]},
-        {"name": "Bo", "hours": []}
-      ]
-    }
-    `
-  with_tool(() => {
-    stdout = run_command("- {calm} --abandon 0 --timeline", input: hunt).stdout
-    expect stdout.lines().filter(line => line.contains("told") or line.contains("sends")) == [
-      "day 1 09:00  coordinator sends Maze v1 to Ana",
-      "day 1 09:00  Bo is told Meta",
-      "day 1 09:00  Ana is told Meta",
-      "day 1 09:00  Bo is told Meta",
-      "day 1 09:00  Bo is told Maze",
-      "day 2 00:00  Bo is told Meta",
-      "day 2 23:59  Bo is told Maze",
-    ]
-  })
-}
-
-test "the list of who is spoiled gives each person's earliest cause" with scenarios {
-  hunt = `
-    {
-      "days": 1,
-      "puzzles": [
-        {
-          "name": "Maze",
-          "told": [{"who": "Ana", "at": "18:10"}, {"who": "Bo", "at": "21:00"}, {"who": "Bo", "at": "19:00"}],
-          "drafts": []
-        },
-        {"name": "Meta", "gives_away": ["Maze"], "drafts": [{"tests": 2, "minutes": 60}]}
-      ],
-      "volunteers": [
-        {"name": "Ana", "hours": [{"from": "18:00", "to": "20:00"}]},
-        {"name": "Bo", "hours": [{"from": "19:00", "to": "21:00"}]},
-        {"name": "Cy", "hours": [{"from": "09:00", "to": "09:30"}]}
-      ]
-    }
-    `
-  stdout = """
-    Completed tests
-      Draft    Finished  Wanted  Tested by
-      Meta v1         2       2  Ana, Bo
-
-    Running out of fresh solvers
-      Puzzle  Fresh  Tests needed  Still fresh
-      Maze        1             0  Cy
-      Meta        1             0  Cy (no hours)
-
-    Who is spoiled
-      Puzzle  Volunteer  Since        Why
-      Maze    Ana        day 1 18:00  sent Meta v1
-      Maze    Bo         day 1 19:00  told Maze
-      Meta    Ana        day 1 18:00  sent Meta v1
-      Meta    Bo         day 1 19:00  sent Meta v1
-
-    2 tests sent out: 2 finished, 0 handed back, 0 unanswered
-    873 messages sent: 0 lost, 0 duplicated
-
-    """
-  expect_calm_report(hunt, stdout, option: "--spoilers")
-}
-
-test "asking who is spoiled changes nothing else in a run" with scenarios {
-  with_tool(() => {
-    command = "solo.json --timeline --seed {each(1..5)}"
-    (before, some(rest)) = run_command("{command} --spoilers").stdout.cut_text("Who is spoiled\n")
-      else panic("no section")
-    (_, some(after)) = rest.cut_text("\n\n") else panic("no blank line")
-    expect run_command(command).stdout == before + after
-  })
-}
-
-test "preferring someone who isn't on the panel is a mistake, even after the last day"
-    with scenarios {
-  hunt = `
-    {
-      "days": 1,
-      "puzzles": [
-        {"name": "Maze", "drafts": [{"minutes": 30}, {"day": 5, "minutes": 30, "prefer": ["Ana", "Zed"]}]}
-      ],
-      "volunteers": [
-        {"name": "Ana", "hours": [{"from": "18:00", "to": "22:00"}]},
-        {"name": "Bo", "hours": [{"from": "18:00", "to": "22:00"}]}
-      ]
-    }
-    `
-  stderr = "fresh-eyes: draft 2 of \"Maze\" prefers \"Zed\", who isn't on the panel\n"
-  with_tool(() => {
-    expect run_command("-", input: hunt) == CommandResult { exit_code: 1, stderr }
-  })
-}
-
-test "a tested puzzle is running out if its fresh solvers' hours are too short, or they have none"
-    with scenarios {
-  hunt = `
-    {
-      "days": 3,
-      "puzzles": [
-        {"name": "Maze", "drafts": [{"minutes": 60}]}
-      ],
-      "volunteers": [
-        {"name": "Ana", "hours": [{"from": "18:00", "to": "20:00"}]},
-        {"name": "Bo", "hours": []},
-        {"name": "Cy", "hours": [{"from": "18:00", "to": "18:30"}]}
-      ]
-    }
-    `
-  stdout = """
-    Completed tests
-      Draft    Finished  Wanted  Tested by
-      Maze v1         1       1  Ana
-
-    Running out of fresh solvers
-      Puzzle  Fresh  Tests needed  Still fresh
-      Maze        2             0  Bo (no hours), Cy (no hours)
-
-    1 test sent out: 1 finished, 0 handed back, 0 unanswered
-    2,597 messages sent: 0 lost, 0 duplicated
-
-    """
-  expect_calm_report(hunt, stdout)
-}
-
-test "a revision after the last day doesn't hide that nobody had hours for the draft before it"
-    with scenarios {
-  hunt = `
-    {
-      "days": 3,
-      "puzzles": [
-        {"name": "Maze", "drafts": [{"day": 3, "minutes": 60}, {"day": 4, "minutes": 60}]}
-      ],
-      "volunteers": [
-        {"name": "Ana", "hours": [{"from": "09:00", "to": "12:00", "days": [1]}]},
-        {"name": "Bo", "hours": [{"from": "09:00", "to": "12:00", "days": [1]}]},
-        {"name": "Cy", "hours": [{"from": "09:00", "to": "12:00", "days": [1]}]},
-        {"name": "Di", "hours": [{"from": "09:00", "to": "12:00", "days": [1]}]}
-      ]
-    }
-    `
-  stdout = """
-    Completed tests
-      Draft    Finished  Wanted  Tested by
-      Maze v1         0       1  nobody
-      Maze v2         0       1  nobody
-
-    Running out of fresh solvers
-      Puzzle  Fresh  Tests needed  Still fresh
-      Maze        4             2  Ana (no hours), Bo (no hours), Cy (no hours), Di (no hours)
-
-    0 tests sent out: 0 finished, 0 handed back, 0 unanswered
-    3,456 messages sent: 0 lost, 0 duplicated
-
-    """
-  expect_calm_report(hunt, stdout)
-}
-
-test "a name that's pasted again with odd spaces is listed twice" with scenarios {
-  hunt = `
-    {
-      "days": 1,
-      "puzzles": [
-        {"name": "Maze", "drafts": [{"minutes": 30, "tests": 2}]}
-      ],
-      "volunteers": [
-        {"name": "Ana Li", "hours": [{"from": "18:00", "to": "20:00"}]},
-        {"name": "Ana\u00a0 Li\u200b", "hours": [{"from": "18:00", "to": "20:00"}]}
-      ]
-    }
-    `
-  stderr = "fresh-eyes: \"Ana\u{a0} Li\u{200b}\" is listed twice\n"
-  with_tool(() => {
-    expect run_command("-", input: hunt) == CommandResult { exit_code: 1, stderr }
-  })
-}
-
-test "a told entry names someone, whichever apostrophe it has" with scenarios {
-  hunt = `
-    {
-      "days": 1,
-      "puzzles": [
-        {"name": "Maze", "told": [{"who": "O\u2019Neil"}], "drafts": [{"minutes": 30, "tests": 2}]}
-      ],
-      "volunteers": [
-        {"name": "O'Neil", "hours": [{"from": "18:00", "to": "20:00"}]},
-        {"name": "Bo", "hours": [{"from": "18:00", "to": "20:00"}]}
-      ]
-    }
-    `
-  stdout = """
-    Completed tests
-      Draft    Finished  Wanted  Tested by
-      Maze v1         1       2  Bo
-
-    Running out of fresh solvers
-      Puzzle  Fresh  Tests needed  Still fresh
-      Maze        0             1  nobody
-
-    1 test sent out: 1 finished, 0 handed back, 0 unanswered
-    581 messages sent: 0 lost, 0 duplicated
-
-    """
-  expect_calm_report(hunt, stdout)
-}
-
-test "a date that's typed for the number of days is a mistake" with scenarios {
-  hunt = `
-    {
-      "days": 20270108,
-      "puzzles": [
-        {"name": "Maze", "drafts": [{"minutes": 60}]}
-      ],
-      "volunteers": [
-        {"name": "Ana", "hours": [{"from": "18:00", "to": "20:00"}]}
-      ]
-    }
-    `
-  stderr = "fresh-eyes: \"days\": must be at most 730\n"
-  with_tool(() => {
-    expect run_command("-", input: hunt) == CommandResult { exit_code: 1, stderr }
   })
 }
 
