@@ -105,3 +105,50 @@ test "a told entry names someone, whichever apostrophe it has" with scenarios {
     """
   expect_calm_report(hunt, stdout)
 }
+
+test "names that differ in Turkish case are two people" with scenarios {
+  hunt = `
+    {
+      "days": 1,
+      "puzzles": [
+        {"name": "Maze", "drafts": [{"minutes": 30, "tests": 2}]}
+      ],
+      "volunteers": [
+        {"name": "Işık", "hours": [{"from": "18:00", "to": "20:00"}]},
+        {"name": "IŞIK", "hours": [{"from": "18:00", "to": "20:00"}]}
+      ]
+    }
+    `
+  stdout = """
+    Completed tests
+      Draft    Finished  Wanted  Tested by
+      Maze v1         2       2  Işık, IŞIK
+
+    Running out of fresh solvers
+      Puzzle  Fresh  Tests needed  Still fresh
+      Maze        0             0  nobody
+
+    2 tests sent out: 2 finished, 0 handed back, 0 unanswered
+    585 messages sent: 0 lost, 0 duplicated
+
+    """
+  expect_calm_report(hunt, stdout)
+}
+
+test "a draft that's ready before the one that it revises is a mistake" with scenarios {
+  hunt = `
+    {
+      "days": 3,
+      "puzzles": [
+        {"name": "Maze", "drafts": [{"day": 2, "minutes": 30}, {"day": 1, "minutes": 30}]}
+      ],
+      "volunteers": [
+        {"name": "Ana", "hours": [{"from": "18:00", "to": "20:00"}]}
+      ]
+    }
+    `
+  stderr = "fresh-eyes: draft 2 of \"Maze\" is ready before the one that it revises\n"
+  with_tool(() => {
+    expect run_command("-", input: hunt) == CommandResult { exit_code: 1, stderr }
+  })
+}

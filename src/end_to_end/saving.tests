@@ -266,3 +266,101 @@ test "a reserved solver gets a first test that would use up a last fresh solver"
     """
   expect_calm_report(hunt, stdout)
 }
+
+test "a reserved solver who's a last fresh solver too waits all hunt for two others who tie"
+    with scenarios {
+  hunt = `
+    {
+      "days": 3,
+      "puzzles": [
+        {"name": "Maze", "told": [{"who": "Ana"}, {"who": "Cy"}], "drafts": [{"minutes": 150}]},
+        {"name": "Knots", "told": [{"who": "Ana"}, {"who": "Bo"}], "drafts": [{"minutes": 150}]},
+        {"name": "Rebus", "told": [{"who": "Bo"}, {"who": "Cy"}], "drafts": []},
+        {
+          "name": "Tides",
+          "told": [{"who": "Bo"}],
+          "drafts": [{"day": 8, "minutes": 30}, {"day": 9, "minutes": 30}]
+        },
+        {
+          "name": "Meta",
+          "gives_away": ["Maze", "Knots", "Rebus", "Tides"],
+          "drafts": [{"minutes": 60}]
+        }
+      ],
+      "volunteers": [
+        {"name": "Ana", "hours": [{"from": "09:00", "to": "12:00"}]},
+        {"name": "Bo", "hours": [{"from": "18:00", "to": "20:00"}]},
+        {"name": "Cy", "hours": [{"from": "18:00", "to": "20:00"}]}
+      ]
+    }
+    `
+  stdout = """
+    Completed tests
+      Draft     Finished  Wanted  Tested by
+      Maze v1          0       1  nobody
+      Knots v1         0       1  nobody
+      Tides v1         0       1  nobody
+      Tides v2         0       1  nobody
+      Meta v1          0       1  nobody
+
+    Running out of fresh solvers
+      Puzzle  Fresh  Tests needed  Still fresh
+      Maze        1             1  Bo (no hours)
+      Knots       1             1  Cy (no hours)
+      Rebus       1             0  Ana
+      Tides       2             2  Ana, Cy
+
+    0 tests sent out: 0 finished, 0 handed back, 0 unanswered
+    2,592 messages sent: 0 lost, 0 duplicated
+
+    """
+  expect_calm_report(hunt, stdout)
+}
+
+test "someone with no hours is fresh, and so takes away a last fresh solver's protection"
+    with scenarios {
+  hunt = `
+    {
+      "days": 2,
+      "puzzles": [
+        {"name": "Maze", "told": [{"who": "Cy"}], "drafts": [{"minutes": 90, "tests": 2}]},
+        {
+          "name": "Meta",
+          "gives_away": ["Maze"],
+          "drafts": [{"at": "18:00", "minutes": 30, "prefer": ["Ana"]}]
+        }
+      ],
+      "volunteers": [
+        {
+          "name": "Ana",
+          "hours": [{"from": "18:00", "to": "19:00", "days": [1]}, {"from": "18:00", "to": "21:00", "days": [2]}]
+        },
+        {"name": "Bo", "hours": [{"from": "09:00", "to": "12:00"}]},
+        {"name": "Cy", "hours": [{"from": "18:00", "to": "19:00"}]},
+        {"name": "Zed", "hours": []}
+      ]
+    }
+    `
+  stdout = """
+    Completed tests
+      Draft    Finished  Wanted  Tested by
+      Maze v1         1       2  Bo
+      Meta v1         1       1  Ana
+
+    Running out of fresh solvers
+      Puzzle  Fresh  Tests needed  Still fresh
+      Maze        1             1  Zed (no hours)
+
+    Who is spoiled
+      Puzzle  Volunteer  Since        Why
+      Maze    Ana        day 1 18:00  sent Meta v1
+      Maze    Bo         day 1 09:00  sent Maze v1
+      Maze    Cy         day 1 00:00  told Maze
+      Meta    Ana        day 1 18:00  sent Meta v1
+
+    2 tests sent out: 2 finished, 0 handed back, 0 unanswered
+    2,314 messages sent: 0 lost, 0 duplicated
+
+    """
+  expect_calm_report(hunt, stdout, option: "--spoilers")
+}
