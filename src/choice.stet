@@ -140,7 +140,7 @@ pub spec fn takes_a_reserve(
 ) -> Bool {
   any puzzle in 0..ledger.hunt.puzzles.size {
     reveals(ledger.hunt, draft, puzzle)
-      and ledger.is_unspoiled(volunteer, puzzle, now)
+      and ledger.counts_as_fresh(volunteer, puzzle, now)
       and any other in 0..ledger.hunt.drafts.size {
         is_waiting(ledger, other, puzzle, draft, now)
           and has_hours(ledger.hunt, Int(volunteer), other, now)
@@ -200,7 +200,7 @@ pub spec fn is_fresh_with_time(
   now: Minute,
 ) -> Bool {
   draft = ledger.hunt.drafts.get(Int(id)) else return false
-  ledger.is_unspoiled(volunteer, Int(draft.puzzle), now)
+  ledger.counts_as_fresh(volunteer, Int(draft.puzzle), now)
     and has_time(ledger.hunt, Int(volunteer), now, now + draft.minutes)
     and ends_untold(ledger.hunt, Int(volunteer), Int(id), now + draft.minutes)
 }
@@ -216,7 +216,7 @@ pub spec fn could_stand_in(
   draft = ledger.hunt.drafts.get(Int(id)) else return false
   person = ledger.hunt.volunteers.get(Int(volunteer)) else return false
   until = min(now + 7 * 1440, Int(ledger.hunt.days) * 1440)
-  ledger.is_unspoiled(volunteer, Int(draft.puzzle), now)
+  ledger.counts_as_fresh(volunteer, Int(draft.puzzle), now)
     and not takes_a_reserve(ledger, id, volunteer, now)
     and has_hours(ledger.hunt, Int(volunteer), Int(id), now)
     and calendar.has_stretch(person.hours, draft.minutes, now, until)
@@ -270,11 +270,11 @@ fn scarcity(ledger: Ledger, draft: DraftId, volunteer: VolunteerId, now: Minute)
 // The puzzles that the volunteer is fresh for now, and wouldn't be after this test.
 fn losses(ledger: Ledger, draft: DraftId, volunteer: VolunteerId, now: Minute) -> List<PuzzleId> {
   claim every puzzle in result {
-    reveals(ledger.hunt, draft, Int(puzzle)) and ledger.is_unspoiled(volunteer, Int(puzzle), now)
+    reveals(ledger.hunt, draft, Int(puzzle)) and ledger.counts_as_fresh(volunteer, Int(puzzle), now)
   }
 
   claim every number in 0..ledger.hunt.puzzles.size {
-    if reveals(ledger.hunt, draft, number) and ledger.is_unspoiled(volunteer, number, now) {
+    if reveals(ledger.hunt, draft, number) and ledger.counts_as_fresh(volunteer, number, now) {
       any puzzle in result { Int(puzzle) == number }
     }
   }
@@ -444,7 +444,8 @@ pub proof fn nobody_becomes_spare(
     }
   }
 
-  claim if after.is_unspoiled(volunteer, puzzle, now) and is_spare(after, draft, volunteer, now) {
+  claim if after.counts_as_fresh(volunteer, puzzle, now)
+      and is_spare(after, draft, volunteer, now) {
     is_spare(before, draft, volunteer, now)
   }
 

@@ -1,5 +1,6 @@
 // The record of every test that has been sent out. Who is fresh, and how many tests a draft has
-// had, both follow from it and the hunt.
+// had, both follow from it and the hunt. Someone is spoiled for a puzzle if they aren't fresh for
+// it, either because they were sent a test that reveals it or because they were told its answer.
 import ./calendar { Minute }
 import ./hunt {
   DraftId, Hunt, PuzzleId, VolunteerId, draft_numbers, ends_untold, gives_answer, has_hours,
@@ -22,8 +23,8 @@ pub data Test { draft: DraftId, volunteer: VolunteerId, sent_at: Minute, status:
 pub type Ledger {
   pub readonly hunt: Hunt,
   pub readonly tests: List<Test>,
-  pub readonly changes: List<(TestId, Status)> = [],            // each change of status, in order
-  pub readonly spoiled: SideTable<PuzzleId, Set<VolunteerId>>,  // by a test, and not by being told
+  pub readonly changes: List<(TestId, Status)> = [],  // each change of status, in order
+  pub readonly recipients: SideTable<PuzzleId, Set<VolunteerId>>,  // of a test that reveals it
   pub readonly finished: SideTable<DraftId, Int>,
   pub readonly under_way: SideTable<DraftId, Int>,
 
@@ -32,7 +33,7 @@ pub type Ledger {
   pub readonly windows: SideTable<DraftId, Window>,
   pub readonly told: SideTable<PuzzleId, Told>,
 }
-  claim @spoiled.items.size == @hunt.puzzles.size
+  claim @recipients.items.size == @hunt.puzzles.size
   claim @finished.items.size == @hunt.drafts.size and @under_way.items.size == @hunt.drafts.size
   claim @windows.items.size == @hunt.drafts.size and @drafts_of.items.size == @hunt.puzzles.size
   claim every puzzle, drafts in @drafts_of.items {
@@ -42,19 +43,19 @@ pub type Ledger {
   claim @told.items.size == @hunt.puzzles.size
   claim every puzzle, told in @told.items { told.matches(@hunt, puzzle) }
 
-  // A volunteer is spoiled for a puzzle exactly if they were sent a test that reveals it, whatever
-  // became of that test.
-  claim every puzzle in 0..@spoiled.items.size {
+  // A puzzle's recipients are exactly those who were sent a test that reveals it, whatever became
+  // of that test.
+  claim every puzzle in 0..@recipients.items.size {
     every volunteer: VolunteerId {
-      @spoiled.items[puzzle].has(volunteer) == any sent in @tests {
+      @recipients.items[puzzle].has(volunteer) == any sent in @tests {
         sent.volunteer == volunteer and reveals(@hunt, sent.draft, puzzle)
       }
     }
   }
 
-  // Nobody is counted as spoiled who isn't on the panel.
-  claim every spoiled in @spoiled.items {
-    spoiled.size + count_outside(spoiled, @hunt.volunteers.size) == @hunt.volunteers.size
+  // Every recipient is on the panel.
+  claim every recipients in @recipients.items {
+    recipients.size + count_outside(recipients, @hunt.volunteers.size) == @hunt.volunteers.size
   }
 
   // Each test counts once, toward its own draft.
@@ -85,13 +86,13 @@ spec fn tally(tests: [Test], draft: Int, status: Status) -> Int {
   tests.count(sent => Int(sent.draft) == draft and sent.status == status)
 }
 
-spec fn count_outside(spoiled: Set<VolunteerId>, panel_size: Size) -> Int {
-  range_list(0, panel_size).count(number => is_outside(spoiled, number))
+spec fn count_outside(recipients: Set<VolunteerId>, panel_size: Size) -> Int {
+  range_list(0, panel_size).count(number => is_outside(recipients, number))
 }
 
-spec fn is_outside(spoiled: Set<VolunteerId>, number: Int) -> Bool {
+spec fn is_outside(recipients: Set<VolunteerId>, number: Int) -> Bool {
   every id: VolunteerId {
-    if Int(id) == number { not spoiled.has(id) }
+    if Int(id) == number { not recipients.has(id) }
   }
 }
 
@@ -104,7 +105,7 @@ pub fn Ledger.new(take hunt: Hunt) -> Ledger {
 
   Ledger {
     tests: [],
-    spoiled: SideTable.filled(hunt.puzzles, Set<VolunteerId>()),
+    recipients: SideTable.filled(hunt.puzzles, Set<VolunteerId>()),
     finished: SideTable.filled(hunt.drafts, 0),
     under_way: SideTable.filled(hunt.drafts, 0),
     drafts_of: SideTable {
@@ -142,35 +143,35 @@ pub fn Ledger.is_fresh(self, volunteer: VolunteerId, puzzle: PuzzleId, now: Minu
       not (sent.volunteer == volunteer and reveals(@hunt, sent.draft, Int(puzzle)))
     })
 
-  not @spoiled[puzzle].has(volunteer) and not @told[puzzle].knows(volunteer, now)
+  not @recipients[puzzle].has(volunteer) and not @told[puzzle].knows(volunteer, now)
 }
 
-pub spec fn Ledger.is_unspoiled(self, volunteer: VolunteerId, puzzle: Int, now: Minute) -> Bool {
-  spoiled = @spoiled.items.get(puzzle) else return false
-  not spoiled.has(volunteer) and not is_told(@hunt, Int(volunteer), puzzle, now)
+pub spec fn Ledger.counts_as_fresh(self, volunteer: VolunteerId, puzzle: Int, now: Minute) -> Bool {
+  recipients = @recipients.items.get(puzzle) else return false
+  not recipients.has(volunteer) and not is_told(@hunt, Int(volunteer), puzzle, now)
 }
 
 pub fn Ledger.fresh_count(self, puzzle: PuzzleId, now: Minute) -> Int {
   claim result == @fresh_among(@hunt.volunteers.size, Int(puzzle), now)
 
-  var count = @hunt.volunteers.size - @spoiled[puzzle].size
+  var count = @hunt.volunteers.size - @recipients[puzzle].size
   for volunteer: VolunteerId, _ in @hunt.volunteers {
     invariant count
       == @hunt.volunteers.size
-        - @spoiled[puzzle].size
-        - count_outside(@spoiled[puzzle], Int(volunteer))
+        - @recipients[puzzle].size
+        - count_outside(@recipients[puzzle], Int(volunteer))
         + @fresh_among(Int(volunteer), Int(puzzle), now)
 
-    if @told[puzzle].knows(volunteer, now) and not @spoiled[puzzle].has(volunteer) { count -= 1 }
+    if @told[puzzle].knows(volunteer, now) and not @recipients[puzzle].has(volunteer) { count -= 1 }
   }
 
   count
 }
 
 spec fn Ledger.fresh_among(self, panel_size: Size, puzzle: Int, now: Minute) -> Int {
-  spoiled = @spoiled.items.get(puzzle) else return 0
+  recipients = @recipients.items.get(puzzle) else return 0
   range_list(0, panel_size)
-    .count(number => is_outside(spoiled, number) and not is_told(@hunt, number, puzzle, now))
+    .count(number => is_outside(recipients, number) and not is_told(@hunt, number, puzzle, now))
 }
 
 // Whether no more than `limit` people are fresh for the draft, and still have hours for it.
@@ -238,8 +239,8 @@ pub proof fn Ledger.only_solver_is_counted_alone(self, volunteer: Int, draft: In
 
 pub spec fn Ledger.could_test(self, volunteer: Int, number: Int, now: Minute) -> Bool {
   draft = @hunt.drafts.get(number) else return false
-  spoiled = @spoiled.items.get(Int(draft.puzzle)) else return false
-  is_outside(spoiled, volunteer)
+  recipients = @recipients.items.get(Int(draft.puzzle)) else return false
+  is_outside(recipients, volunteer)
     and not is_told(@hunt, volunteer, Int(draft.puzzle), now)
     and has_hours(@hunt, volunteer, number, now)
 }
@@ -247,7 +248,7 @@ pub spec fn Ledger.could_test(self, volunteer: Int, number: Int, now: Minute) ->
 pub fn Ledger.fresh_solvers(self, puzzle: PuzzleId, now: Minute) -> List<VolunteerId> {
   claim every volunteer: VolunteerId {
     result.has(volunteer)
-      == (Int(volunteer) < @hunt.volunteers.size and @is_unspoiled(volunteer, Int(puzzle), now))
+      == (Int(volunteer) < @hunt.volunteers.size and @counts_as_fresh(volunteer, Int(puzzle), now))
   }
 
   var fresh = List<VolunteerId>()
@@ -271,9 +272,9 @@ pub fn Ledger.is_last_solver(self, volunteer: VolunteerId, puzzle: PuzzleId, now
 
 // Everyone on the panel is spoiled for the puzzle, except this volunteer.
 pub spec fn Ledger.is_alone_fresh(self, volunteer: VolunteerId, puzzle: Int, now: Minute) -> Bool {
-  @is_unspoiled(volunteer, puzzle, now) and every other: VolunteerId {
+  @counts_as_fresh(volunteer, puzzle, now) and every other: VolunteerId {
     if Int(other) < @hunt.volunteers.size and other != volunteer {
-      not @is_unspoiled(other, puzzle, now)
+      not @counts_as_fresh(other, puzzle, now)
     }
   }
 }
@@ -332,29 +333,29 @@ spec fn names(puzzles: [PuzzleId], number: Int) -> Bool {
   any puzzle in puzzles { Int(puzzle) == number }
 }
 
-fn spoil(
-  edit spoiled: SideTable<PuzzleId, Set<VolunteerId>>,
+fn add_recipient(
+  edit recipients: SideTable<PuzzleId, Set<VolunteerId>>,
   puzzles: [PuzzleId],
   volunteer: VolunteerId,
 ) {
-  claim spoiled.items.size == (old spoiled).items.size
-  claim every number in 0..spoiled.items.size {
-    spoiled.items[number].size + Int((old spoiled).items[number].has(volunteer))
-      == (old spoiled).items[number].size + Int(spoiled.items[number].has(volunteer))
+  claim recipients.items.size == (old recipients).items.size
+  claim every number in 0..recipients.items.size {
+    recipients.items[number].size + Int((old recipients).items[number].has(volunteer))
+      == (old recipients).items[number].size + Int(recipients.items[number].has(volunteer))
   }
 
-  claim every number in 0..spoiled.items.size {
+  claim every number in 0..recipients.items.size {
     every other: VolunteerId {
-      spoiled.items[number].has(other)
-        == ((old spoiled).items[number].has(other)
+      recipients.items[number].has(other)
+        == ((old recipients).items[number].has(other)
           or (other == volunteer and names(puzzles, number)))
     }
   }
 
-  for puzzle in puzzles { spoiled[puzzle].add(volunteer) }
+  for puzzle in puzzles { recipients[puzzle].add(volunteer) }
 }
 
-proof fn spoiling_counts_once(
+proof fn recipient_counts_once(
   before: Set<VolunteerId>,
   after: Set<VolunteerId>,
   volunteer: VolunteerId,
@@ -374,12 +375,12 @@ pub fn Ledger.open(edit self, draft: DraftId, volunteer: VolunteerId, now: Minut
   claim @tests == old @tests + [Test { draft, volunteer, sent_at: now, status: :under_way }]
   claim Int(result) == (old @tests).size and @hunt == old @hunt
 
-  spec before = @spoiled.items
-  spoil(edit @spoiled, @hunt.revealed_by(draft), volunteer)
-  prove every number, after in @spoiled.items {
+  spec before = @recipients.items
+  add_recipient(edit @recipients, @hunt.revealed_by(draft), volunteer)
+  prove every number, after in @recipients.items {
     after.size + count_outside(after, @hunt.volunteers.size) == @hunt.volunteers.size
   } by {
-    spoiling_counts_once(before[number], after, volunteer, @hunt.volunteers.size)
+    recipient_counts_once(before[number], after, volunteer, @hunt.volunteers.size)
   }
 
   id = TestId(@tests.size)

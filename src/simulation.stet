@@ -143,7 +143,7 @@ pub proof fn nobody_spoiled_counts_as_fresh(
 ) {
   spec ledger = simulation.coordinator.ledger
   claim if simulation.solvers.items.get(Int(volunteer)) is some(solver)
-      and ledger.is_unspoiled(volunteer, puzzle, now) {
+      and ledger.counts_as_fresh(volunteer, puzzle, now) {
     every offer in solver.device.received { not reveals(ledger.hunt, offer.draft, puzzle) }
   }
 }

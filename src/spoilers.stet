@@ -15,7 +15,7 @@ pub fn who_is_spoiled(ledger: Ledger, puzzle: PuzzleId) -> List<Spoiling> {
   claim every volunteer: VolunteerId {
     (any row in result { row.volunteer == volunteer })
       == (Int(volunteer) < ledger.hunt.volunteers.size
-        and not ledger.is_unspoiled(volunteer, Int(puzzle), Int(ledger.hunt.days) * 1440))
+        and not ledger.counts_as_fresh(volunteer, Int(puzzle), Int(ledger.hunt.days) * 1440))
   }
 
   claim every later in 0..result.size {
@@ -41,7 +41,7 @@ fn all_causes(ledger: Ledger, puzzle: PuzzleId) -> List<Spoiling> {
   proved require Int(puzzle) < ledger.hunt.puzzles.size
   claim every volunteer: VolunteerId {
     (any row in result { row.volunteer == volunteer })
-      != ledger.is_unspoiled(volunteer, Int(puzzle), Int(ledger.hunt.days) * 1440)
+      != ledger.counts_as_fresh(volunteer, Int(puzzle), Int(ledger.hunt.days) * 1440)
   }
 
   hunt = ledger.hunt
