@@ -2,9 +2,9 @@
 import ./calendar { Minute }
 import ./hunt {
   DraftId, PuzzleId, VolunteerId, ends_untold, gives_nothing_away, has_hours, has_time, is_draft_of,
-  is_replaced, prefers,
+  is_replaced, prefers, reveals,
 }
-import ./ledger { Ledger, reveals, shortlist_counts_the_same }
+import ./ledger { Ledger, shortlist_counts_the_same }
 
 // How far ahead to look for someone who could stand in for a volunteer who's being saved.
 const lookahead = 7 * calendar.minutes_per_day

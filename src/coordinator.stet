@@ -9,9 +9,9 @@ import ./choice {
 }
 import ./hunt {
   DraftId, Hunt, VolunteerId, ends_untold, gives_nothing_away, has_distinct_revisions, has_time,
-  is_replaced,
+  is_replaced, reveals,
 }
-import ./ledger { Ledger, Test, TestId, reveals }
+import ./ledger { Ledger, Test, TestId }
 import ./protocol { Offer, ToCoordinator, ToDevice, repeat_interval }
 import ./roster { Duty, Roster }
 

@@ -37,16 +37,29 @@ pub data Volunteer { name: Text, hours: List<Shift> }
 // One of a puzzle's `told` entries. It has no effect unless it comes before the hunt ends.
 pub data Telling { puzzle: PuzzleId, volunteer: VolunteerId, at: Minute }
 
-// The puzzles whose answers someone may know once they have received this draft.
-pub fn Hunt.revealed_by(self, draft: DraftId) -> List<PuzzleId> {
-  puzzle = @drafts[draft].puzzle
-  @puzzles[puzzle].gives_away + [puzzle]
-}
-
 // Whether knowing the source's answer means knowing that of the puzzle with this number.
 pub spec fn gives_answer(hunt: Hunt, source: PuzzleId, puzzle: Int) -> Bool {
   known = hunt.puzzles.get(Int(source)) else return false
   Int(source) == puzzle or any other in known.gives_away { Int(other) == puzzle }
+}
+
+pub fn Hunt.gives_answer(self, source: PuzzleId, puzzle: PuzzleId) -> Bool {
+  claim result == gives_answer(self, source, Int(puzzle))
+
+  @puzzles[source].gives_away.has(puzzle) or source == puzzle
+}
+
+// A draft reveals the answers that its puzzle gives, which are its own and those that it gives
+// away.
+pub spec fn reveals(hunt: Hunt, draft: DraftId, puzzle: Int) -> Bool {
+  sent = hunt.drafts.get(Int(draft)) else return false
+  gives_answer(hunt, sent.puzzle, puzzle)
+}
+
+// The puzzles whose answers someone may know once they have received this draft.
+pub fn Hunt.revealed_by(self, draft: DraftId) -> List<PuzzleId> {
+  puzzle = @drafts[draft].puzzle
+  @puzzles[puzzle].gives_away + [puzzle]
 }
 
 // By now the volunteer has been told the puzzle, or one that gives it away, in an entry that isn't
@@ -73,13 +86,7 @@ pub fn Hunt.gives_nothing_away(self, puzzle: PuzzleId) -> Bool {
 
 // The entries that tell someone this puzzle's answer, and have an effect.
 pub fn Hunt.tellings_of(self, puzzle: PuzzleId) -> List<Telling> {
-  @tellings.filter(telling => telling.at < @end() and @reveals(telling.puzzle, puzzle))
-}
-
-pub fn Hunt.reveals(self, source: PuzzleId, puzzle: PuzzleId) -> Bool {
-  claim result == gives_answer(self, source, Int(puzzle))
-
-  @puzzles[source].gives_away.has(puzzle) or source == puzzle
+  @tellings.filter(telling => telling.at < @end() and @gives_answer(telling.puzzle, puzzle))
 }
 
 pub spec fn draft_numbers(hunt: Hunt, puzzle: Int) -> [Int] {

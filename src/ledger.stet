@@ -3,8 +3,8 @@
 // it, either because they were sent a test that reveals it or because they were told its answer.
 import ./calendar { Minute }
 import ./hunt {
-  DraftId, Hunt, PuzzleId, VolunteerId, draft_numbers, ends_untold, gives_answer, has_hours,
-  is_draft_of, is_replaced, is_told,
+  DraftId, Hunt, PuzzleId, VolunteerId, draft_numbers, ends_untold, has_hours, is_draft_of,
+  is_replaced, is_told, reveals,
 }
 import ./told { Told }
 import ./window { Window, windows }
@@ -70,12 +70,6 @@ pub type Ledger {
   claim every later in 0..@tests.size {
     every earlier in 0..later { not spoils_test(@hunt, @tests[earlier], @tests[later]) }
   }
-
-// Whether the draft is of the puzzle with this number, or of one that gives that puzzle away.
-pub spec fn reveals(hunt: Hunt, draft: DraftId, puzzle: Int) -> Bool {
-  sent = hunt.drafts.get(Int(draft)) else return false
-  gives_answer(hunt, sent.puzzle, puzzle)
-}
 
 spec fn spoils_test(hunt: Hunt, earlier: Test, later: Test) -> Bool {
   draft = hunt.drafts.get(Int(later.draft)) else return false

@@ -3,8 +3,8 @@ import random { Rng }
 import ./calendar { Minute }
 import ./coordinator { Coordinator, is_on_record }
 import ./device { Device }
-import ./hunt { DraftId, Hunt, PuzzleId, VolunteerId, ends_untold, has_time }
-import ./ledger { Ledger, Status, TestId, reveals }
+import ./hunt { DraftId, Hunt, PuzzleId, VolunteerId, ends_untold, has_time, reveals }
+import ./ledger { Ledger, Status, TestId }
 import ./network { Faults, Network, Percent }
 import ./protocol { Offer, Outcome, ToCoordinator, ToDevice }
 

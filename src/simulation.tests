@@ -21,7 +21,7 @@ data History {
   solved: List<Entry> = [],
 }
 
-fn gives_answer(hunt: Hunt, entry: Entry, volunteer: VolunteerId, puzzle: PuzzleId) -> Bool {
+fn reveals_to(hunt: Hunt, entry: Entry, volunteer: VolunteerId, puzzle: PuzzleId) -> Bool {
   seen = hunt.drafts[entry.offer.draft].puzzle
   entry.volunteer == volunteer and (seen == puzzle or hunt.puzzles[seen].gives_away.has(puzzle))
 }
@@ -42,7 +42,7 @@ fn History.check_event(edit self, hunt: Hunt, at: Minute, volunteer: VolunteerId
       entry => entry.offer != offer or entry.volunteer != volunteer
     ) {
       draft = hunt.drafts[offer.draft]
-      expect not @first_sent.any(entry => gives_answer(hunt, entry, volunteer, draft.puzzle))
+      expect not @first_sent.any(entry => reveals_to(hunt, entry, volunteer, draft.puzzle))
       expect draft.ready_at <= at and at + draft.minutes <= offer.due <= Int(hunt.days) * 1440
       for minute in at..offer.due { expect is_within_hours(hunt.volunteers[volunteer], minute) }
       @first_sent.push(Entry { at, volunteer, offer })
@@ -59,7 +59,7 @@ fn History.check_event(edit self, hunt: Hunt, at: Minute, volunteer: VolunteerId
     :solved(offer) => {
       puzzle = hunt.drafts[offer.draft].puzzle
       expect @received.all(
-        entry => entry.offer == offer or not gives_answer(hunt, entry, volunteer, puzzle)
+        entry => entry.offer == offer or not reveals_to(hunt, entry, volunteer, puzzle)
       )
       expect @solved.all(entry => entry.offer != offer) and at <= offer.due
       expect @started.any(entry => entry.offer == offer)
@@ -86,7 +86,7 @@ fn History.first_causes(self, hunt: Hunt, puzzle: PuzzleId) -> List<Spoiling> {
     }
 
     for entry in @first_sent {
-      if gives_answer(hunt, entry, volunteer, puzzle) and entry.at < since {
+      if reveals_to(hunt, entry, volunteer, puzzle) and entry.at < since {
         since = entry.at
         cause = :sent(entry.offer.draft)
       }
@@ -226,7 +226,7 @@ test "a test counts if it's finished in the minute that its solver is told, and 
 fn fresh_after(hunt: Hunt, sent: [Entry], puzzle: PuzzleId) -> List<VolunteerId> {
   List
     .filled_by(hunt.volunteers.size, number => VolunteerId(number))
-    .filter(volunteer => not sent.any(entry => gives_answer(hunt, entry, volunteer, puzzle)))
+    .filter(volunteer => not sent.any(entry => reveals_to(hunt, entry, volunteer, puzzle)))
 }
 
 fn is_last_after(hunt: Hunt, sent: [Entry], volunteer: VolunteerId, puzzle: PuzzleId) -> Bool {

@@ -50,7 +50,7 @@ fn all_causes(ledger: Ledger, puzzle: PuzzleId) -> List<Spoiling> {
   })
 
   sent = ledger.tests
-    .filter(test => hunt.reveals(hunt.drafts[test.draft].puzzle, puzzle))
+    .filter(test => ledger.hunt.gives_answer(hunt.drafts[test.draft].puzzle, puzzle))
     .map(test => Spoiling {
       volunteer: test.volunteer,
       since: test.sent_at,
