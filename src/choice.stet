@@ -4,7 +4,7 @@ import ./hunt {
   DraftId, PuzzleId, VolunteerId, ends_untold, gives_nothing_away, has_hours, has_time, is_draft_of,
   is_replaced, prefers, reveals,
 }
-import ./ledger { Ledger, shortlist_counts_the_same }
+import ./ledger { Ledger, sublist_counts_the_same }
 
 // How far ahead to look for someone who could stand in for a volunteer who's being saved.
 const lookahead = 7 * calendar.minutes_per_day
@@ -130,7 +130,7 @@ pub spec fn strands_a_draft(
   }
 }
 
-// The test would use up someone who's fresh for a puzzle and has hours for one of its waiting
+// The test would use up someone who's fresh for a puzzle and has hours for one of its untried
 // drafts, and no more fresh solvers have hours for that one than there are such drafts.
 pub spec fn takes_a_reserve(
   ledger: Ledger,
@@ -142,20 +142,20 @@ pub spec fn takes_a_reserve(
     reveals(ledger.hunt, draft, puzzle)
       and ledger.counts_as_fresh(volunteer, puzzle, now)
       and any other in 0..ledger.hunt.drafts.size {
-        is_waiting(ledger, other, puzzle, draft, now)
+        is_untried_draft_of(ledger, other, puzzle, draft, now)
           and has_hours(ledger.hunt, Int(volunteer), other, now)
-          and ledger.supply(other, now) <= reserve(ledger, puzzle, draft, now)
+          and ledger.supply(other, now) <= untried_count(ledger, puzzle, draft, now)
       }
   }
 }
 
-spec fn reserve(ledger: Ledger, puzzle: Int, besides: DraftId, now: Minute) -> Int {
+spec fn untried_count(ledger: Ledger, puzzle: Int, besides: DraftId, now: Minute) -> Int {
   range_list(0, ledger.hunt.drafts.size)
-    .count(other => is_waiting(ledger, other, puzzle, besides, now))
+    .count(other => is_untried_draft_of(ledger, other, puzzle, besides, now))
 }
 
 // The draft is one of the puzzle's, and is neither tried, replaced nor the one on offer.
-spec fn is_waiting(
+spec fn is_untried_draft_of(
   ledger: Ledger,
   number: Int,
   puzzle: Int,
@@ -300,24 +300,27 @@ fn untried_drafts(
   besides: DraftId,
   now: Minute,
 ) -> List<DraftId> {
-  claim result.size == reserve(ledger, Int(puzzle), besides, now)
-  claim every id in result { is_waiting(ledger, Int(id), Int(puzzle), besides, now) }
+  claim result.size == untried_count(ledger, Int(puzzle), besides, now)
+  claim every id in result {
+    is_untried_draft_of(ledger, Int(id), Int(puzzle), besides, now)
+  }
+
   claim every number in 0..ledger.hunt.drafts.size {
-    if is_waiting(ledger, number, Int(puzzle), besides, now) {
+    if is_untried_draft_of(ledger, number, Int(puzzle), besides, now) {
       any id in result { Int(id) == number }
     }
   }
 
   drafts = ledger.drafts_of[puzzle]
   prove every id in drafts { is_draft_of(ledger.hunt, Int(id), Int(puzzle)) }
-  prove drafts.count(id => is_waiting(ledger, Int(id), Int(puzzle), besides, now))
-      == reserve(ledger, Int(puzzle), besides, now) by {
-    shortlist_counts_the_same(
+  prove drafts.count(id => is_untried_draft_of(ledger, Int(id), Int(puzzle), besides, now))
+      == untried_count(ledger, Int(puzzle), besides, now) by {
+    sublist_counts_the_same(
       drafts,
       id => Int(id),
       range_list(0, ledger.hunt.drafts.size),
       number => is_draft_of(ledger.hunt, number, Int(puzzle)),
-      number => is_waiting(ledger, number, Int(puzzle), besides, now),
+      number => is_untried_draft_of(ledger, number, Int(puzzle), besides, now),
     )
   }
 
@@ -366,7 +369,7 @@ fn can_wait(
   draft = hunt.drafts[id]
   until = min(now + lookahead, hunt.end())
 
-  // Whoever has hours for the draft now had them from the start, and so is on its shortlist.
+  // Whoever has hours for the draft now had them from the start, and so is among its solvers.
   prove every other: VolunteerId {
     if could_stand_in(ledger, id, other, now) {
       has_hours(hunt, Int(other), Int(id), 0) and ledger.windows[id].solvers.has(other)
@@ -412,7 +415,7 @@ pub proof fn only_solver_is_reserved(
 ) {
   claim every number, untried in ledger.hunt.drafts {
     if reveals(ledger.hunt, draft, Int(untried.puzzle))
-        and is_waiting(ledger, number, Int(untried.puzzle), draft, now)
+        and is_untried_draft_of(ledger, number, Int(untried.puzzle), draft, now)
         and ledger.could_test(Int(volunteer), number, now)
         and not takes_a_reserve(ledger, draft, volunteer, now) {
       any other in 0..ledger.hunt.volunteers.size {
@@ -449,7 +452,7 @@ pub proof fn nobody_becomes_spare(
     is_spare(before, draft, volunteer, now)
   }
 
-  prove reserve(after, puzzle, draft, now) == reserve(before, puzzle, draft, now)
+  prove untried_count(after, puzzle, draft, now) == untried_count(before, puzzle, draft, now)
   prove every number in 0..before.hunt.drafts.size {
     after.supply(number, now) <= before.supply(number, now)
   }

@@ -278,21 +278,21 @@ fn Coordinator.assign_tests(edit self, now: Minute) {
 // among these, since it would use up people whom its puzzles still need.
 fn Coordinator.offer_first_tests(edit self, drafts: [DraftId], now: Minute) {
   proved require has_no_stale_check_in(@contacts.items, now) and @roster.covers(now)
-  proved require @is_shortlist(drafts, now)
+  proved require @lists_short_drafts(drafts, now)
   claim before Ledger.open(ledger, draft, chosen, opened_at) {
     opened_at == now
       and is_fair_pick(ledger, old @contacts.items, draft, chosen, now)
       and ledger.tests_in_hand(Int(draft)) == 0
   }
 
-  claim @is_shortlist(drafts, now) and every owed: DraftId { @is_served_if_owed(owed, now) }
+  claim @lists_short_drafts(drafts, now) and every owed: DraftId { @is_served_if_owed(owed, now) }
   claim @has_only_added_tests(old @ledger.tests)
   claim @has_only_made_offers(old @contacts.items, now)
 
   for at, draft in drafts {
     invariant @has_only_made_offers(old @contacts.items, now)
     invariant @has_only_added_tests(old @ledger.tests)
-    invariant @is_shortlist(drafts, now)
+    invariant @lists_short_drafts(drafts, now)
     invariant every earlier in drafts[..at] { @is_served_if_owed(earlier, now) }
 
     if not @is_owed_first_test(draft, now) { continue }
@@ -317,7 +317,7 @@ fn Coordinator.is_owed_first_test(self, id: DraftId, now: Minute) -> Bool {
 // Goes through the drafts once, and returns whether it gave out any test.
 fn Coordinator.offer_each_draft(edit self, drafts: [DraftId], now: Minute) -> Bool {
   proved require has_no_stale_check_in(@contacts.items, now) and @roster.covers(now)
-  proved require @is_shortlist(drafts, now)
+  proved require @lists_short_drafts(drafts, now)
     and every owed: DraftId { @is_served_if_owed(owed, now) }
   claim before Ledger.open(ledger, draft, chosen, opened_at) {
     opened_at == now
@@ -326,7 +326,7 @@ fn Coordinator.offer_each_draft(edit self, drafts: [DraftId], now: Minute) -> Bo
       and (old @ledger.tests).is_prefix_of(ledger.tests)
   }
 
-  claim @is_shortlist(drafts, now) and every owed: DraftId { @is_served_if_owed(owed, now) }
+  claim @lists_short_drafts(drafts, now) and every owed: DraftId { @is_served_if_owed(owed, now) }
   claim result or every draft: DraftId { @is_served(draft, now) }
   claim @has_only_added_tests(old @ledger.tests)
   claim @has_only_made_offers(old @contacts.items, now)
@@ -336,7 +336,8 @@ fn Coordinator.offer_each_draft(edit self, drafts: [DraftId], now: Minute) -> Bo
     while @wants_solver(draft, now) {
       invariant @has_only_made_offers(old @contacts.items, now)
       invariant @has_only_added_tests(old @ledger.tests)
-      invariant @is_shortlist(drafts, now) and every owed: DraftId { @is_served_if_owed(owed, now) }
+      invariant @lists_short_drafts(drafts, now)
+        and every owed: DraftId { @is_served_if_owed(owed, now) }
       invariant has_offered or every earlier in drafts[..at] { @is_served(earlier, now) }
 
       volunteer = @pick_solver(draft, now) else break

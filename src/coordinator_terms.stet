@@ -211,7 +211,7 @@ proof fn stays_served(
 }
 
 // The list has every draft that's short of tests.
-spec fn Coordinator.is_shortlist(self, drafts: [DraftId], now: Minute) -> Bool {
+spec fn Coordinator.lists_short_drafts(self, drafts: [DraftId], now: Minute) -> Bool {
   every id: DraftId { drafts.has(id) or not is_short_of_tests(@ledger, id, now) }
 }
 

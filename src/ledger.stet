@@ -175,7 +175,7 @@ pub fn Ledger.has_few_solvers(self, draft: DraftId, limit: Size, now: Minute) ->
   solvers = @windows[draft].solvers
   prove solvers.count(volunteer => @could_test(Int(volunteer), Int(draft), now))
       == @supply(Int(draft), now) by {
-    shortlist_counts_the_same(
+    sublist_counts_the_same(
       solvers,
       id => Int(id),
       range_list(0, @hunt.volunteers.size),
@@ -196,8 +196,8 @@ pub fn Ledger.has_few_solvers(self, draft: DraftId, limit: Size, now: Minute) ->
   true
 }
 
-// A count can be taken over a shortlist of ids, if that has every number that passes the test.
-pub proof fn shortlist_counts_the_same<T: Exact>(
+// A count can be taken over a sublist of the ids, if that has every number that passes the test.
+pub proof fn sublist_counts_the_same<T: Exact>(
   ids: [T],
   number_of: fn(T) -> Int,
   numbers: [Int],
