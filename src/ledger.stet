@@ -384,20 +384,23 @@ pub fn Ledger.open(edit self, draft: DraftId, volunteer: VolunteerId, now: Minut
 }
 
 // Records news of a test. One that has ended stays as it ended, so repeated and stale news is
-// harmless. Returns whether the status changed.
-pub fn Ledger.update(edit self, id: TestId, status: Status) -> ignorable Bool {
+// harmless.
+pub fn Ledger.update(edit self, id: TestId, status: Status) {
   spec was = old @tests[id]
-  claim result == not (was.status is :finished | :handed_back or was.status == status)
-  claim @tests
-    == if result { (old @tests).with_item_at(Int(id), Test { ..was, status }) } else { old @tests }
+  claim if was.status is :finished | :handed_back or was.status == status {
+    @tests == old @tests and @changes == old @changes
+  } else {
+    @tests == (old @tests).with_item_at(Int(id), Test { ..was, status })
+      and @changes == old @changes + [(id, status)]
+  }
+
   claim @hunt == old @hunt
 
   before = @tests[id]
-  if before.status is :finished | :handed_back or before.status == status { return false }
+  if before.status is :finished | :handed_back or before.status == status { return }
   @tests[id].status = status
   @changes.push((id, status))
   if before.status is :under_way { @under_way[before.draft] -= 1 }
   if status is :under_way { @under_way[before.draft] += 1 }
   if status is :finished { @finished[before.draft] += 1 }
-  true
 }

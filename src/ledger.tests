@@ -54,8 +54,10 @@ test "someone who tests a puzzle and is then told it is only used up once" {
 test "a result counts once, even if it comes late and is repeated" {
   var ledger = Ledger(small_hunt(1))
   id = ledger.open(maze_v1, ana, 0)
-  expect ledger.update(id, :lapsed) and ledger.under_way[maze_v1] == 0
-  expect ledger.update(id, :finished)
-  expect not ledger.update(id, each(Status.all))
+  ledger.update(id, :lapsed)
+  expect ledger.under_way[maze_v1] == 0
+  ledger.update(id, :finished)
+  ledger.update(id, each(Status.all))
+  expect ledger.changes == [(id, Status.lapsed), (id, Status.finished)]
   expect ledger.finished[maze_v1] == 1 and ledger.under_way[maze_v1] == 0
 }
