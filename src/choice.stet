@@ -86,14 +86,9 @@ pub fn choose(
 
   least_scarce = try available.min_by(volunteer => Int(scarcity(ledger, draft, volunteer, now)))
   least = scarcity(ledger, draft, least_scarce, now)
-  if least is :last_for_unfinished_draft and available.size > 1 { return none }
 
   // A test that waits is asked about every minute, so that's settled before anyone is priced.
-  if has_alternative(ledger, draft, least_scarce, now) { return none }
-  if is_reserved(ledger, draft, least_scarce, now)
-      and can_wait(ledger, draft, least, available, now) {
-    return none
-  }
+  if should_wait(ledger, draft, least_scarce, least, available, now) { return none }
 
   // The draft's list comes before price, but can't have anyone who's harder to replace than these.
   usable = available.filter(volunteer => scarcity(ledger, draft, volunteer, now) == least)
@@ -106,19 +101,107 @@ pub fn choose(
   )
 }
 
+// Whether the test waits, and doesn't go to the volunteer, who's the easiest to replace of those
+// who are available. `least` is their scarcity.
+fn should_wait(
+  ledger: Ledger,
+  draft: DraftId,
+  volunteer: VolunteerId,
+  least: Scarcity,
+  available: [VolunteerId],
+  now: Minute,
+) -> Bool {
+  proved require least.describes(ledger, draft, volunteer, now)
+  claim result
+    == ((strands_a_draft(ledger, draft, volunteer, now) and available.size > 1)
+      or is_protected(ledger, draft, volunteer, now)
+      or is_kept_in_reserve(ledger, draft, volunteer, available, now))
+
+  match least {
+    :spare => false
+    :reserved => ledger.is_tried(draft) or has_stand_in(ledger, draft, :spare, now)
+    :last_for_tested_puzzle => has_alternative(ledger, draft, :not_last, now)
+    :last_and_reserved => has_alternative(ledger, draft, :not_last, now)
+      or can_keep_last_reserve(ledger, draft, available, now)
+    :last_for_unfinished_draft => available.size > 1
+      or has_alternative(ledger, draft, :anyone_but(volunteer), now)
+      or (is_reserved(ledger, draft, volunteer, now)
+        and can_keep_last_reserve(ledger, draft, available, now))
+  }
+}
+
+// Whether the draft can do without a reserved volunteer who's a last fresh solver too. Anyone
+// unreserved is worth waiting for, unless one is here already. That one was passed over for being
+// a last fresh solver, as any other would be.
+fn can_keep_last_reserve(
+  ledger: Ledger,
+  draft: DraftId,
+  available: [VolunteerId],
+  now: Minute,
+) -> Bool {
+  if ledger.is_tried(draft) { return true }
+  is_one_passed_over = available.any(other => not is_reserved(ledger, draft, other, now))
+  has_stand_in(ledger, draft, if is_one_passed_over { :spare } else { :unreserved }, now)
+}
+
+// Who would be used before a last fresh solver.
+type Alternative = not_last | anyone_but(VolunteerId)
+
+// Whether such a person is fresh for the test, and has time for it now. This goes by their hours
+// alone, since someone who's busy or unheard of may be free in a minute.
+fn has_alternative(ledger: Ledger, id: DraftId, wanted: Alternative, now: Minute) -> Bool {
+  claim result == any other: VolunteerId {
+    is_fresh_with_time(ledger, id, other, now) and match wanted {
+      :not_last => not empties_a_puzzle(ledger, id, other, now)
+      :anyone_but(saved) => other != saved
+    }
+  }
+
+  ledger.fresh_solvers(ledger.hunt.drafts[id].puzzle, now).any(other => {
+    ledger.hunt.has_time_for(other, id, now)
+      and ledger.would_end_untold(other, id, now)
+      and match wanted {
+        :not_last => scarcity(ledger, id, other, now) is :spare | :reserved
+        :anyone_but(saved) => other != saved
+      }
+  })
+}
+
+// Who would be used before a reserved solver.
+type StandIn = spare | unreserved
+
+// Whether such a person is fresh for the test, and has hours for it in the coming week.
+fn has_stand_in(ledger: Ledger, id: DraftId, wanted: StandIn, now: Minute) -> Bool {
+  claim result == any other: VolunteerId {
+    could_stand_in(ledger, id, other, now)
+      and (wanted is :unreserved or is_spare(ledger, id, other, now))
+  }
+
+  hunt = ledger.hunt
+  draft = hunt.drafts[id]
+  until = min(now + lookahead, hunt.end())
+
+  // Whoever has hours for the draft now had them from the start, and so is among its solvers.
+  prove every other: VolunteerId {
+    if could_stand_in(ledger, id, other, now) {
+      has_hours(hunt, Int(other), Int(id), 0) and ledger.windows[id].solvers.has(other)
+    }
+  }
+
+  ledger.windows[id].solvers.any(other => {
+    ledger.is_fresh_with_hours(other, id, now)
+      and not is_reserved(ledger, id, other, now)
+      and (wanted is :unreserved or can_spare(ledger, id, other, now))
+      and calendar.has_room(hunt.volunteers[other].hours, draft.minutes, now, until)
+  })
+}
+
 pub fn can_spare(ledger: Ledger, draft: DraftId, volunteer: VolunteerId, now: Minute) -> Bool {
   scarcity(ledger, draft, volunteer, now) is :spare
 }
 
 fn scarcity(ledger: Ledger, draft: DraftId, volunteer: VolunteerId, now: Minute) -> Scarcity {
-  claim (result is :spare) == is_spare(ledger, draft, volunteer, now)
-  claim if result is not :last_for_unfinished_draft {
-    (result is :reserved | :last_and_reserved) == takes_a_reserve(ledger, draft, volunteer, now)
-  }
-
-  claim (result is :last_for_unfinished_draft) == strands_a_draft(ledger, draft, volunteer, now)
-  claim (result is :last_for_unfinished_draft | :last_and_reserved | :last_for_tested_puzzle)
-    == empties_a_puzzle(ledger, draft, volunteer, now)
+  claim result.describes(ledger, draft, volunteer, now)
 
   revealed = ledger.hunt.revealed_by(draft)
   var is_last = false
@@ -198,63 +281,6 @@ fn untried_drafts(
   }
 
   drafts.filter(id => id != besides and not ledger.is_tried(id) and not ledger.is_replaced(id, now))
-}
-
-// Whether the volunteer is a last fresh solver whom the draft can do without. This goes by the
-// others' hours alone, since someone who's busy or unheard of may be free in a minute.
-fn has_alternative(ledger: Ledger, id: DraftId, volunteer: VolunteerId, now: Minute) -> Bool {
-  claim result == is_protected(ledger, id, volunteer, now)
-
-  own = scarcity(ledger, id, volunteer, now)
-  if own is :spare | :reserved { return false }
-  ledger.fresh_solvers(ledger.hunt.drafts[id].puzzle, now).any(other => {
-    other != volunteer
-      and ledger.hunt.has_time_for(other, id, now)
-      and ledger.would_end_untold(other, id, now)
-      and (own is :last_for_unfinished_draft
-        or scarcity(ledger, id, other, now) is :spare | :reserved)
-  })
-}
-
-// A draft can do without a reserved volunteer if it has been tried, or if someone who'd be used
-// before them has hours for it coming up. `own` is the reserved volunteer's scarcity.
-fn can_wait(
-  ledger: Ledger,
-  id: DraftId,
-  own: Scarcity,
-  available: [VolunteerId],
-  now: Minute,
-) -> Bool {
-  claim result
-    == (ledger.tests_in_hand(Int(id)) > 0 or any other: VolunteerId {
-      could_stand_in(ledger, id, other, now)
-        and (is_spare(ledger, id, other, now)
-          or (own is not :reserved
-            and every present in available { takes_a_reserve(ledger, id, present, now) }))
-    })
-
-  if ledger.is_tried(id) { return true }
-
-  // Someone who's only reserved is used before any last fresh solver. And someone unreserved who's
-  // here already was passed over for being one, as any other would be.
-  needs_spare = own is :reserved or available.any(other => not is_reserved(ledger, id, other, now))
-  hunt = ledger.hunt
-  draft = hunt.drafts[id]
-  until = min(now + lookahead, hunt.end())
-
-  // Whoever has hours for the draft now had them from the start, and so is among its solvers.
-  prove every other: VolunteerId {
-    if could_stand_in(ledger, id, other, now) {
-      has_hours(hunt, Int(other), Int(id), 0) and ledger.windows[id].solvers.has(other)
-    }
-  }
-
-  ledger.windows[id].solvers.any(other => {
-    ledger.is_fresh_with_hours(other, id, now)
-      and not is_reserved(ledger, id, other, now)
-      and (not needs_spare or scarcity(ledger, id, other, now) is :spare)
-      and calendar.has_room(hunt.volunteers[other].hours, draft.minutes, now, until)
-  })
 }
 
 // Each puzzle that the test would spoil costs its demand divided by its supply. Demand is one more

@@ -72,6 +72,22 @@ pub spec fn is_spare(ledger: Ledger, draft: DraftId, volunteer: VolunteerId, now
     and not takes_a_reserve(ledger, draft, volunteer, now)
 }
 
+// The last fresh solver of an unfinished draft may or may not be reserved as well.
+spec fn Scarcity.describes(
+  self,
+  ledger: Ledger,
+  draft: DraftId,
+  volunteer: VolunteerId,
+  now: Minute,
+) -> Bool {
+  (self is :spare) == is_spare(ledger, draft, volunteer, now)
+    and (self is :last_for_unfinished_draft
+      or (self is :reserved | :last_and_reserved) == takes_a_reserve(ledger, draft, volunteer, now))
+    and (self is :last_for_unfinished_draft) == strands_a_draft(ledger, draft, volunteer, now)
+    and (self is :last_for_unfinished_draft | :last_and_reserved | :last_for_tested_puzzle)
+      == empties_a_puzzle(ledger, draft, volunteer, now)
+}
+
 // If the draft prefers `other` to `chosen`, they're being saved for a reason that `chosen` isn't.
 pub spec fn is_fair_to_list(
   ledger: Ledger,
@@ -129,6 +145,25 @@ spec fn is_protected(ledger: Ledger, draft: DraftId, volunteer: VolunteerId, now
       and (strands_a_draft(ledger, draft, volunteer, now)
         or not empties_a_puzzle(ledger, draft, other, now))
   }
+}
+
+// The volunteer is reserved, and either the draft has been tried or there's a stand-in to wait for.
+// That has to be someone spare, unless the volunteer is a last fresh solver too and everyone who's
+// available is reserved.
+spec fn is_kept_in_reserve(
+  ledger: Ledger,
+  draft: DraftId,
+  volunteer: VolunteerId,
+  available: [VolunteerId],
+  now: Minute,
+) -> Bool {
+  takes_a_reserve(ledger, draft, volunteer, now)
+    and (ledger.tests_in_hand(Int(draft)) > 0 or any other: VolunteerId {
+      could_stand_in(ledger, draft, other, now)
+        and (is_spare(ledger, draft, other, now)
+          or (empties_a_puzzle(ledger, draft, volunteer, now)
+            and every present in available { takes_a_reserve(ledger, draft, present, now) }))
+    })
 }
 
 // If someone isn't reserved, another fresh person has hours for each untried draft that they'd
