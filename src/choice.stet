@@ -19,7 +19,9 @@ type Scarcity =
   | last_and_reserved
   | last_for_unfinished_draft
 
-// Picks one of the eligible volunteers who are available now, or none if the test should wait.
+// Picks one of the eligible volunteers who are available now, or none if the test should wait. The
+// rule is to use someone spare before a reserved solver, and a reserved solver before a last fresh
+// solver, and to wait while there's a way to save either. The claims go through it in that order.
 pub fn choose(
   ledger: Ledger,
   draft: DraftId,
@@ -27,28 +29,15 @@ pub fn choose(
   now: Minute,
 ) -> VolunteerId? {
   claim if result is some(chosen) { available.has(chosen) }
-  claim if result is some(chosen) and strands_a_draft(ledger, draft, chosen, now) {
-    every other: VolunteerId {
-      if available.has(other) or is_fresh_with_time(ledger, draft, other, now) { other == chosen }
-    }
-  }
 
-  claim if result is some(chosen) and empties_a_puzzle(ledger, draft, chosen, now) {
-    every other: VolunteerId {
-      if available.has(other) or is_fresh_with_time(ledger, draft, other, now) {
-        empties_a_puzzle(ledger, draft, other, now)
-      }
-    }
-  }
-
-  // If someone who can be spared is available, the test goes to such a person, and doesn't wait.
+  // Someone spare is used if one is available, and then the test doesn't wait.
   claim if any other in available { is_spare(ledger, draft, other, now) } {
     result is some(chosen) and is_spare(ledger, draft, chosen, now)
   }
 
-  // Someone who's reserved is only used for a draft's first test, and only if nobody who could be
-  // spared has hours for it within a week. If they're a last fresh solver too, an unreserved one is
-  // waited for as well, unless one is available already.
+  // A reserved solver is only used for a draft's first test, and only if nobody spare has hours for
+  // it within a week. If they're a last fresh solver too, anyone unreserved is waited for, unless
+  // one is available already.
   claim if result is some(chosen) and takes_a_reserve(ledger, draft, chosen, now) {
     ledger.tests_in_hand(Int(draft)) == 0 and every other: VolunteerId {
       if could_stand_in(ledger, draft, other, now) {
@@ -59,8 +48,30 @@ pub fn choose(
     }
   }
 
-  // A further test waits only if a saved solver is in the way, and a first test only for a stand-in
-  // who isn't here yet, or because all who are here are last fresh solvers who mustn't be used.
+  // A last fresh solver is only used if everyone else who has time for the test is one too.
+  claim if result is some(chosen) and empties_a_puzzle(ledger, draft, chosen, now) {
+    every other: VolunteerId {
+      if available.has(other) or is_fresh_with_time(ledger, draft, other, now) {
+        empties_a_puzzle(ledger, draft, other, now)
+      }
+    }
+  }
+
+  // If their puzzle still needs tests, they're only used if nobody else has time for it at all.
+  claim if result is some(chosen) and strands_a_draft(ledger, draft, chosen, now) {
+    every other: VolunteerId {
+      if available.has(other) or is_fresh_with_time(ledger, draft, other, now) { other == chosen }
+    }
+  }
+
+  // The draft's list decides the rest. Someone higher on it is only passed over to be saved.
+  claim if result is some(chosen) {
+    every other in available { is_fair_to_list(ledger, draft, chosen, other, now) }
+  }
+
+  // A test only waits in order to save someone. Either all who are available are last fresh solvers
+  // who mustn't be used, or one is reserved, and the draft has been tried or has a stand-in to
+  // come.
   claim if result is none and not available.is_empty() {
     (available.size > 1 and every other in available { strands_a_draft(ledger, draft, other, now) })
       or every present in available { is_protected(ledger, draft, present, now) }
@@ -70,18 +81,13 @@ pub fn choose(
         }))
   }
 
-  // If anyone here isn't a last fresh solver, a first test waits only for someone spare.
+  // A first test's stand-in has to be spare, unless all who are available are last fresh solvers.
   claim if result is none
       and ledger.tests_in_hand(Int(draft)) == 0
       and any present in available { not empties_a_puzzle(ledger, draft, present, now) } {
     any other: VolunteerId {
       could_stand_in(ledger, draft, other, now) and is_spare(ledger, draft, other, now)
     }
-  }
-
-  // Someone who's higher on the draft's list is only passed over in order to save them.
-  claim if result is some(chosen) {
-    every other in available { is_fair_to_list(ledger, draft, chosen, other, now) }
   }
 
   least_scarce = try available.min_by(volunteer => Int(scarcity(ledger, draft, volunteer, now)))
