@@ -1,9 +1,10 @@
 // What the coordinator tells the editors when the hunt's testing is over.
 import unicode { Align }
 import ./calendar
-import ./hunt { DraftId, PuzzleId, VolunteerId }
+import ./hunt { DraftId, PuzzleId }
 import ./ledger { Ledger, Status }
 import ./spoilers { who_is_spoiled }
+import ./warning { Warning, puzzles_running_out }
 
 pub fn report(ledger: Ledger, with_spoilers: Bool = false) -> Text {
   var sections: List<Text> = [completed_tests(ledger), running_out(ledger)]
@@ -31,56 +32,17 @@ fn completed_tests(ledger: Ledger) -> Text {
 }
 
 fn running_out(ledger: Ledger) -> Text {
-  longest = longest_stretches(ledger)
+  hunt = ledger.hunt
   var rows: List<List<Text>> = [["Puzzle", "Fresh", "Tests needed", "Still fresh"]]
-  for id: PuzzleId, puzzle in ledger.hunt.puzzles {
-    if not is_running_out(ledger, longest, id) { continue }
-    fresh = ledger.fresh_solvers(id, ledger.hunt.end()).map(volunteer => {
-      ledger.hunt.volunteers[volunteer].name
-        + if counts_for(ledger, longest, volunteer, id) { "" } else { " (no hours)" }
+  for Warning { puzzle, fresh, tests_needed } in puzzles_running_out(ledger) {
+    names = fresh.map(solver => {
+      hunt.volunteers[solver.volunteer].name + if solver.counts { "" } else { " (no hours)" }
     })
 
-    needed = ledger.tests_needed(id, ledger.hunt.end())
-    rows.push([puzzle.name, "{fresh.size}", "{needed}", listed(fresh)])
+    rows.push([hunt.puzzles[puzzle].name, "{fresh.size}", "{tests_needed}", listed(names)])
   }
 
   section("Running out of fresh solvers", rows, [Align.left, :right, :right])
-}
-
-// Whether nobody would be left after the tests that the puzzle still needs, and one more revision
-// that wants as many as its latest draft.
-fn is_running_out(ledger: Ledger, longest: SideTable<VolunteerId, Int>, puzzle: PuzzleId) -> Bool {
-  latest = ledger.drafts_of[puzzle].last()
-  next_revision = if latest is some(id) { Int(ledger.hunt.drafts[id].tests_wanted) } else { 1 }
-  solvers = ledger.fresh_solvers(puzzle, ledger.hunt.end())
-    .count(volunteer => counts_for(ledger, longest, volunteer, puzzle))
-  solvers <= ledger.tests_needed(puzzle, ledger.hunt.end()) + next_revision
-}
-
-// The most minutes that each volunteer could work without a break, anywhere in the hunt.
-fn longest_stretches(ledger: Ledger) -> SideTable<VolunteerId, Int> {
-  SideTable.filled_by(ledger.hunt.volunteers, person => {
-    stretches = calendar.stretches(person.hours, ledger.hunt.end())
-    stretches.map(stretch => stretch.until - stretch.from).max() else 0
-  })
-}
-
-// A fresh solver only counts if their hours are long enough for the puzzle's latest draft. While
-// the latest one that's dated in the hunt needs tests, they also have to have had hours for that.
-fn counts_for(
-  ledger: Ledger,
-  longest: SideTable<VolunteerId, Int>,
-  volunteer: VolunteerId,
-  puzzle: PuzzleId,
-) -> Bool {
-  hunt = ledger.hunt
-  drafts = ledger.drafts_of[puzzle]
-  minutes = if drafts.last() is some(latest) { Int(hunt.drafts[latest].minutes) } else { 1 }
-  if longest[volunteer] < minutes { return false }
-
-  current = drafts.last_where(id => hunt.drafts[id].ready_at < hunt.end()) else return true
-  ledger.finished[current] >= hunt.drafts[current].tests_wanted
-    or ledger.has_hours(volunteer, current, now: 0)
 }
 
 fn spoiled(ledger: Ledger) -> Text {

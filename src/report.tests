@@ -1,6 +1,6 @@
 import random { Rng }
 import ./calendar { Day, Shift }
-import ./hunt { Draft, Hunt, Volunteer }
+import ./hunt { Draft, Hunt, Volunteer, VolunteerId }
 import ./model { Model }
 import ./samples {
   ana, bo, cy, daily, draft_of, is_within_hours, maze, maze_v1, meta, meta_v1, random_sparse_hunt,
