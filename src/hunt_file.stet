@@ -1,35 +1,11 @@
 // Reads the JSON file in which editors enter a hunt.
 import json { Json }
-import unicode
 import ./calendar { ClockTime, Day, Shift }
 import ./hunt {
   Draft, Hunt, Length, Positive, Puzzle, PuzzleId, Telling, Volunteer, VolunteerId,
   has_distinct_revisions,
 }
-
-type Name = Text where is_name(it), "can't be blank or hold control characters"
-
-fn is_name(text: Str) -> Bool {
-  text.chars.any(char => not is_ignored(char) and not char.is_space())
-    and text.chars.all(char => is_ignored(char) or not char.is_unsafe_to_print())
-}
-
-// These can't be seen, and come along when a name is pasted.
-fn is_ignored(char: Char) -> Bool {
-  char is '\u{ad}' | '\u{200b}'..='\u{200f}' | '\u{2060}' | '\u{feff}'
-}
-
-// Names with the same key are the same name. One person listed twice would count as fresh twice.
-fn key_of(name: Name) -> Text {
-  var plain = ""
-  for char in name.chars {
-    if not is_ignored(char) {
-      plain.push_char(if char is '‘' | '’' { '\'' } else { char })
-    }
-  }
-
-  unicode.name_key(unicode.words(plain).join(" "))
-}
+import ./names { Name, NameIndex }
 
 data HuntEntry is Json {
   days: Length,
@@ -81,21 +57,21 @@ pub fn parse(bytes: [u8]) -> Hunt {
   claim if succeeds { has_distinct_revisions(result.drafts) }
 
   entry = json.decode_strict<HuntEntry>(bytes)
-  puzzle_numbers = number_names(entry.puzzles.map(puzzle => puzzle.name))
-  volunteer_numbers = number_names(entry.volunteers.map(volunteer => volunteer.name))
+  puzzles = index_names(entry.puzzles.map(puzzle => puzzle.name))
+  panel = index_names(entry.volunteers.map(volunteer => volunteer.name))
 
   var drafts = List<Draft>(), tellings = List<Telling>()
   for number, puzzle in entry.puzzles {
     invariant has_distinct_revisions(drafts)
       and every draft in drafts { Int(draft.puzzle) < number }
 
-    drafts.append(puzzle.to_drafts(PuzzleId(number), volunteer_numbers))
-    tellings.append(puzzle.to_tellings(PuzzleId(number), volunteer_numbers))
+    drafts.append(puzzle.to_drafts(PuzzleId(number), panel))
+    tellings.append(puzzle.to_tellings(PuzzleId(number), panel))
   }
 
   Hunt {
     days: entry.days,
-    puzzles: entry.puzzles.map(puzzle => puzzle.to_puzzle(puzzle_numbers)),
+    puzzles: entry.puzzles.map(puzzle => puzzle.to_puzzle(puzzles)),
     drafts,
     volunteers: entry.volunteers.map(volunteer => Volunteer {
       name: volunteer.name,
@@ -105,30 +81,26 @@ pub fn parse(bytes: [u8]) -> Hunt {
   }
 }
 
-// Maps each name's key to its position.
-fn number_names(names: [Name]) -> Map<Text, Int> {
-  var numbers = Map<Text, Int>()
-  for number, name in names {
-    key = key_of(name)
-    if numbers.has(key) { fail Mistake.repeated_name(name) }
-    numbers[key] = number
+fn index_names(names: [Name]) -> NameIndex {
+  var index = NameIndex()
+  for name in names {
+    if not index.add(name) { fail Mistake.repeated_name(name) }
   }
 
-  numbers
+  index
 }
 
-fn PuzzleEntry.to_puzzle(self, numbers: Map<Text, Int>) -> Puzzle {
+fn PuzzleEntry.to_puzzle(self, puzzles: NameIndex) -> Puzzle {
   var gives_away = List<PuzzleId>()
   for target in @gives_away {
-    key = key_of(target)
-    number = numbers.get(key) else fail Mistake.unknown_puzzle(@name, target)
-    if key != key_of(@name) { gives_away.push_unique(PuzzleId(number)) }
+    number = puzzles.find(target) else fail Mistake.unknown_puzzle(@name, target)
+    if puzzles.find(@name) != number { gives_away.push_unique(PuzzleId(number)) }
   }
 
   Puzzle { name: @name, gives_away }
 }
 
-fn PuzzleEntry.to_drafts(self, puzzle: PuzzleId, panel: Map<Text, Int>) -> List<Draft> {
+fn PuzzleEntry.to_drafts(self, puzzle: PuzzleId, panel: NameIndex) -> List<Draft> {
   claim if succeeds {
     every earlier, draft in result { draft.puzzle == puzzle and draft.revision == earlier + 1 }
   }
@@ -143,8 +115,7 @@ fn PuzzleEntry.to_drafts(self, puzzle: PuzzleId, panel: Map<Text, Int>) -> List<
 
     var preferred = List<VolunteerId>()
     for who in entry.prefer {
-      key = key_of(who)
-      number = panel.get(key) else fail Mistake.unknown_preferred(@name, revision, who)
+      number = panel.find(who) else fail Mistake.unknown_preferred(@name, revision, who)
       preferred.push_unique(VolunteerId(number))
     }
 
@@ -161,10 +132,9 @@ fn PuzzleEntry.to_drafts(self, puzzle: PuzzleId, panel: Map<Text, Int>) -> List<
   drafts
 }
 
-fn PuzzleEntry.to_tellings(self, puzzle: PuzzleId, panel: Map<Text, Int>) -> List<Telling> {
+fn PuzzleEntry.to_tellings(self, puzzle: PuzzleId, panel: NameIndex) -> List<Telling> {
   @told.map(entry => {
-    key = key_of(entry.who)
-    number = panel.get(key) else fail Mistake.unknown_volunteer(@name, entry.who)
+    number = panel.find(entry.who) else fail Mistake.unknown_volunteer(@name, entry.who)
     at = calendar.start_of_day(entry.day) + entry.at.minutes
     Telling { puzzle, volunteer: VolunteerId(number), at }
   })
