@@ -32,6 +32,8 @@ pub ClockTime is FromText {
 
 pub fn start_of_day(day: Int) -> Minute { (day - 1) * minutes_per_day }
 
+pub fn minute_at(day: Day, time: ClockTime) -> Minute { start_of_day(day) + time.minutes }
+
 pub fn day_of(minute: Minute) -> Int { minute.floor_div(minutes_per_day) + 1 }
 
 pub fn describe(minute: Minute) -> Text {

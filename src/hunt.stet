@@ -9,8 +9,11 @@ pub type VolunteerId = index of Hunt.volunteers
 pub type Positive = u32 where it >= 1
 
 // Every minute of a hunt is simulated, so its length has a limit, though a date has none.
-type Count = Int where it >= 1
-pub type Length = Count where it <= 730
+pub type Length = AtLeastOne where it <= 730
+
+// Length's two limits are on separate types, so that a mistake names just the one that it breaks.
+// Positive won't do here, since a number that doesn't fit would be refused with a u32's range.
+type AtLeastOne = Int where it >= 1
 
 pub data Hunt {
   days: Length,

@@ -108,7 +108,7 @@ fn PuzzleEntry.to_drafts(self, puzzle: PuzzleId, panel: NameIndex) -> List<Draft
   var drafts = List<Draft>()
   for entry in @drafts {
     revision = drafts.size + 1
-    ready_at = calendar.start_of_day(entry.day) + entry.at.minutes
+    ready_at = calendar.minute_at(entry.day, entry.at)
     if drafts.last() is some(previous) and ready_at < previous.ready_at {
       fail Mistake.draft_out_of_order(@name, revision)
     }
@@ -135,7 +135,7 @@ fn PuzzleEntry.to_drafts(self, puzzle: PuzzleId, panel: NameIndex) -> List<Draft
 fn PuzzleEntry.to_tellings(self, puzzle: PuzzleId, panel: NameIndex) -> List<Telling> {
   @told.map(entry => {
     number = panel.find(entry.who) else fail Mistake.unknown_volunteer(@name, entry.who)
-    at = calendar.start_of_day(entry.day) + entry.at.minutes
+    at = calendar.minute_at(entry.day, entry.at)
     Telling { puzzle, volunteer: VolunteerId(number), at }
   })
 }
