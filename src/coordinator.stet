@@ -295,14 +295,7 @@ fn Coordinator.offer_first_tests(edit self, drafts: [DraftId], now: Minute) {
     invariant @lists_short_drafts(drafts, now)
     invariant every earlier in drafts[..at] { @is_served_if_owed(earlier, now) }
 
-    if not @is_owed_first_test(draft, now) { continue }
-    volunteer = @pick_solver(draft, now) else continue
-    prove every other: VolunteerId {
-      is_candidate(@ledger, old @contacts.items, draft, other, now)
-        == is_candidate(@ledger, @contacts.items, draft, other, now)
-    }
-
-    @offer(draft, volunteer, now)
+    if @is_owed_first_test(draft, now) { _ = @offer_one_test(draft, now) }
   }
 }
 
@@ -340,18 +333,22 @@ fn Coordinator.offer_each_draft(edit self, drafts: [DraftId], now: Minute) -> Bo
         and every owed: DraftId { @is_served_if_owed(owed, now) }
       invariant has_offered or every earlier in drafts[..at] { @is_served(earlier, now) }
 
-      volunteer = @pick_solver(draft, now) else break
-      prove every other: VolunteerId {
-        is_candidate(@ledger, old @contacts.items, draft, other, now)
-          == is_candidate(@ledger, @contacts.items, draft, other, now)
-      }
-
-      @offer(draft, volunteer, now)
+      if not @offer_one_test(draft, now) { break }
       has_offered = true
     }
   }
 
   has_offered
+}
+
+// Offers a test of the draft to whoever is picked for it. Returns false if it has to wait.
+fn Coordinator.offer_one_test(edit self, draft: DraftId, now: Minute) -> Bool {
+  proved require has_no_stale_check_in(@contacts.items, now) and @roster.covers(now)
+  proved require is_short_of_tests(@ledger, draft, now)
+
+  volunteer = @pick_solver(draft, now) else return false
+  @offer(draft, volunteer, now)
+  true
 }
 
 fn Coordinator.has_spare_solver(self, draft: DraftId, now: Minute) -> Bool {
