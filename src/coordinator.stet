@@ -241,6 +241,9 @@ fn Coordinator.notice_silence(edit self, volunteer: VolunteerId, now: Minute) {
   @contacts[volunteer] = :out_of_touch
 }
 
+// Gives out this minute's tests, in rounds. It begins with one round of first tests, so that no
+// draft's further tests take someone whom an untried draft needs. The rounds after that offer all
+// the tests that are still wanted, and repeat until nobody spare is available for any of them.
 fn Coordinator.assign_tests(edit self, now: Minute) {
   proved require has_no_stale_check_in(@contacts.items, now) and @roster.covers(now)
   claim before Ledger.open(ledger, draft, chosen, opened_at) {
@@ -253,7 +256,7 @@ fn Coordinator.assign_tests(edit self, now: Minute) {
   claim @has_only_added_tests(old @ledger.tests)
   claim @has_only_made_offers(old @contacts.items, now)
 
-  // Most drafts want nobody, so they're left out once, and not in each pass.
+  // Most drafts want nobody, so they're left out once, and not in each round.
   drafts = @draft_order.filter(draft => @wants_solver(draft, now))
   @offer_first_tests(drafts, now)
   loop {
@@ -264,7 +267,7 @@ fn Coordinator.assign_tests(edit self, now: Minute) {
       if @contacts.items.get(Int(other)) is some(:offered(_, _)) { is_busy(@ledger, other) }
     }
 
-    if not @offer_each_draft(drafts, now) { return }
+    if not @offer_wanted_tests(drafts, now) { return }
 
     // A draft's first test can free people who were reserved, for a draft that came before it.
     if not drafts.any(draft => @has_spare_solver(draft, now)) {
@@ -274,8 +277,8 @@ fn Coordinator.assign_tests(edit self, now: Minute) {
   }
 }
 
-// Offers one test of each untried draft that gives nothing away. A spoiler's first test isn't
-// among these, since it would use up people whom its puzzles still need.
+// The first round offers one test of each untried draft that gives nothing away. A spoiler's first
+// test isn't among these, since it would use up people whom its puzzles still need.
 fn Coordinator.offer_first_tests(edit self, drafts: [DraftId], now: Minute) {
   proved require has_no_stale_check_in(@contacts.items, now) and @roster.covers(now)
   proved require @lists_short_drafts(drafts, now)
@@ -307,8 +310,9 @@ fn Coordinator.is_owed_first_test(self, id: DraftId, now: Minute) -> Bool {
     and @ledger.hunt.gives_nothing_away(@ledger.hunt.drafts[id].puzzle)
 }
 
-// Goes through the drafts once, and returns whether it gave out any test.
-fn Coordinator.offer_each_draft(edit self, drafts: [DraftId], now: Minute) -> Bool {
+// A later round goes through the drafts once, and offers each one's tests until it has enough or
+// has to wait. Returns whether it gave out any.
+fn Coordinator.offer_wanted_tests(edit self, drafts: [DraftId], now: Minute) -> Bool {
   proved require has_no_stale_check_in(@contacts.items, now) and @roster.covers(now)
   proved require @lists_short_drafts(drafts, now)
     and every owed: DraftId { @is_served_if_owed(owed, now) }

@@ -105,8 +105,12 @@ spec fn is_owed_first_test(ledger: Ledger, id: DraftId, now: Minute) -> Bool {
     and gives_nothing_away(ledger.hunt, draft.puzzle)
 }
 
-// A further test goes to nobody who's spare and available for a draft that's owed its first. Every
-// hunt that's read from a file has distinct revisions.
+// A further test goes to nobody who's spare and available for a draft that's owed its first.
+//
+// This needs distinct revisions, which every hunt that's read from a file has, though the type Hunt
+// doesn't say so. Two drafts with the same revision wouldn't replace each other, so both could be
+// on offer. A test of one could then free a reserved solver for the other, after the round of first
+// tests had passed it by.
 spec fn puts_first_tests_first(
   ledger: Ledger,
   contacts: [Contact],
@@ -174,6 +178,8 @@ spec fn Coordinator.is_served(self, id: DraftId, now: Minute) -> Bool {
   }
 }
 
+// What the round of first tests leaves true of each draft, and later offers keep. It asks nothing
+// of a hunt without distinct revisions, for the reason that `puts_first_tests_first` gives.
 spec fn Coordinator.is_served_if_owed(self, id: DraftId, now: Minute) -> Bool {
   not has_distinct_revisions(@ledger.hunt.drafts)
     or not is_owed_first_test(@ledger, id, now)
@@ -181,6 +187,7 @@ spec fn Coordinator.is_served_if_owed(self, id: DraftId, now: Minute) -> Bool {
 }
 
 // A draft that was offered its first test needn't be asked again after each offer that follows.
+// With distinct revisions, those offers are all of other puzzles, and so make nobody spare for it.
 proof fn stays_served(
   before: Coordinator,
   after: Coordinator,
