@@ -344,51 +344,33 @@ test "a list settles a tie between last fresh solvers only if their puzzles have
   expect choose(ledger, meta_v1, [ana, bo], 0) == bo
 }
 
-// Few hunts offer a close choice, so each run goes through several, a test at a time.
+// The kinds of generated hunt that the choice is compared on.
+type Variety = plain | sparse | told | preferring
+
+fn Variety.two_hunts(self, edit rng: Rng) -> List<Hunt> {
+  match self {
+    :plain => [plain_hunt(edit rng), plain_hunt(edit rng)]
+    :sparse => [random_sparse_hunt(edit rng), random_sparse_hunt(edit rng)]
+    :told => [
+      with_tellings(plain_hunt(edit rng), edit rng),
+      with_tellings(random_sparse_hunt(edit rng), edit rng),
+    ]
+    :preferring => [
+      with_preferences(plain_hunt(edit rng), edit rng),
+      with_preferences(with_tellings(random_sparse_hunt(edit rng), edit rng), edit rng),
+    ]
+  }
+}
+
+// Few hunts offer a close choice, so each run goes through ten, a test at a time.
 test "the choice agrees with a plain model, as a panel is used up" (seed: u32) {
   set_time_limit(120s)
-  var rng = random.new(seed)
-  for _ in 0..10 {
-    var ledger = Ledger(as_read_from_file(random_hunt(edit rng, max_days: 12)))
-    for _ in 0..ledger.hunt.drafts.size * 3 { compare_and_send(edit ledger, edit rng) }
-  }
-}
-
-test "the choice agrees with a plain model, when few people have hours for each revision" (
-  seed: u32,
-) {
-  set_time_limit(120s)
-  var rng = random.new(seed)
-  for _ in 0..10 {
-    var ledger = Ledger(random_sparse_hunt(edit rng))
-    for _ in 0..ledger.hunt.drafts.size * 3 { compare_and_send(edit ledger, edit rng) }
-  }
-}
-
-test "the choice agrees with a plain model, when people are told answers" (seed: u32) {
-  set_time_limit(120s)
+  variety = each(Variety.all)
   var rng = random.new(seed)
   for _ in 0..5 {
-    for hunt in [
-      as_read_from_file(random_hunt(edit rng, max_days: 12)),
-      random_sparse_hunt(edit rng),
-    ] {
-      var ledger = Ledger(with_tellings(hunt, edit rng))
-      for _ in 0..ledger.hunt.drafts.size * 3 { compare_and_send(edit ledger, edit rng) }
-    }
-  }
-}
-
-test "the choice agrees with a plain model, when drafts prefer testers" (seed: u32) {
-  set_time_limit(120s)
-  var rng = random.new(seed)
-  for _ in 0..5 {
-    for hunt in [
-      as_read_from_file(random_hunt(edit rng, max_days: 12)),
-      with_tellings(random_sparse_hunt(edit rng), edit rng),
-    ] {
-      var ledger = Ledger(with_preferences(hunt, edit rng))
-      for _ in 0..ledger.hunt.drafts.size * 3 { compare_and_send(edit ledger, edit rng) }
+    for hunt in variety.two_hunts(edit rng) {
+      var ledger = Ledger(hunt)
+      for _ in 0..hunt.drafts.size * 3 { compare_and_send(edit ledger, edit rng) }
     }
   }
 }
@@ -414,7 +396,8 @@ test "a test waits with a list exactly if it would wait without one" (seed: u32)
 
 // Reading a hunt drops the links that repeat or lead back to their own puzzle, and prices rely on
 // it.
-fn as_read_from_file(take hunt: Hunt) -> Hunt {
+fn plain_hunt(edit rng: Rng) -> Hunt {
+  var hunt = random_hunt(edit rng, max_days: 12)
   for id: PuzzleId, edit puzzle in hunt.puzzles {
     puzzle.gives_away = Set.of(puzzle.gives_away).filter(target => target != id).keys()
   }
