@@ -128,6 +128,13 @@ fn audited_run(hunt: Hunt, conditions: Conditions, seed: Int) -> Ledger {
   ledger
 }
 
+// A one-day hunt with a small panel that's always there. Such a panel is soon down to its last
+// fresh solvers, and often has a choice between them.
+fn always_there_hunt(edit rng: Rng) -> Hunt {
+  volunteers = small_hunt(rng.between(2, 4)).volunteers
+  Hunt { ..random_hunt(edit rng, max_days: 1), volunteers }
+}
+
 fn random_conditions(edit rng: Rng) -> Conditions {
   faults = Faults {
     loss: rng.below(80),
@@ -145,13 +152,11 @@ test "the rules hold in any hunt, under any conditions" (seed: u32) {
   _ = audited_run(hunt, random_conditions(edit rng), seed)
 }
 
-// Such a panel is soon down to its last fresh solvers, and often has a choice between them.
 test "the rules hold for a small panel that's always there, under any conditions" (seed: u32) {
   set_time_limit(120s)
   var rng = random.new(seed)
   for _ in 0..5 {
-    volunteers = small_hunt(rng.between(2, 4)).volunteers
-    hunt = Hunt { ..random_hunt(edit rng, max_days: 1), volunteers }
+    hunt = always_there_hunt(edit rng)
     _ = audited_run(hunt, random_conditions(edit rng), seed)
   }
 }
@@ -169,8 +174,7 @@ test "the rules hold when few people have hours for each revision, under any con
 test "the rules hold when people are told answers, under any conditions" (seed: u32) {
   set_time_limit(120s)
   var rng = random.new(seed)
-  volunteers = small_hunt(rng.between(2, 4)).volunteers
-  always_there = Hunt { ..random_hunt(edit rng, max_days: 1), volunteers }
+  always_there = always_there_hunt(edit rng)
   for hunt in [always_there, random_hunt(edit rng, max_days: 2), random_sparse_hunt(edit rng)] {
     conditions = if rng.below(3) == 0 { Conditions {} } else { random_conditions(edit rng) }
     _ = audited_run(with_tellings(hunt, edit rng), conditions, seed)
@@ -180,8 +184,7 @@ test "the rules hold when people are told answers, under any conditions" (seed: 
 test "the rules hold when drafts prefer testers, under any conditions" (seed: u32) {
   set_time_limit(120s)
   var rng = random.new(seed)
-  volunteers = small_hunt(rng.between(2, 4)).volunteers
-  always_there = Hunt { ..random_hunt(edit rng, max_days: 1), volunteers }
+  always_there = always_there_hunt(edit rng)
   sparse = with_tellings(random_sparse_hunt(edit rng), edit rng)
   for hunt in [always_there, random_hunt(edit rng, max_days: 2), sparse] {
     conditions = if rng.below(3) == 0 { Conditions {} } else { random_conditions(edit rng) }
@@ -193,8 +196,7 @@ test "the rules hold when drafts that are ready together compete for a panel" (s
   set_time_limit(120s)
   var rng = random.new(seed)
   for conditions in [Conditions {}, Conditions { abandonment: 30 }, random_conditions(edit rng)] {
-    volunteers = small_hunt(rng.between(2, 4)).volunteers
-    var hunt = Hunt { ..random_hunt(edit rng, max_days: 1), volunteers }
+    var hunt = always_there_hunt(edit rng)
     for edit draft in hunt.drafts { draft.ready_at = draft.revision * 400 }
     for edit puzzle in hunt.puzzles { puzzle.gives_away.truncate(rng.below(2)) }
     _ = audited_run(hunt, conditions, seed)
@@ -267,12 +269,7 @@ test "a last fresh solver is never used while someone who isn't one has hours fo
   for conditions in [Conditions { abandonment: 30 }, random_conditions(edit rng)] {
     audit_last_solvers(random_hunt(edit rng, max_days: 3), conditions, seed)
     for _ in 0..10 {
-      volunteers = small_hunt(rng.between(2, 4)).volunteers
-      audit_last_solvers(
-        Hunt { ..random_hunt(edit rng, max_days: 1), volunteers },
-        conditions,
-        seed,
-      )
+      audit_last_solvers(always_there_hunt(edit rng), conditions, seed)
     }
   }
 }
@@ -306,8 +303,7 @@ test "saving people never leaves a latest draft untested while someone could try
   var rng = random.new(seed)
   rough = Conditions { faults: Faults { loss: 20, max_delay: 10 }, silence: 5, abandonment: 30 }
   for round in 0..10 {
-    volunteers = small_hunt(rng.between(2, 4)).volunteers
-    var hunt = Hunt { ..random_hunt(edit rng, max_days: 1), days: 3, volunteers }
+    var hunt = Hunt { ..always_there_hunt(edit rng), days: 3 }
     for edit draft in hunt.drafts {
       if rng.below(3) == 0 { draft.ready_at = 3 * 1440 }
     }
