@@ -10,6 +10,16 @@ fn Coordinator.hear(edit self, from: VolunteerId, message: ToCoordinator, now: M
   _ = @receive(from, message, now)
 }
 
+// Has these volunteers check in, and returns who is then sent which draft, oldest test first.
+fn Coordinator.offers_when_free(
+  edit self,
+  free: [VolunteerId],
+  now: Minute,
+) -> List<(VolunteerId, DraftId)> {
+  for volunteer in free { @hear(volunteer, :free, now) }
+  @tick(now).sorted_by(sent => Int(sent.1.id)).map(sent => (sent.0, sent.1.draft))
+}
+
 const anas_offer = Offer { id: TestId(0), draft: maze_v1, due: 90 }
 
 fn after_offer_to_ana() -> Coordinator {
@@ -42,12 +52,14 @@ fn ana_is_told(puzzle: PuzzleId, at: Minute) -> Hunt {
 }
 
 test "nobody is offered a puzzle once they're told it, or one that gives it away" {
-  expect first_offer(ana_is_told(each(maze, meta), 600), each(600, 601)) is none
+  var coordinator = Coordinator(ana_is_told(each(maze, meta), 600))
+  expect coordinator.offers_when_free([ana], each(600, 601)).is_empty()
 }
 
 test "a test is only offered if it would end by the minute that its solver is told the answer" {
-  hunt = ana_is_told(each(maze, meta), 600)
-  expect first_offer(hunt, 540) == maze_v1 and first_offer(hunt, 541) is none
+  var in_time = Coordinator(ana_is_told(each(maze, meta), 600)), too_late = copy in_time
+  expect in_time.offers_when_free([ana], 540) == [(ana, maze_v1)]
+  expect too_late.offers_when_free([ana], 541).is_empty()
 }
 
 test "a test is due when its solver is told its answer, but not one that it gives away" {
@@ -121,16 +133,10 @@ fn revised_at(minute: Minute) -> Hunt {
   Hunt { ..maze_hunt(), drafts: [draft_of(maze), draft_of(maze, 2, ready_at: minute)] }
 }
 
-fn first_offer(hunt: Hunt, now: Minute) -> DraftId? {
-  var coordinator = Coordinator(hunt)
-  coordinator.hear(ana, :free, now)
-  coordinator.tick(now).first().map(sent => sent.1.draft)
-}
-
 test "a draft is replaced from the minute that its revision is ready, even if they're ready together" {
-  expect first_offer(revised_at(600), 599) == maze_v1
-  expect first_offer(revised_at(600), 600) == DraftId(1)
-  expect first_offer(revised_at(0), 0) == DraftId(1)
+  (ready_at, now, draft) = each((600, 599, maze_v1), (600, 600, DraftId(1)), (0, 0, DraftId(1)))
+  var coordinator = Coordinator(revised_at(ready_at))
+  expect coordinator.offers_when_free([ana], now) == [(ana, draft)]
 }
 
 test "a replaced draft's offer is repeated, goes to nobody else when it lapses, and counts late" {
@@ -185,39 +191,33 @@ fn maze_and_rebus() -> Hunt {
   Hunt { ..small_hunt(4), drafts: [draft_of(maze, tests_wanted: 3), draft_of(rebus)] }
 }
 
-fn Coordinator.drafts_offered(edit self, free: [VolunteerId], now: Minute) -> List<DraftId> {
-  for volunteer in free { @hear(volunteer, :free, now) }
-  known = @ledger.tests.size
-  _ = @tick(now)
-  @ledger.tests[known..].map(sent => sent.draft)
-}
-
 test "each untried draft is offered just one test before the further ones" {
   var hunt = maze_and_rebus()
   hunt.drafts[rebus_v1].tests_wanted = 2
   var coordinator = Coordinator(hunt)
-  expect coordinator.drafts_offered([ana, bo, cy, di], 0) == [maze_v1, rebus_v1, maze_v1, maze_v1]
+  expect coordinator.offers_when_free([ana, bo, cy, di], 0)
+    == [(ana, maze_v1), (bo, rebus_v1), (cy, maze_v1), (di, maze_v1)]
 }
 
 test "a spoiler's first test follows further tests, whichever puzzle it gives away" {
   var hunt = maze_and_rebus()
   hunt.puzzles[rebus].gives_away = [each(maze, meta)]
   var coordinator = Coordinator(hunt)
-  expect coordinator.drafts_offered([ana, bo], 0) == [maze_v1, maze_v1]
+  expect coordinator.offers_when_free([ana, bo], 0) == [(ana, maze_v1), (bo, maze_v1)]
 }
 
 test "a draft whose only test was handed back comes before further tests again" {
   var coordinator = Coordinator(maze_and_rebus())
-  expect coordinator.drafts_offered([ana, bo], 0) == [maze_v1, rebus_v1]
+  expect coordinator.offers_when_free([ana, bo], 0) == [(ana, maze_v1), (bo, rebus_v1)]
   coordinator.hear(bo, :ended(TestId(1), :handed_back), 1)
-  expect coordinator.drafts_offered([cy], 1) == [rebus_v1]
+  expect coordinator.offers_when_free([cy], 1) == [(cy, rebus_v1)]
 }
 
 test "a first test comes before further tests even if it takes its own last fresh solver" {
   var hunt = maze_and_rebus()
   hunt.tellings = [ana, cy, di].map(volunteer => Telling { puzzle: rebus, volunteer, at: 0 })
   var coordinator = Coordinator(hunt)
-  expect coordinator.drafts_offered([ana, bo], 0) == [maze_v1, rebus_v1]
+  expect coordinator.offers_when_free([ana, bo], 0) == [(ana, maze_v1), (bo, rebus_v1)]
 }
 
 test "a first test that has to wait doesn't hold up another draft's further tests" {
@@ -225,23 +225,18 @@ test "a first test that has to wait doesn't hold up another draft's further test
   hunt.drafts[rebus_v1].minutes = 120
   for volunteer in [ana, bo] { hunt.volunteers[volunteer].hours = [daily(0, 60)] }
   var coordinator = Coordinator(hunt)
-  expect coordinator.drafts_offered([ana, bo], 0) == [maze_v1, maze_v1]
+  expect coordinator.offers_when_free([ana, bo], 0) == [(ana, maze_v1), (bo, maze_v1)]
 }
 
 fn maze_prefers(preferred: [VolunteerId]) -> Hunt {
   Hunt { ..small_hunt(4), drafts: [Draft { ..draft_of(maze), preferred }] }
 }
 
-fn Coordinator.solvers_offered(edit self, free: [VolunteerId], now: Minute) -> List<VolunteerId> {
-  for volunteer in free { @hear(volunteer, :free, now) }
-  @tick(now).map(sent => sent.0)
-}
-
 test "a test doesn't wait for a preferred tester who's out of touch" {
   var coordinator = Coordinator(maze_prefers([bo]))
   coordinator.hear(bo, :free, 0)
   (now, solver) = each((14, bo), (15, ana))
-  expect coordinator.solvers_offered([ana], now) == [solver]
+  expect coordinator.offers_when_free([ana], now) == [(solver, maze_v1)]
 }
 
 test "a test doesn't wait for a preferred tester who's busy" {
@@ -249,8 +244,8 @@ test "a test doesn't wait for a preferred tester who's busy" {
   hunt.drafts[maze_v1].ready_at = 1
   hunt.drafts.push(draft_of(rebus))
   var coordinator = Coordinator(hunt)
-  expect coordinator.solvers_offered([bo], 0) == [bo]
-  expect coordinator.solvers_offered([ana, bo], 1) == [ana]
+  expect coordinator.offers_when_free([bo], 0) == [(bo, rebus_v1)]
+  expect coordinator.offers_when_free([ana, bo], 1) == [(ana, maze_v1)]
 }
 
 test "a preferred tester needs time for the test, before their hours end or they're told, and no more" {
@@ -263,11 +258,11 @@ test "a preferred tester needs time for the test, before their hours end or they
 
   var coordinator = Coordinator(hunt)
   (now, solver) = each((0, bo), (1, ana))
-  expect coordinator.solvers_offered([ana, bo], now) == [solver]
+  expect coordinator.offers_when_free([ana, bo], now) == [(solver, maze_v1)]
 }
 
 test "a test that lapses goes to the next person on its draft's list" {
   var coordinator = Coordinator(maze_prefers([di, cy]))
-  expect coordinator.solvers_offered([ana, bo, cy, di], 0) == [di]
-  expect coordinator.solvers_offered([ana, bo, cy, di], 30) == [cy]
+  expect coordinator.offers_when_free([ana, bo, cy, di], 0) == [(di, maze_v1)]
+  expect coordinator.offers_when_free([ana, bo, cy, di], 30) == [(cy, maze_v1)]
 }
