@@ -2,41 +2,18 @@
 """Runs the built program on a hunt larger than any real one, and checks the report against the
 timeline: 300 puzzles of three drafts each, 300 volunteers and 60 days."""
 import collections
-import json
-import os
-import random
 import re
-import subprocess
 
-DAYS, PUZZLES, VOLUNTEERS = 60, 300, 300
-rng = random.Random(1)
+from common import DAYS, PUZZLES, ROUGH, puzzle, run, volunteer
 
-
-def puzzle(number):
-    # Every tenth puzzle is a meta, which gives away the nine before it.
-    feeders = range(number - 9, number) if number % 10 == 9 else []
-    days = sorted(rng.randint(1, DAYS - 5) for _ in range(3))
-    return {
-        "name": f"P{number}",
-        "gives_away": [f"P{feeder}" for feeder in feeders],
-        "drafts": [{"day": day, "minutes": rng.randint(20, 120), "tests": 4} for day in days],
-    }
-
-
-def volunteer(number):
-    start = rng.randrange(24)
-    return {"name": f"V{number}", "hours": [{"from": f"{start}:00", "to": f"{(start + 4) % 24}:00"}]}
+VOLUNTEERS = 300
 
 
 def check(panel_size):
     """Returns how many tests each draft got, unless it was replaced as soon as it was ready."""
     puzzles = [puzzle(number) for number in range(PUZZLES)]
     volunteers = [volunteer(number) for number in range(panel_size)]
-    output = subprocess.run(
-        [os.environ["PROGRAM"], "-", "--timeline", "--loss", "40", "--delay", "15"],
-        input=json.dumps({"days": DAYS, "puzzles": puzzles, "volunteers": volunteers}),
-        stdout=subprocess.PIPE, text=True, check=True,
-    ).stdout
+    output, _ = run(puzzles, volunteers, f"--timeline {ROUGH}")
 
     reveals = {entry["name"]: [entry["name"], *entry["gives_away"]] for entry in puzzles}
     ready_on, replaced_on = {}, {}

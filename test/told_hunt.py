@@ -1,55 +1,28 @@
 #!/usr/bin/env python3
 """Runs the built program on 900 drafts with three told entries a puzzle, and checks the timeline
 and the list of who is spoiled against the hunt. It mustn't take much longer than with no entries."""
-import json
-import os
-import random
 import re
-import resource
-import subprocess
 
-DAYS, PUZZLES = 60, 300
-rng = random.Random(1)
+from common import DAYS, PUZZLES, ROUGH, puzzle, rng, run, volunteer
+
+OPTIONS = f"--timeline --spoilers {ROUGH}"
 
 
-def puzzle(number, panel_size):
-    # Every tenth puzzle is a meta, which gives away the nine before it.
-    feeders = range(number - 9, number) if number % 10 == 9 else []
-    days = sorted(rng.randint(1, DAYS - 5) for _ in range(3))
+def with_tellings(entry, panel_size):
     author, editor, checker = (f"V{rng.randrange(panel_size)}" for _ in range(3))
-    return {
-        "name": f"P{number}",
-        "gives_away": [f"P{feeder}" for feeder in feeders],
-        "drafts": [{"day": day, "minutes": rng.randint(20, 120), "tests": 4} for day in days],
-        "told": [
-            {"who": checker, "day": rng.randint(1, DAYS + 2), "at": "00:00"},
-            {"who": editor, "day": days[1], "at": f"{rng.randrange(24):02}:30"},
-            {"who": author, "day": 1, "at": "00:00"},
-        ],
-    }
-
-
-def volunteer(number):
-    start = rng.randrange(24)
-    return {"name": f"V{number}", "hours": [{"from": f"{start}:00", "to": f"{(start + 4) % 24}:00"}]}
-
-
-def run(puzzles, volunteers):
-    """Returns the output, and the CPU seconds that it took."""
-    before = resource.getrusage(resource.RUSAGE_CHILDREN).ru_utime
-    output = subprocess.run(
-        [os.environ["PROGRAM"], "-", "--timeline", "--spoilers", "--loss", "40", "--delay", "15"],
-        input=json.dumps({"days": DAYS, "puzzles": puzzles, "volunteers": volunteers}),
-        stdout=subprocess.PIPE, text=True, check=True, timeout=60,
-    ).stdout
-    return output, resource.getrusage(resource.RUSAGE_CHILDREN).ru_utime - before
+    told = [
+        {"who": checker, "day": rng.randint(1, DAYS + 2), "at": "00:00"},
+        {"who": editor, "day": entry["drafts"][1]["day"], "at": f"{rng.randrange(24):02}:30"},
+        {"who": author, "day": 1, "at": "00:00"},
+    ]
+    return {**entry, "told": told}
 
 
 def check(panel_size):
-    puzzles = [puzzle(number, panel_size) for number in range(PUZZLES)]
+    puzzles = [with_tellings(puzzle(number), panel_size) for number in range(PUZZLES)]
     volunteers = [volunteer(number) for number in range(panel_size)]
-    output, seconds = run(puzzles, volunteers)
-    _, usual = run([{**entry, "told": []} for entry in puzzles], volunteers)
+    output, seconds = run(puzzles, volunteers, OPTIONS)
+    _, usual = run([{**entry, "told": []} for entry in puzzles], volunteers, OPTIONS)
     assert seconds < 3 * usual + 1, f"a panel of {panel_size} took {seconds:.1f} s, not {usual:.1f}"
 
     reveals = {entry["name"]: [entry["name"], *entry["gives_away"]] for entry in puzzles}
