@@ -70,6 +70,17 @@ pub fn expect_calm_report(hunt: Str, stdout: Str, abandon: Percent = 0, option: 
 }
 
 const harbor_hunt: [u8] = embed "../hunts/harbor.json"
+const maze_hunt: [u8] = embed "../hunts/maze.json"
+const readme: [u8] = embed "../README.md"
+
+test "README.md shows its sample hunt as it is, and its reports as they're printed" with scenarios {
+  expect readme.contains("```json\n{maze_hunt.utf8_lossy()}```")
+  (hunt, command) = each((harbor_hunt, "-"), (maze_hunt, "- --spoilers"))
+  with_tool(() => {
+    stdout = run_command(command, input: hunt.utf8_lossy()).stdout
+    expect readme.contains("```text\n{stdout}```")
+  })
+}
 
 // A change to the rules may change this run.
 test "the sample hunt is reported exactly, in README.md's rough week" with scenarios {
